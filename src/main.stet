@@ -1,0 +1,50 @@
+// A photo store whose folders divide when they're crowded, and rejoin when they're sparse.
+// NOTES.md lists what must always hold, and README.md says what checks it.
+
+import cores
+import settings
+import system
+import server/attachments
+import server/config
+import server/http
+import server/saved_state
+import ./callers
+import ./picture_routes
+import ./state { database }
+
+fn add_routes(edit router: http.Router<Text>) {
+  picture_routes.add_routes(edit router)
+  router.health("/healthz", () => true)
+}
+
+// Only the terminal's own cameras upload, so the disk is their only quota.
+const store_options = saved_state.Options {
+  files: attachments.Options {
+    max_bytes_per_owner: system.no_limit,
+    max_files_per_owner: system.no_limit,
+  },
+}
+
+fn main() {
+  system.private_file_modes()  // so that this machine's other users can't read what it saves
+  host = settings.host("HOST") else "127.0.0.1"
+  port = settings.port("PORT") else 8080
+  tokens = callers.Tokens.from_env()
+  http_config = http.Config { max_body: 65_536, staff_role: callers.admin_role }
+
+  // Check the settings first, since opening the data may upgrade it, and that can't be undone.
+  http_config.validate(host)
+  with saved_state.Store = database.open(store_options) {
+    cores.each(config.core_count(port), _ => {
+      http.serve(
+        host,
+        port,
+        http_config,
+        request => tokens.sign_in(request),
+        http.coded_errors,
+        add_routes,
+        store: database.upkeep(),
+      )
+    })
+  }
+}

@@ -1,0 +1,31 @@
+// What's known about a picture.
+import codec
+import sha256
+import time
+import server/attachments
+
+pub type Taken = Moment
+  where time.min_millis <= it.ms() <= time.max_millis, "must be in the years 0 to 9999"
+
+pub type Lane = Int where 0 <= it <= 9999
+
+// A container's number, such as MSCU1234565. A camera may have read only part of it, or none.
+pub type Container = Text where is_container(it), "must be up to 11 letters and digits"
+
+fn is_container(text: Str) -> Bool {
+  text.size <= 11 and text.bytes.all(byte => byte is 'A'..='Z' | 'a'..='z' | '0'..='9')
+}
+
+// What a camera says about its picture.
+pub data Sighting { taken: Taken, lane: Lane, container: Container }
+
+pub data Picture { sighting: Sighting, received: Moment, media_type: Text, file: attachments.File }
+
+pub const id_size = 20
+
+// An id is a hash of all that the camera sent, so an upload that's sent again is the same picture.
+pub fn Picture.id(self) -> Text {
+  Sighting { taken, lane, container } = @sighting
+  sent = "{time.format_ms(taken)} {lane} {container} {@file.sha256}"
+  codec.hex(sha256.sha256(sent))[..id_size]
+}
