@@ -11,6 +11,8 @@ const camera_role = 0
 const staff_role = 1
 pub const admin_role = 2
 
+pub type Reader = verbs.HasRole<Text, staff_role>
+
 pub check Camera { pub readonly caller: http.SignedIn<Text> }
 
 pub Camera is verbs.Caller<Text> {

@@ -85,3 +85,28 @@ test "only a camera may upload" {
     }
   })
 }
+
+test "staff get back the picture that was sent, even after a power failure" {
+  with_server(() => {
+    sent = upload(at_the_gate)
+    power_loss()
+    start([])
+    expect client("clerk").get("/pictures/{sent.text_at("id")}").int_at("lane") == 3
+    image = client("clerk").get(sent.text_at("image"))
+    expect image.bytes() == jpeg("a truck") and image.header("content-type") == "image/jpeg"
+    expect client("clerk").get("/pictures/unknown").status() == 404
+    expect client("clerk").get("/pictures/unknown/image").status() == 404
+  })
+}
+
+test "only staff and administrators may look" {
+  with_server(() => {
+    id = upload(at_the_gate).text_at("id")
+    for path in ["/pictures/{id}", "/pictures/{id}/image"] {
+      expect anonymous().get(path).status() == 401
+      expect client("gate").get(path).status() == 403
+      expect client("clerk").get(path).status() == 200
+      expect client("admin").get(path).status() == 200
+    }
+  })
+}

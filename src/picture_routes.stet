@@ -1,11 +1,12 @@
 // The routes for single pictures.
+import error
 import json { Json }
 import time
 import server/attachments
 import server/http { Request }
 import server/rules
 import server/verbs { Verbs }
-import ./callers { Camera }
+import ./callers { Camera, Reader }
 import ./picture { Container, Lane, Picture, Sighting, Taken }
 import ./state { database }
 
@@ -15,6 +16,9 @@ pub fn add_routes(edit router: http.Router<Text>) {
   router.with(http.Options { max_body: max_picture_bytes, stream_body: true }, group => {
     group.write_stream("POST /pictures", upload)
   })
+
+  router.read("GET /pictures/:id", show)
+  router.stream("GET /pictures/:id/image", send_image)
 }
 
 pub data PictureView is Json {
@@ -24,6 +28,7 @@ pub data PictureView is Json {
   container: Container,
   received: Moment,
   bytes: Int,
+  image: Text,
 }
 
 pub fn PictureView.of(id: Str, picture: Picture) -> PictureView {
@@ -35,6 +40,7 @@ pub fn PictureView.of(id: Str, picture: Picture) -> PictureView {
     container,
     received: picture.received,
     bytes: picture.file.blob.size,
+    image: "/pictures/{id}/image",
   }
 }
 
@@ -66,4 +72,13 @@ fn upload(camera: Camera, edit out: http.Stream, request: Request, sent: Upload)
       http.json_of(status, PictureView.of(id, stored))
     },
   )
+}
+
+fn show(_: Reader, request: Request, id: Str) -> PictureView {
+  database.read(request, state => PictureView.of(id, error.found(state.pictures.get(id))))
+}
+
+fn send_image(_: Reader, edit out: http.Stream, request: Request, id: Str) {
+  picture = error.found(database.read(request, state => state.pictures.get(id)))
+  attachments.show(request, database.upload_folder(), picture.file, picture.media_type, edit out)
 }
