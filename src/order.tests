@@ -1,0 +1,45 @@
+import ./picture { Container, Lane }
+
+const usual = Order.preferring([:date, :lane, :container])
+
+fn key(order: Order, taken: Str, lane: Lane, container: Container) -> Text {
+  moment = time.parse(taken) else panic("that's a time")
+  order.key("87be5b8d3c20f178b898", Sighting { taken: moment, lane, container })
+}
+
+test "a key has its fields in the preferred order" {
+  expect key(usual, "2027-03-01T08:30:00Z", 3, "MSCU1234565")
+    == "2027-03-01_0003_MSCU1234565_08:30:00.000_87be5b8d3c20f178b898"
+  expect key(Order.preferring([:container]), "0000-01-01T00:00:00Z", 3, "MS")
+    == "MS---------_0000-01-01_00:00:00.000_87be5b8d3c20f178b898"
+  expect id_in(key(usual, "9999-12-31T23:59:59.999Z", 9999, "")) == "87be5b8d3c20f178b898"
+}
+
+test "the date is the last resort" {
+  expect Order.preferring([]).code() == "d"
+  expect Order.preferring([:lane, :container]).code() == "lcd"
+  expect Order.preferring([:date, :lane]).code() == "dl"
+}
+
+fn boundary_before(taken: Str, lane: Lane, container: Container) -> Text {
+  earlier = key(usual, "2027-03-01T08:30:00Z", 3, "MSCU")
+  usual.boundary_between(earlier, key(usual, taken, lane, container))
+}
+
+test boundary_before {
+  "2031-05-17T08:30:00Z", 3, "MSCU"        => "2031"
+  "2027-11-17T08:30:00Z", 3, "MSCU"        => "2027-11"
+  "2027-03-17T08:30:00Z", 1, "APZU"        => "2027-03-17"
+  "2027-03-01T08:30:00Z", 12, "APZU"       => "2027-03-01_0012"
+  "2027-03-01T08:30:00Z", 3, "TGHU7654321" => "2027-03-01_0003_T"
+  "2027-03-01T08:30:00Z", 3, "MSCU1234565" => "2027-03-01_0003_MSCU1"
+  "2027-03-01T14:10:00Z", 3, "MSCU"        => "2027-03-01_0003_MSCU-------_14"
+  "2027-03-01T08:30:00.2Z", 3, "MSCU"      => "2027-03-01_0003_MSCU-------_08:30:00.200"
+}
+
+test "keys sort as their fields do" (a: Sighting, b: Sighting) {
+  order = Order.preferring([:lane, :container])
+  id = "0".repeat(id_size)
+  expect (order.key(id, a) < order.key(id, b))
+    == ((a.lane, a.container, a.taken.ms()) < (b.lane, b.container, b.taken.ms()))
+}
