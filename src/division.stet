@@ -1,0 +1,55 @@
+// Where a crowded folder is divided.
+import ./order { Depth, Order }
+
+// The most entries that a folder may have. From 4 up, a crowded one can always give two entries to
+// each half.
+pub type Limit = Int where 4 <= it <= 10_000
+
+// A folder has a boundary between each entry and the next. These two judge a cut at the one with
+// the index `at`, which leaves `at + 1` entries before it.
+fn smaller_side(boundaries: Size, at: Int) -> Int { min(at + 1, boundaries - at) }
+
+fn is_balanced(boundaries: Size, at: Int) -> Bool {
+  4 * smaller_side(boundaries, at) >= boundaries + 1
+}
+
+// The preferred way comes first, even if it's lopsided. Otherwise no cut would ever fall between
+// two busy days, and every label would have to spell out a piece of each.
+fn is_better(depths: [Depth], at: Int, other: Int) -> Bool {
+  count = depths.size
+  if depths[at].field != depths[other].field { return depths[at].field < depths[other].field }
+  if is_balanced(count, at)
+      and is_balanced(count, other)
+      and depths[at].size != depths[other].size {
+    return depths[at].size < depths[other].size
+  }
+
+  smaller_side(count, at) > smaller_side(count, other)
+}
+
+// Returns the index of the boundary to cut at.
+fn best_cut(depths: [Depth]) -> Size {
+  require not depths.is_empty()
+
+  var best = 0
+  for at in 1..depths.size {
+    if is_better(depths, at, best) { best = at }
+  }
+
+  best
+}
+
+// Given the boundaries between a folder's entries, returns those to cut at, so that no part has
+// more than `limit` entries.
+pub fn cuts(order: Order, boundaries: [Text], limit: Limit) -> List<Text> {
+  depths = boundaries.map(boundary => order.depth_of(boundary.size))
+  var chosen = List<Text>(), parts: List<(Int, Int)> = [(0, depths.size)]
+  while parts.pop() is some((start, end)) {
+    if end - start < limit { continue }
+    at = start + best_cut(depths[start..end])
+    chosen.push(boundaries[at])
+    parts.extend([(start, at), (at + 1, end)])
+  }
+
+  chosen.sorted()
+}

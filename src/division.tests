@@ -1,0 +1,28 @@
+const by_date = Order.preferring([:date, :lane])
+const by_container = Order.preferring([:container])
+
+test "a folder that's just full isn't cut" {
+  expect cuts(by_container, ["B", "C", "D"], 4).is_empty()
+}
+
+test "among equally round boundaries, the most even one is cut" {
+  expect cuts(by_container, ["B", "C", "D", "E", "F", "G", "H"], 7) == ["E"]
+}
+
+test "a rounder boundary wins if it leaves a quarter on each side" {
+  days: List<Text> = [
+    "2027-02-28", "2027-03", "2027-03-02", "2027-03-03", "2027-03-04", "2027-03-05", "2027-03-06",
+  ]
+  expect cuts(by_date, days, 7) == ["2027-03"]
+  expect cuts(by_container, ["M", "MB", "MC", "MD", "ME", "MF", "MG"], 7) == ["MD"]
+}
+
+test "the preferred way wins however lopsided it is" {
+  boundaries: List<Text> = ["2027-03-02"] + [2, 3, 4, 5, 6, 7].map(lane => "2027-03-02_000{lane}")
+  expect cuts(by_date, boundaries, 7) == ["2027-03-02"]
+}
+
+test "a folder that's far too large is cut into parts that fit" {
+  letters = "BCDEFGHIJKLMNOP".char_list().map(letter => "{letter}")
+  expect cuts(by_container, letters, 4) == ["E", "I", "M"]
+}
