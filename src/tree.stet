@@ -1,0 +1,96 @@
+// The tree of folders, stored as the places where it's cut.
+//
+// Level 0 has the pictures' keys, and each level above it has cuts. A level's folders are the gaps
+// between its cuts, so they can't overlap or leave a key out. A folder's entries are what the level
+// below has in its range, and a cut is also on every level from 1 up to its own, so folders nest.
+//
+//     level 3   |                               |    the root, on the first level with no cuts
+//     level 2   |               |               |
+//     level 1   |       |       |     |    |    |
+//     level 0    . . . . . . .   . . . . .  . . .
+//
+// To divide a folder is to add a cut, and no picture ever moves. Each order has its own tree.
+import server/store
+import ./division { Limit }
+import ./order { Order }
+import ./range { Range, no_end }
+
+data Mark {}
+
+// The keys of `marks` are an order's code, a level, and a picture's key or a cut.
+pub type Tree { marks: store.Table<(Text, Int, Text), Mark> = store.Table() }
+
+pub Tree is store.Tables { may edit }
+
+pub const picture_level = 0
+
+// Returns the first `most` keys of the pictures in a range.
+pub fn Tree.keys(self, order: Order, range: Range, most: Int) -> List<Text> {
+  code = order.code()
+  walk =
+    @marks.all().from((code, picture_level, range.start)).before((code, picture_level, range.end))
+  walk.limit(most).keys().map(mark => copy mark.2)
+}
+
+// Returns the first `most` cuts of a level that are inside a range, and not at its ends.
+pub fn Tree.cuts(self, order: Order, level: Int, range: Range, most: Int) -> List<Text> {
+  code = order.code()
+  walk = @marks.all().after((code, level, range.start)).before((code, level, range.end))
+  walk.limit(most).keys().map(mark => copy mark.2)
+}
+
+// Counts the pictures in a range, or on a higher level the folders that reach into it.
+pub fn Tree.count(self, order: Order, level: Int, range: Range) -> Int {
+  code = order.code()
+  start = (code, level, range.start)
+  walk = @marks.all().before((code, level, range.end))
+  if level == picture_level { walk.from(start).count() } else { walk.after(start).count() + 1 }
+}
+
+// Returns the folder of a level that a key falls in.
+pub fn Tree.folder_at(self, order: Order, level: Int, key: Str) -> Range {
+  code = order.code()
+  earlier = @marks.all().under((code, level)).through((code, level, key)).reversed().limit(1).keys()
+  later = @marks.all().under((code, level)).after((code, level, key)).limit(1).keys()
+  Range { start: earlier.first()?.2 else "", end: later.first()?.2 else no_end }
+}
+
+fn Tree.root_level(self, order: Order) -> Int {
+  highest = @marks.all().under(order.code()).reversed().limit(1).keys()
+  (highest.first()?.1 else picture_level) + 1
+}
+
+// Adds a picture's key, unless it's there, and tidies the folders around it.
+pub fn Tree.file(edit self, order: Order, key: Str, limit: Limit) {
+  @marks.put((order.code(), picture_level, key), Mark {})
+  @divide_crowded(order, key, limit)
+}
+
+// Divides each crowded folder that has the key. That may crowd its parent, so this works upward.
+fn Tree.divide_crowded(edit self, order: Order, key: Str, limit: Limit) {
+  var level = 1
+  while level <= @root_level(order) {
+    folder = @folder_at(order, level, key)
+    entries = @count(order, level - 1, folder)
+    if entries > limit {
+      for cut in division.cuts(order, @boundaries(order, level - 1, folder, entries), limit) {
+        @marks.insert((order.code(), level, cut), Mark {})
+      }
+    }
+
+    level += 1
+  }
+}
+
+// Returns the boundary between each of a folder's entries and the next.
+fn Tree.boundaries(
+  self,
+  order: Order,
+  entry_level: Int,
+  folder: Range,
+  entries: Int,
+) -> List<Text> {
+  if entry_level != picture_level { return @cuts(order, entry_level, folder, entries) }
+  keys = @keys(order, folder, entries)
+  List.filled_by(keys.size - 1, at => order.boundary_between(keys[at], keys[at + 1]))
+}

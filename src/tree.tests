@@ -1,0 +1,68 @@
+import random
+import ./range { everything }
+import ./samples { any_key, some_orders, usual_order }
+
+// Reads the table itself, so that it shares no slip with the code's walks and counts.
+fn Tree.level(self, level: Int) -> List<Text> {
+  @marks.all().keys().filter(mark => mark.1 == level).map(mark => copy mark.2)
+}
+
+fn expect_sound(tree: Tree, keys: [Text], limit: Limit) {
+  expect tree.level(0) == keys.sorted()
+  var below = tree.level(0), level = 1
+  loop {
+    cuts = tree.level(level)
+    ends: List<Text> = [""] + cuts + [no_end]
+    for at in 1..ends.size {
+      expect below.count(entry => ends[at - 1] <= entry < ends[at]) <= limit
+      expect keys.is_empty() or keys.any(key => ends[at - 1] <= key < ends[at])
+    }
+
+    if level > 1 { expect cuts.all(cut => below.has(cut)) }
+    if cuts.is_empty() { break }
+    below = [""] + cuts
+    level += 1
+  }
+
+  expect tree.marks.all().keys().all(mark => mark.1 < level)
+}
+
+type SmallLimit = Int where 4 <= it <= 7
+
+test "as pictures arrive, folders nest, and none is crowded or empty" (
+  seed: u64,
+  limit: SmallLimit,
+) {
+  var rng = random.new(seed), tree = Tree {}, keys = List<Text>()
+  order = some_orders[rng.below(some_orders.size)]
+  for _ in 0..60 {
+    key = any_key(edit rng, order)
+    tree.file(order, key, limit)
+    keys.push(key)
+    expect_sound(tree, keys, limit)
+  }
+}
+
+test "busy days are divided from each other, and then by lane" {
+  var tree = Tree {}
+  for day in 1..=2 {
+    for container in ["A", "M"] {
+      for lane in 1..=4 {
+        tree.file(usual_order, samples.key("2027-03-0{day}T09:00:00Z", lane, container), 4)
+      }
+    }
+  }
+
+  expect tree.level(1).has("2027-03-02")
+  expect tree.level(1).all(cut => cut.size <= "2027-03-02_0001".size)
+}
+
+test "a stream in key order keeps the tree shallow" {
+  var tree = Tree {}
+  for lane in 0..1024 {
+    tree.file(usual_order, samples.key("2027-03-01T09:00:00Z", lane, ""), 4)
+  }
+
+  expect tree.count(usual_order, picture_level, everything) == 1024
+  expect tree.root_level(usual_order) <= 10
+}
