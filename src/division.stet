@@ -1,5 +1,6 @@
-// Where a crowded folder is divided.
+// Where a crowded folder is divided, and when two sparse ones rejoin.
 import ./order { Depth, Order }
+import ./range { Range }
 
 // The most entries that a folder may have. From 4 up, a crowded one can always give two entries to
 // each half.
@@ -52,4 +53,12 @@ pub fn cuts(order: Order, boundaries: [Text], limit: Limit) -> List<Text> {
   }
 
   chosen.sorted()
+}
+
+// Whether the folders on the two sides of `cut` should become one, with this range and that many
+// entries. It has to have room to spare, so that the next upload doesn't divide it again. And the
+// pieces of a day or a lane rejoin each other before they join a neighbor.
+pub fn should_rejoin(order: Order, cut: Str, joined: Range, entries: Int, limit: Limit) -> Bool {
+  finest_end = max(joined.start.size, joined.end.size)
+  entries <= limit * 3 / 4 and order.depth_of(cut.size).field >= order.depth_of(finest_end).field
 }

@@ -26,3 +26,16 @@ test "a folder that's far too large is cut into parts that fit" {
   letters = "BCDEFGHIJKLMNOP".char_list().map(letter => "{letter}")
   expect cuts(by_container, letters, 4) == ["E", "I", "M"]
 }
+
+fn rejoins(start: Str, cut: Str, end: Str, entries: Int) -> Bool {
+  should_rejoin(by_date, cut, Range { start, end }, entries, 100)
+}
+
+test rejoins {
+  "", "2027-03", "~", 75                                => true
+  "", "2027-03", "~", 76                                => false
+  "2027-03-01", "2027-03-01_0005", "2027-03-02", 2      => true
+  "2027-03-01_0005", "2027-03-02", "2027-03-03", 2      => false
+  "2027-03-01", "2027-03-02", "2027-03-02_0005", 2      => false
+  "2027-02-27", "2027-03", "2027-03-02", 2              => true
+}

@@ -9,7 +9,8 @@
 //     level 1   |       |       |     |    |    |
 //     level 0    . . . . . . .   . . . . .  . . .
 //
-// To divide a folder is to add a cut, and no picture ever moves. Each order has its own tree.
+// To divide a folder is to add a cut, and to rejoin two is to remove one. No picture ever moves.
+// Each order has its own tree.
 import server/store
 import ./division { Limit }
 import ./order { Order }
@@ -63,7 +64,25 @@ fn Tree.root_level(self, order: Order) -> Int {
 // Adds a picture's key, unless it's there, and tidies the folders around it.
 pub fn Tree.file(edit self, order: Order, key: Str, limit: Limit) {
   @marks.put((order.code(), picture_level, key), Mark {})
+  @tidy(order, key, limit)
+}
+
+// Removes a picture's key, if it's there, and tidies the folders around it.
+pub fn Tree.unfile(edit self, order: Order, key: Str, limit: Limit) {
+  @marks.remove((order.code(), picture_level, key))
+  @tidy(order, key, limit)
+}
+
+// After the limit is raised, thousands of folders could rejoin at once, while uploads wait. What's
+// left over is done when their other pictures are filed.
+const most_joins_at_once = 32
+
+fn Tree.tidy(edit self, order: Order, key: Str, limit: Limit) {
   @divide_crowded(order, key, limit)
+  for _ in 0..most_joins_at_once {
+    (level, cut) = @needless_cut_near(order, key, limit) else return
+    @rejoin(order, level, cut, limit)
+  }
 }
 
 // Divides each crowded folder that has the key. That may crowd its parent, so this works upward.
@@ -93,4 +112,41 @@ fn Tree.boundaries(
   if entry_level != picture_level { return @cuts(order, entry_level, folder, entries) }
   keys = @keys(order, folder, entries)
   List.filled_by(keys.size - 1, at => order.boundary_between(keys[at], keys[at + 1]))
+}
+
+// Looks at the ends of each folder that has the key, and returns a cut that should go, with its
+// level. It starts from the smallest folder, so an empty one is always the first to rejoin.
+fn Tree.needless_cut_near(self, order: Order, key: Str, limit: Limit) -> (Int, Text)? {
+  for level in 1..@root_level(order) {
+    Range { start, end } = @folder_at(order, level, key)
+    finer_first = if start.size > end.size { [start, end] } else { [end, start] }
+    for cut in finer_first {
+      if @is_needless(order, level, cut, limit) { return (level, copy cut) }
+    }
+  }
+
+  none
+}
+
+fn Tree.is_needless(self, order: Order, level: Int, cut: Str, limit: Limit) -> Bool {
+  code = order.code()
+  is_between_siblings = @marks.has((code, level, cut)) and not @marks.has((code, level + 1, cut))
+  if not is_between_siblings { return false }
+
+  earlier = @marks.all().under((code, level)).before((code, level, cut)).reversed().limit(1).keys()
+  left = Range { start: earlier.first()?.2 else "", end: cut }
+  right = @folder_at(order, level, cut)
+  joined = Range { start: left.start, end: right.end }
+  @count(order, picture_level, left) == 0
+    or @count(order, picture_level, right) == 0
+    or division.should_rejoin(order, cut, joined, @count(order, level - 1, joined), limit)
+}
+
+// Removes a cut. The subfolders that meet at it are then siblings, so they may rejoin too. That's
+// how a full folder takes in an empty one, whose only entry is empty as well.
+fn Tree.rejoin(edit self, order: Order, top_level: Int, cut: Str, limit: Limit) {
+  for level in reverse 1..=top_level {
+    if not @is_needless(order, level, cut, limit) { return }
+    @marks.remove((order.code(), level, cut))
+  }
 }

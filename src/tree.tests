@@ -29,18 +29,53 @@ fn expect_sound(tree: Tree, keys: [Text], limit: Limit) {
 
 type SmallLimit = Int where 4 <= it <= 7
 
-test "as pictures arrive, folders nest, and none is crowded or empty" (
+test "as pictures come and go, folders nest, and none is crowded or empty" (
   seed: u64,
   limit: SmallLimit,
 ) {
   var rng = random.new(seed), tree = Tree {}, keys = List<Text>()
   order = some_orders[rng.below(some_orders.size)]
-  for _ in 0..60 {
-    key = any_key(edit rng, order)
-    tree.file(order, key, limit)
-    keys.push(key)
+  for percent_added in [100, 50, 10] {
+    for _ in 0..60 {
+      if keys.is_empty() or rng.below(100) < percent_added {
+        key = any_key(edit rng, order)
+        tree.file(order, key, limit)
+        keys.push(key)
+      } else {
+        tree.unfile(order, keys.swap_remove(rng.below(keys.size)), limit)
+      }
+
+      expect_sound(tree, keys, limit)
+    }
+  }
+
+  for key in keys { tree.unfile(order, key, limit) }
+  expect tree.marks.size() == 0
+}
+
+test "filing every picture again fits the tree to a new limit" (
+  seed: u64,
+  limits: (SmallLimit, Limit),
+) {
+  var rng = random.new(seed), tree = Tree {}
+  order = some_orders[rng.below(some_orders.size)]
+  keys = List.filled_by(150, _ => any_key(edit rng, order))
+  for limit in [limits.1, limits.0, 200] {
+    for key in keys { tree.file(order, key, limit) }
     expect_sound(tree, keys, limit)
   }
+
+  expect tree.root_level(order) == 1
+}
+
+test "sparse folders rejoin, but not as soon as they would fit" {
+  var tree = Tree {}
+  keys = List.filled_by(9, lane => samples.key("2027-03-01T09:00:00Z", lane, ""))
+  for key in keys { tree.file(usual_order, key, 8) }
+  for key in keys[..2] { tree.unfile(usual_order, key, 8) }
+  expect tree.level(1) == ["2027-03-01_0004"]
+  tree.unfile(usual_order, keys[8], 8)
+  expect tree.level(1).is_empty()
 }
 
 test "busy days are divided from each other, and then by lane" {
