@@ -1,0 +1,49 @@
+import ./samples { usual_order }
+
+// A picture is written as its date, lane, container and time.
+fn key(picture: Str) -> Text {
+  [date, lane, container, time] = picture.split(' ').list() else panic("it has four parts")
+  samples.key("{date}T{time}:00Z", lane.to_int() else panic("that's a lane"), container)
+}
+
+fn spine(start: Str, end: Str, first: Str, last: Str) -> Spine {
+  Spine.of(usual_order, Range { start, end }, key(first), key(last))
+}
+
+fn label(start: Str, end: Str, first: Str, last: Str) -> Text {
+  spine(start, end, first, last).label(usual_order, Spine {})
+}
+
+test "a label of dates is as round as the folder's ends" {
+  (first, last) = ("2027-03-02 1 A 09:00", "2027-03-30 8 T 09:00")
+  expect label("2027", "~", first, last) == "2027"
+  expect label("2027-03", "2027-04", first, last) == "2027-03"
+  expect label("", "2027-03-31", first, last) == "2027-03-02 – 2027-03-30"
+  expect label("2027-03-01", "2027-03-03", first, "2027-03-02 8 T 09:00") == "2027-03-02"
+}
+
+test "a piece of a day says which lanes or containers it has" {
+  (first, last) = ("2027-03-02 5 MSCU1 09:00", "2027-03-02 5 TGHU7 09:00")
+  expect label("2027-03-02", "2027-03-02_0006", first, last) == "2027-03-02 lane 5"
+  expect label("2027-03-02_0005", "~", first, "2027-03-02 12 A 09:00") == "2027-03-02 lanes 5–12"
+  expect label("2027-03-02_0005_M", "2027-03-03", first, last) == "2027-03-02 lane 5 M–T"
+  expect label("", "2027-03-02_0005_N", "2027-03-02 5  09:00", first)
+    == "2027-03-02 lane 5 unread–M"
+}
+
+test "a folder that runs over midnight gives both dates" {
+  (first, last) = ("2027-03-02 5 MSCU1 09:00", "2027-03-03 2 TGHU7 09:00")
+  expect label("2027-03-02_0005", "~", first, last) == "2027-03-02 lane 5 – 2027-03-03"
+}
+
+test "a label leaves out what its parent's has said" {
+  (first, last) = ("2027-03-02 5 MSCU1 09:10", "2027-03-02 5 MSCU1 14:50")
+  hours = spine("2027-03-02_0005_MSCU1------_09", "2027-03-03", first, last)
+  day = Spine { first: "2027-03-02", last: "2027-03-02" }
+  lanes = Spine { first: "2027-03-02_0001", last: "2027-03-02_0007" }
+  lane = Spine { first: "2027-03-02_0005_A", last: "2027-03-02_0005_T" }
+  expect hours.label(usual_order, day) == "lane 5 MSCU1 09h–14h"
+  expect hours.label(usual_order, lanes) == "lane 5 MSCU1 09h–14h"
+  expect hours.label(usual_order, lane) == "MSCU1 09h–14h"
+  expect day.label(usual_order, day) == "2027-03-02"
+}
