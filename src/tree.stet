@@ -23,6 +23,8 @@ pub type Tree { marks: store.Table<(Text, Int, Text), Mark> = store.Table() }
 
 pub Tree is store.Tables { may edit }
 
+pub fn Tree.new() -> Tree { Tree {} }
+
 pub const picture_level = 0
 
 // Returns the first `most` keys of the pictures in a range.
