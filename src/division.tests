@@ -32,10 +32,10 @@ fn rejoins(start: Str, cut: Str, end: Str, entries: Int) -> Bool {
 }
 
 test rejoins {
-  "", "2027-03", "~", 75                                => true
-  "", "2027-03", "~", 76                                => false
-  "2027-03-01", "2027-03-01_0005", "2027-03-02", 2      => true
-  "2027-03-01_0005", "2027-03-02", "2027-03-03", 2      => false
-  "2027-03-01", "2027-03-02", "2027-03-02_0005", 2      => false
-  "2027-02-27", "2027-03", "2027-03-02", 2              => true
+  "", "2027-03", "~", 75                           => true
+  "", "2027-03", "~", 76                           => false
+  "2027-03-01", "2027-03-01_0005", "2027-03-02", 2 => true
+  "2027-03-01_0005", "2027-03-02", "2027-03-03", 2 => false
+  "2027-03-01", "2027-03-02", "2027-03-02_0005", 2 => false
+  "2027-02-27", "2027-03", "2027-03-02", 2         => true
 }

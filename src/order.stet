@@ -52,6 +52,15 @@ pub fn Order.preferring(ways: Ways) -> Order {
 // The order's name in the store and in bookmarks, such as "dlc".
 pub fn Order.code(self) -> Text { @ways.map(way => way.letter).join("") }
 
+pub fn Order.from_code(code: Str) -> Order? {
+  var ways = List<Way>()
+  for letter in code.chars {
+    ways.push(try Way.all.first_where(way => way.letter == "{letter}"))
+  }
+
+  if has_no_repeats(ways) and ways.has(:date) { Order { ways } } else { none }
+}
+
 pub fn Order.fields(self) -> List<Field> { @ways.map(way => way.field) + [:time, :id] }
 
 pub fn Order.key(self, id: Str, sighting: Sighting) -> Text {

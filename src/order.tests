@@ -43,3 +43,11 @@ test "keys sort as their fields do" (a: Sighting, b: Sighting) {
   expect (order.key(id, a) < order.key(id, b))
     == ((a.lane, a.container, a.taken.ms()) < (b.lane, b.container, b.taken.ms()))
 }
+
+test "an order's code reads back, and nothing else does" {
+  for order in [usual, Order.preferring([:container])] {
+    expect Order.from_code(order.code()) == order
+  }
+
+  for code in ["", "l", "dd", "dx", "dé"] { expect Order.from_code(code) is none }
+}

@@ -63,6 +63,21 @@ fn Tree.root_level(self, order: Order) -> Int {
   (highest.first()?.1 else picture_level) + 1
 }
 
+pub fn Tree.has(self, order: Order, key: Str) -> Bool {
+  @marks.has((order.code(), picture_level, key))
+}
+
+// Whether each folder that was given an entry, or a wider range, since `before` is within the
+// limit.
+pub fn Tree.is_still_within(self, before: Tree, limit: Limit) -> Bool {
+  @marks.all_changes(before.marks, (mark, _, added) => {
+    (code, level, key) = mark
+    order = Order.from_code(code) else panic("a mark begins with an order's code")
+    grown = if added is not none { level + 1 } else { level }
+    grown == picture_level or @count(order, grown - 1, @folder_at(order, grown, key)) <= limit
+  })
+}
+
 // Adds a picture's key, unless it's there, and tidies the folders around it.
 pub fn Tree.file(edit self, order: Order, key: Str, limit: Limit) {
   @marks.put((order.code(), picture_level, key), Mark {})
