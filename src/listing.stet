@@ -2,7 +2,7 @@
 // a bookmark doesn't depend on its folder still being there.
 import ./division { Limit }
 import ./order { Order }
-import ./range { Range }
+import ./range { Range, everything }
 import ./tree { Tree, picture_level }
 
 // A place in a listing. It's a place among the keys, which no division or rejoining moves. A
@@ -62,4 +62,19 @@ fn folder_page(rest: Range, cuts: [Text], size: Int) -> Page {
   var folders = rest.pieces(cuts)
   later = if folders.size > size { folders.pop() } else { none }
   Page { folders, next: later.map(range => Cursor { kind: :folders, start: range.start }) }
+}
+
+// Returns the folders that one opens, from the root down, for as long as one has all of `target`.
+pub fn trail(tree: Tree, order: Order, target: Range, limit: Limit) -> List<Range> {
+  var folders = List<Range>(), folder = copy everything
+  while folder.covers(target) {
+    level = level_shown(tree, order, folder, limit)
+    folders.push(folder)
+    if level == picture_level { break }
+    subfolder = tree.folder_at(order, level, target.start)
+    if subfolder == folder { panic("a crowded folder has been divided") }
+    folder = subfolder
+  }
+
+  folders
 }

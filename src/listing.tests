@@ -89,3 +89,12 @@ test "a folder that has vanished still has the pictures in its range" (seed: u64
     expect shelf.browse(bookmark, churns: false).0 == inside.sorted()
   }
 }
+
+test "the trail to a folder is every folder that has it" (seed: u64) {
+  var shelf = Shelf(seed)
+  folders = [everything] + shelf.browse(everything, churns: false).1
+  for folder in folders {
+    around = folders.filter(other => other.start <= folder.start and folder.end <= other.end)
+    expect trail(shelf.tree, shelf.order, folder, shelf.limit) == around
+  }
+}

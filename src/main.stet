@@ -9,11 +9,13 @@ import server/config
 import server/http
 import server/saved_state
 import ./callers
+import ./folder_routes
 import ./picture_routes
 import ./state { database }
 
 fn add_routes(edit router: http.Router<Text>) {
   picture_routes.add_routes(edit router)
+  folder_routes.add_routes(edit router)
   router.health("/healthz", () => true)
 }
 

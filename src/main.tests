@@ -102,11 +102,86 @@ test "staff get back the picture that was sent, even after a power failure" {
 test "only staff and administrators may look" {
   with_server(() => {
     id = upload(at_the_gate).text_at("id")
-    for path in ["/pictures/{id}", "/pictures/{id}/image"] {
+    for path in [
+      "/pictures/{id}",
+      "/pictures/{id}/image",
+      "/folders",
+      "/folders/dlc~~",
+      "/folders/dlc~~/pictures",
+    ] {
       expect anonymous().get(path).status() == 401
       expect client("gate").get(path).status() == 403
       expect client("clerk").get(path).status() == 200
       expect client("admin").get(path).status() == 200
     }
+  })
+}
+
+// Uploads a picture for each of these lanes, and returns their ids.
+fn upload_lanes(first: Int, last: Int, date: Str = "2027-03-01") -> List<Text> {
+  List.filled_by(last - first + 1, at => {
+    upload("taken={date}T08:30:00Z&lane={first + at}&container=MSCU1234565").text_at("id")
+  })
+}
+
+fn open(url: Str) -> Reply { client("clerk").get(url) }
+
+// Returns a field of each item in one of a reply's lists.
+fn column(reply: Reply, list: Str, field: Str) -> List<Text> {
+  List.filled_by(reply.int_at("{list}.size"), at => reply.text_at("{list}.{at}.{field}"))
+}
+
+// Returns the id of each picture that a client finds from a URL, through its pages and subfolders.
+fn ids_from(url: Str) -> List<Text> {
+  page = open(url)
+  var ids = column(page, "pictures", "id")
+  for subfolder in column(page, "folders", "url") { ids.append(ids_from(subfolder)) }
+  if page.json_at("next") != "null" { ids.append(ids_from(page.text_at("next"))) }
+  ids
+}
+
+test "the 101st picture divides the root, and a listing that had begun goes on" {
+  with_server(() => {
+    expect open("/folders").text_at("label") == "All pictures"
+    ids = upload_lanes(1, 100)
+    expect column(open("/folders"), "pictures", "id") == ids
+    first_page = open("/folders?size=30")
+
+    last = upload_lanes(101, 101)
+    root = open("/folders")
+    expect root.int_at("pictures.size") == 0 and root.int_at("picture_count") == 101
+    expect column(root, "folders", "label") == ["2027-03-01 lanes 1–50", "2027-03-01 lanes 51–101"]
+    expect column(first_page, "pictures", "id") + ids_from(first_page.text_at("next")) == ids + last
+    expect ids_from("/folders?size=1") == ids + last
+
+    second = open(root.text_at("folders.1.url"))
+    expect column(second, "pictures", "id") == ids[50..] + last
+    expect column(second, "parents", "url") == ["/folders/dlc~~"]
+    expect second.json_at("is_current") == "true"
+
+    // However large a page is asked for, it keeps to the limit.
+    flat = open("/folders/dlc~~/pictures?size=5000")
+    expect column(flat, "pictures", "id") == ids and ids_from(flat.text_at("next")) == last
+  })
+}
+
+test "a range that never was a folder can be opened too" {
+  with_server(() => {
+    _ = upload_lanes(1, 2, "2027-02-28")
+    ids = upload_lanes(1, 2)
+    march = open("/folders/dlc~2027-03~2027-04")
+    expect march.text_at("label") == "2027-03" and march.json_at("is_current") == "false"
+    expect column(march, "pictures", "id") == ids
+    expect open("/folders/dlc~2027-04~").text_at("label") == "No pictures"
+    expect ids_from("/folders/dlc~2027-03-01_000~2027-03-01_1{"0".repeat(200)}") == ids
+  })
+}
+
+test "a bad request for a folder is refused" {
+  with_server(() => {
+    expect open("/folders/nonsense").status() == 404
+    expect open("/folders/ld~~").status() == 404
+    expect open("/folders?size=0").status() == 400
+    expect open("/folders/dlc~2027~2028?cursor=pictures~2026").status() == 400
   })
 }

@@ -35,6 +35,13 @@ pub fn Tree.keys(self, order: Order, range: Range, most: Int) -> List<Text> {
   walk.limit(most).keys().map(mark => copy mark.2)
 }
 
+pub fn Tree.first_and_last(self, order: Order, range: Range) -> (Text, Text)? {
+  code = order.code()
+  firsts = @keys(order, range, 1)
+  lasts = @marks.all().before((code, picture_level, range.end)).reversed().limit(1).keys()
+  (try firsts.first(), (try lasts.first()).2)
+}
+
 // Returns the first `most` cuts of a level that are inside a range, and not at its ends.
 pub fn Tree.cuts(self, order: Order, level: Int, range: Range, most: Int) -> List<Text> {
   code = order.code()
