@@ -64,7 +64,7 @@ fn open_flat(_: Reader, request: Request, name: Str, wanted: FirstPage) -> Folde
 
 fn view(state: State, folder: Bookmark, cursor: Cursor?, size: PageSize?) -> FolderView {
   Bookmark { order, range } = folder
-  if order != state.layout.order { fail error.not_found() }
+  if not state.orders.has(order) { fail error.not_found() }
 
   tree = state.tree
   limit = state.layout.limit
@@ -79,7 +79,7 @@ fn view(state: State, folder: Bookmark, cursor: Cursor?, size: PageSize?) -> Fol
     label,
     url,
     picture_count,
-    is_current: trail.has(range),
+    is_current: order == state.layout.order and trail.has(range),
     parents: trail
       .filter(parent => parent != range)
       .map(parent => link(tree, order, parent, Spine {})),

@@ -7,16 +7,22 @@ import system
 import server/attachments
 import server/config
 import server/http
+import server/jobs
 import server/saved_state
 import ./callers
 import ./folder_routes
 import ./picture_routes
-import ./state { database }
+import ./settings_routes
+import ./state { database, do_chore }
 
 fn add_routes(edit router: http.Router<Text>) {
   picture_routes.add_routes(edit router)
   folder_routes.add_routes(edit router)
+  settings_routes.add_routes(edit router)
   router.health("/healthz", () => true)
+  router.background(
+    () => jobs.when_due(database, state => state.chores.times(it => it.due), do_chore)
+  )
 }
 
 // Only the terminal's own cameras upload, so the disk is their only quota.

@@ -1,6 +1,7 @@
 // These tests run the real server on a simulated network, disk and clock.
+import json
 import tasks
-import server/scenarios { Reply, TestClient, anonymous, as_user, power_loss, start }
+import server/scenarios { Reply, TestClient, anonymous, as_user, becomes_true, power_loss, start }
 
 with scenarios
 
@@ -183,5 +184,61 @@ test "a bad request for a folder is refused" {
     expect open("/folders/ld~~").status() == 404
     expect open("/folders?size=0").status() == 400
     expect open("/folders/dlc~2027~2028?cursor=pictures~2026").status() == 400
+  })
+}
+
+fn set_layout(limit: Int, ways: [Str] = ["date", "lane", "container"]) -> Reply {
+  client("admin").put("/settings", json.object().put("limit", limit).put("ways", ways).finish())
+}
+
+test "only an administrator may see or change the settings" {
+  with_server(() => {
+    for (caller, status) in [(anonymous(), 401), (client("gate"), 403), (client("clerk"), 403)] {
+      expect caller.get("/settings").status() == status
+      expect caller.put("/settings", "\{}").status() == status
+    }
+
+    settings = client("admin").get("/settings")
+    expect settings.int_at("limit") == 100
+    expect settings.json_at("ways") == `["date","lane","container"]`
+  })
+}
+
+test "bad settings are refused" {
+  with_server(() => {
+    expect set_layout(3).status() == 400 and set_layout(10_001).status() == 400
+    expect set_layout(4, ["lane", "lane"]).status() == 400
+    expect set_layout(4, ["color"]).status() == 400
+  })
+}
+
+test "a bookmark keeps its range, and takes new pictures, after the ways change" {
+  with_server(() => {
+    monday = upload_lanes(1, 3)
+    _ = upload_lanes(1, 3, "2027-03-02")
+    expect set_layout(4).status() == 200
+    expect column(open("/folders"), "folders", "label") == ["2027-03-01", "2027-03-02"]
+    bookmark = open("/folders").text_at("folders.0.url")
+
+    expect set_layout(4, ["lane"]).json_at("ways") == `["lane","date"]`
+    expect column(open("/folders"), "folders", "label") == ["lanes 1–2", "lane 3"]
+    later = upload_lanes(4, 9)
+    expect open(bookmark).json_at("is_current") == "false"
+      and open(bookmark).int_at("folders.size") > 1
+    expect ids_from(bookmark) == monday + later
+  })
+}
+
+test "a refiling that's cut off by a power failure is finished afterward" {
+  with_server(() => {
+    ids = upload_lanes(1, 150)
+    reply = set_layout(4, ["lane"])
+    expect reply.status() == 202
+    expect reply.int_at("limit") == 100 and reply.int_at("pending.limit") == 4
+    power_loss()
+    start([])
+    expect becomes_true(10s, () => client("admin").get("/settings").json_at("pending") == "null")
+    expect open("/folders").text_at("url") == "/folders/ld~~"
+    expect open("/folders").int_at("folders.size") <= 4 and ids_from("/folders") == ids
   })
 }

@@ -1,4 +1,7 @@
 import server/attachments
+import ./listing
+import ./order { id_in }
+import ./range { Range }
 import ./samples
 
 fn picture(number: Int) -> Picture {
@@ -52,4 +55,60 @@ test "a folder can't go over the limit, by an upload or by rejoining" {
       state.layout.limit = 4
     }) == "no folder is over the limit"
   }
+}
+
+test "an order that has had bookmarks can't be dropped" {
+  expect broken_by(State {}, state => state.orders.clear()) == "no bookmark stops working"
+}
+
+// Makes a change that has to pass the rules.
+fn change(edit state: State, f: fn(edit State), now: Moment = Moment.epoch()) {
+  before = copy state
+  var tx = saved_state.fake_tx("", now)
+  f(edit state)
+  saved_state.run_rules(before, state, edit tx)
+  expect tx.broken_rule is none
+}
+
+// Returns the ids under a folder, which has to show all its entries within the limit.
+fn ids_under(state: State, order: Order, folder: Range) -> List<Text> {
+  limit = state.layout.limit
+  cursor = listing.first_cursor(state.tree, order, folder, limit)
+  page = listing.page(state.tree, order, folder, limit, cursor, limit)
+  expect page.next is none and not page.folders.has(folder)
+  page.keys.map(key => copy id_in(key))
+    + page.folders.flat_map(inner => ids_under(state, order, inner))
+}
+
+fn expect_all_shown(state: State) {
+  expect state.orders.has(state.layout.order)
+  for order in state.orders {
+    expect ids_under(state, order, everything).sorted() == state.pictures.all().keys()
+  }
+}
+
+type OrderIndex = Int where 0 <= it < 4
+type Step = upload | batch | set(Limit, OrderIndex)
+type Steps = List<Step> where it.size <= 8
+
+test "every picture is shown within the limit all through changes of layout" (steps: Steps) {
+  var state = state_with(300, limit: 100), wanted = copy state.layout
+  for at, step in steps {
+    match step {
+      :upload => change(edit state, it => { _ = it.add(picture(300 + at)) })
+      :batch => if state.refiling is not none {
+        change(edit state, it => it.refile_batch(Moment.epoch()))
+      }
+      :set(limit, order) => {
+        wanted = Layout { limit, order: samples.some_orders[order] }
+        change(edit state, it => it.set_layout(wanted, Moment.epoch()))
+      }
+    }
+
+    expect_all_shown(state)
+  }
+
+  while state.refiling is not none { change(edit state, it => it.refile_batch(Moment.epoch())) }
+  expect state.layout == wanted and state.chores.size() == 0
+  expect_all_shown(state)
 }

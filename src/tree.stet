@@ -25,6 +25,9 @@ pub Tree is store.Tables { may edit }
 
 pub fn Tree.new() -> Tree { Tree {} }
 
+// Counts the keys and cuts of all the orders.
+pub fn Tree.size(self) -> Size { @marks.size() }
+
 pub const picture_level = 0
 
 // Returns the first `most` keys of the pictures in a range.

@@ -1,0 +1,41 @@
+// The administrator's routes.
+import json { Json }
+import server/http { Request, Response, Staff }
+import server/verbs { Verbs }
+import ./division { Limit }
+import ./order { Order, Ways }
+import ./state { Layout, State, database }
+
+pub fn add_routes(edit router: http.Router<Text>) {
+  router.read("GET /settings", show)
+  router.write("PUT /settings", replace_all)
+}
+
+data NewSettings is Json { limit: Limit, ways: Ways }
+
+// These are the settings in force. `pending` has those that wait for a refiling to end.
+data SettingsView { limit: Limit, ways: Ways, pending: Pending? }
+data Pending { limit: Limit, ways: Ways }
+SettingsView is Json { writes_null = true }
+
+fn SettingsView.of(state: State) -> SettingsView {
+  SettingsView {
+    limit: state.layout.limit,
+    ways: state.layout.order.ways,
+    pending: state.refiling.map(it => Pending {
+      limit: it.wanted.limit,
+      ways: it.wanted.order.ways,
+    }),
+  }
+}
+
+fn show(_: Staff<Text>, request: Request) -> SettingsView {
+  database.read(request, SettingsView.of)
+}
+
+fn replace_all(admin: Staff<Text>, request: Request, new: NewSettings) -> Response {
+  database.write(request, admin, (state, tx) => {
+    state.set_layout(Layout { limit: new.limit, order: Order.preferring(new.ways) }, tx.now)
+    http.json_of(if state.refiling is none { 200 } else { 202 }, SettingsView.of(state))
+  })
+}
