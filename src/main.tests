@@ -1,7 +1,10 @@
 // These tests run the real server on a simulated network, disk and clock.
 import json
 import tasks
-import server/scenarios { Reply, TestClient, anonymous, as_user, becomes_true, power_loss, start }
+import server/scenarios {
+  Reply, TestClient, anonymous, as_user, becomes_true, count_files_containing, day, move_clock,
+  power_loss, start, wait,
+}
 
 with scenarios
 
@@ -187,8 +190,13 @@ test "a bad request for a folder is refused" {
   })
 }
 
-fn set_layout(limit: Int, ways: [Str] = ["date", "lane", "container"]) -> Reply {
-  client("admin").put("/settings", json.object().put("limit", limit).put("ways", ways).finish())
+fn configure(
+  limit: Int,
+  ways: [Str] = ["date", "lane", "container"],
+  keep_days: Int = 90,
+) -> Reply {
+  body = json.object().put("limit", limit).put("ways", ways).put("keep_days", keep_days).finish()
+  client("admin").put("/settings", body)
 }
 
 test "only an administrator may see or change the settings" {
@@ -206,9 +214,10 @@ test "only an administrator may see or change the settings" {
 
 test "bad settings are refused" {
   with_server(() => {
-    expect set_layout(3).status() == 400 and set_layout(10_001).status() == 400
-    expect set_layout(4, ["lane", "lane"]).status() == 400
-    expect set_layout(4, ["color"]).status() == 400
+    expect configure(3).status() == 400 and configure(10_001).status() == 400
+    expect configure(4, ["lane", "lane"]).status() == 400
+    expect configure(4, ["color"]).status() == 400
+    expect configure(4, keep_days: 0).status() == 400
   })
 }
 
@@ -216,11 +225,11 @@ test "a bookmark keeps its range, and takes new pictures, after the ways change"
   with_server(() => {
     monday = upload_lanes(1, 3)
     _ = upload_lanes(1, 3, "2027-03-02")
-    expect set_layout(4).status() == 200
+    expect configure(4).status() == 200
     expect column(open("/folders"), "folders", "label") == ["2027-03-01", "2027-03-02"]
     bookmark = open("/folders").text_at("folders.0.url")
 
-    expect set_layout(4, ["lane"]).json_at("ways") == `["lane","date"]`
+    expect configure(4, ["lane"]).json_at("ways") == `["lane","date"]`
     expect column(open("/folders"), "folders", "label") == ["lanes 1–2", "lane 3"]
     later = upload_lanes(4, 9)
     expect open(bookmark).json_at("is_current") == "false"
@@ -232,7 +241,7 @@ test "a bookmark keeps its range, and takes new pictures, after the ways change"
 test "a refiling that's cut off by a power failure is finished afterward" {
   with_server(() => {
     ids = upload_lanes(1, 150)
-    reply = set_layout(4, ["lane"])
+    reply = configure(4, ["lane"])
     expect reply.status() == 202
     expect reply.int_at("limit") == 100 and reply.int_at("pending.limit") == 4
     power_loss()
@@ -240,5 +249,46 @@ test "a refiling that's cut off by a power failure is finished afterward" {
     expect becomes_true(10s, () => client("admin").get("/settings").json_at("pending") == "null")
     expect open("/folders").text_at("url") == "/folders/ld~~"
     expect open("/folders").int_at("folders.size") <= 4 and ids_from("/folders") == ids
+  })
+}
+
+// Moves the date on, and gives the server time to notice.
+fn pass(time: Duration) {
+  move_clock(time)
+  wait(5s)
+}
+
+test "folders rejoin as pictures expire, and their bookmarks keep their ranges" {
+  with_server(() => {
+    _ = configure(4, keep_days: 10)
+    early = upload_lanes(2, 9)
+    pass(day * 5)
+    late = upload_lanes(1, 1) + upload_lanes(10, 11)
+    bookmarks = column(open("/folders"), "folders", "url")
+    first_page = open("/folders?size=1")
+    expect ids_from(first_page.text_at("folders.0.url")).has(late[0])
+
+    pass(day * 5 - 1m)
+    expect ids_from("/folders").size == 11
+    pass(1m)
+    expect column(open("/folders"), "pictures", "id") == late
+    expect ids_from(first_page.text_at("next")) == late[1..]
+    expect bookmarks.size > 1 and bookmarks.flat_map(url => ids_from(url)) == late
+    expect bookmarks.all(url => open(url).json_at("is_current") == "false")
+    expect open("/pictures/{early[0]}/image").status() == 404
+  })
+}
+
+test "a picture's time runs from its upload, under the latest setting, and then its file goes" {
+  with_server(() => {
+    _ = upload("taken=1970-01-01T00:00:00Z&lane=1", "a dent")
+    _ = upload("taken=9999-01-01T00:00:00Z&lane=1", "a dent")
+    _ = configure(100, keep_days: 200)
+    pass(day * 150)
+    expect ids_from("/folders").size == 2 and count_files_containing("a dent") > 0
+
+    _ = configure(100, keep_days: 149)
+    expect becomes_true(1m, () => count_files_containing("a dent") == 0)
+    expect ids_from("/folders").is_empty()
   })
 }

@@ -29,3 +29,8 @@ pub fn Picture.id(self) -> Text {
   sent = "{time.format_ms(taken)} {lane} {container} {@file.sha256}"
   codec.hex(sha256.sha256(sent))[..id_size]
 }
+
+pub type KeepDays = Int where 1 <= it <= 36_500
+
+// This goes by the server's clock, since a camera's may be wrong by years.
+pub fn Picture.expiry(self, keep_days: KeepDays) -> Moment { @received + 24h * keep_days }

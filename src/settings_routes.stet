@@ -4,6 +4,7 @@ import server/http { Request, Response, Staff }
 import server/verbs { Verbs }
 import ./division { Limit }
 import ./order { Order, Ways }
+import ./picture { KeepDays }
 import ./state { Layout, State, database }
 
 pub fn add_routes(edit router: http.Router<Text>) {
@@ -11,10 +12,10 @@ pub fn add_routes(edit router: http.Router<Text>) {
   router.write("PUT /settings", replace_all)
 }
 
-data NewSettings is Json { limit: Limit, ways: Ways }
+data NewSettings is Json { limit: Limit, ways: Ways, keep_days: KeepDays }
 
 // These are the settings in force. `pending` has those that wait for a refiling to end.
-data SettingsView { limit: Limit, ways: Ways, pending: Pending? }
+data SettingsView { limit: Limit, ways: Ways, keep_days: KeepDays, pending: Pending? }
 data Pending { limit: Limit, ways: Ways }
 SettingsView is Json { writes_null = true }
 
@@ -22,6 +23,7 @@ fn SettingsView.of(state: State) -> SettingsView {
   SettingsView {
     limit: state.layout.limit,
     ways: state.layout.order.ways,
+    keep_days: state.keep_days,
     pending: state.refiling.map(it => Pending {
       limit: it.wanted.limit,
       ways: it.wanted.order.ways,
@@ -35,6 +37,7 @@ fn show(_: Staff<Text>, request: Request) -> SettingsView {
 
 fn replace_all(admin: Staff<Text>, request: Request, new: NewSettings) -> Response {
   database.write(request, admin, (state, tx) => {
+    state.set_keep_days(new.keep_days)
     state.set_layout(Layout { limit: new.limit, order: Order.preferring(new.ways) }, tx.now)
     http.json_of(if state.refiling is none { 200 } else { 202 }, SettingsView.of(state))
   })

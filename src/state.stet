@@ -3,7 +3,7 @@ import server/saved_state { Tx }
 import server/store
 import ./division { Limit }
 import ./order { Order }
-import ./picture { Picture }
+import ./picture { KeepDays, Picture }
 import ./range { everything }
 import ./tree { Tree, picture_level }
 
@@ -17,7 +17,7 @@ const first_layout = Layout { limit: 100, order: Order.preferring([:date, :lane,
 pub data Refiling { wanted: Layout, new_orders: List<Order>, last_id: Text? = none }
 
 // Work that goes on in the background.
-type Chore = refile
+type Chore = refile | expire
 
 pub data ChoreIndexes { due: store.Due }
 
@@ -25,8 +25,17 @@ ChoreIndexes is store.Indexes<Text, Moment> {
   fn add_keys(edit self, _name: Text, due: Moment) { @due.add(due) }
 }
 
+pub data PictureIndexes { received: store.Index<Moment> }
+
+PictureIndexes is store.Indexes<Text, Picture> {
+  fn add_keys(edit self, _id: Text, picture: Picture) { @received.add(picture.received) }
+}
+
 pub type State {
-  pub readonly pictures: store.Table<Text, Picture> = store.Table(),  // by id
+  // The pictures, by id.
+  pub readonly pictures: store.Table<Text, Picture, store.InMemory, PictureIndexes> = store.Table(),
+  pub readonly keep_days: KeepDays = 90,
+
   pub readonly tree: Tree = Tree(),
   pub readonly layout: Layout = first_layout,
   pub readonly refiling: Refiling? = none,
@@ -42,7 +51,8 @@ pub State is store.Tables
 
 pub const database = saved_state.Database<State>.new()
 
-// Uploads wait for a batch of a chore, so it ends once it has filed or cut about this many times.
+// Uploads wait for a batch of a chore, so it ends after about this much work. Each visit to a tree
+// counts as 1, and so does each key or cut that the tree gains or loses.
 const batch_work = 500
 
 // Returns false if the picture is already here.
@@ -50,7 +60,8 @@ pub fn State.add(edit self, picture: Picture) -> Bool {
   id = picture.id()
   if @pictures.has(id) { return false }
   @pictures.insert(id, picture)
-  _ = @file(id, picture)
+  _ = @update_trees(id, picture, :file)
+  @plan_expiry()
   true
 }
 
@@ -58,13 +69,20 @@ fn State.wanted_layout(self) -> Layout { @refiling?.wanted else @layout }
 
 fn State.orders_kept_up(self) -> List<Order> { @orders + (@refiling?.new_orders else []) }
 
-// Puts a picture in each tree, and returns how much work that was.
-fn State.file(edit self, id: Str, picture: Picture) -> Int {
+type Update = file | unfile
+
+// Puts a picture in each tree or takes it out, and returns how much work that was.
+fn State.update_trees(edit self, id: Str, picture: Picture, update: Update) -> Int {
   limit = @wanted_layout().limit
   var work = 0
   for order in @orders_kept_up() {
     size_before = @tree.size()
-    @tree.file(order, order.key(id, picture.sighting), limit)
+    key = order.key(id, picture.sighting)
+    match update {
+      :file => @tree.file(order, key, limit)
+      :unfile => @tree.unfile(order, key, limit)
+    }
+
     work += 1 + (@tree.size() - size_before).abs()
   }
 
@@ -95,7 +113,7 @@ fn State.refile_batch(edit self, now: Moment) {
       return
     }
 
-    work += @file(id, picture)
+    work += @update_trees(id, picture, :file)
     refiling.last_id = id
   }
 
@@ -103,9 +121,39 @@ fn State.refile_batch(edit self, now: Moment) {
   @chores.put(Chore.refile.name, now + 1ms)
 }
 
+pub fn State.set_keep_days(edit self, keep_days: KeepDays) {
+  @keep_days = keep_days
+  @plan_expiry()
+}
+
+fn State.oldest(self) -> (Text, Picture)? {
+  @pictures.all_by(it => it.received).limit(1).to_list().pop()
+}
+
+fn State.plan_expiry(edit self) {
+  (_, oldest) = @oldest() else return @chores.remove(Chore.expire.name)
+  due = oldest.expiry(@keep_days)
+  if @chores.get(Chore.expire.name) != due { @chores.put(Chore.expire.name, due) }
+}
+
+fn State.expire_batch(edit self, now: Moment) {
+  var work = 0
+  while @oldest() is some((id, picture)) and picture.expiry(@keep_days) <= now {
+    if work >= batch_work { return @chores.put(Chore.expire.name, now + 1ms) }
+    @pictures.remove(id)
+    work += @update_trees(id, picture, :unfile)
+  }
+
+  @plan_expiry()
+}
+
 pub fn do_chore(edit state: State, edit tx: Tx, name: Str) {
   match Chore.from_name(name) else panic("a chore is saved under its name") {
     :refile => state.refile_batch(tx.now)
+    :expire => {
+      tx.allow_when_full()  // This is what makes room.
+      state.expire_batch(tx.now)
+    }
   }
 }
 
@@ -113,10 +161,14 @@ pub State is saved_state.Stored {
   keeps_files = true
 
   fn rules(before: State, after: State, edit tx: Tx) {
-    State { pictures, tree, layout, orders, refiling: _, chores: _ } = after
+    State { pictures, keep_days, tree, layout, orders, refiling: _, chores: _ } = after
 
-    unchanged = pictures.all_old_rows(before.pictures, _ => false)
-    tx.guard_rule("a picture stays as it was sent", unchanged)
+    stays = pictures.all_changes(before.pictures, (_, old_picture, new_picture) => {
+      picture = old_picture else return true
+      new_picture is none and tx.now - picture.received >= 24h * keep_days
+    })
+
+    tx.guard_rule("a picture stays as it was sent until it expires", stays)
 
     all_filed = orders.all(order => {
       tree.count(order, picture_level, everything) == pictures.size()

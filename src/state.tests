@@ -34,7 +34,15 @@ test "an upload that divides a folder breaks no rule" {
 test "a picture can't be edited" {
   expect broken_by(state_with(1, limit: 4), state => {
     _ = state.pictures.update(picture(0).id(), stored => { stored.media_type = "image/png" })
-  }) == "a picture stays as it was sent"
+  }) == "a picture stays as it was sent until it expires"
+}
+
+test "a picture can't be removed before it expires" {
+  before = state_with(1, limit: 4)
+  expiry = Moment.epoch() + 24h * 90
+  expect broken_by(before, state => state.expire_batch(expiry), expiry) is none
+  expect broken_by(before, state => state.expire_batch(expiry), expiry - 1ms)
+    == "a picture stays as it was sent until it expires"
 }
 
 test "a picture can't be left out of the folders, or be in them twice" {
@@ -88,7 +96,7 @@ fn expect_all_shown(state: State) {
 }
 
 type OrderIndex = Int where 0 <= it < 4
-type Step = upload | batch | set(Limit, OrderIndex)
+type Step = upload | batch | expire(u8) | set(Limit, OrderIndex)
 type Steps = List<Step> where it.size <= 8
 
 test "every picture is shown within the limit all through changes of layout" (steps: Steps) {
@@ -98,6 +106,10 @@ test "every picture is shown within the limit all through changes of layout" (st
       :upload => change(edit state, it => { _ = it.add(picture(300 + at)) })
       :batch => if state.refiling is not none {
         change(edit state, it => it.refile_batch(Moment.epoch()))
+      }
+      :expire(seconds) => {
+        now = Moment.from_seconds(seconds) + 24h * 90
+        change(edit state, it => it.expire_batch(now), now)
       }
       :set(limit, order) => {
         wanted = Layout { limit, order: samples.some_orders[order] }
@@ -109,6 +121,19 @@ test "every picture is shown within the limit all through changes of layout" (st
   }
 
   while state.refiling is not none { change(edit state, it => it.refile_batch(Moment.epoch())) }
-  expect state.layout == wanted and state.chores.size() == 0
+  expect state.layout == wanted and not state.chores.has("refile")
   expect_all_shown(state)
+}
+
+test "a backlog expires in batches, and then the next expiry is planned" {
+  var state = state_with(1200, limit: 100), batches = 0
+  var now = Moment.from_seconds(1100) + 24h * 90
+  while state.chores.get("expire") is some(due) and due <= now + 500ms {
+    now = max(now, due)
+    change(edit state, it => it.expire_batch(now), now)
+    batches += 1
+  }
+
+  expect batches == 5 and state.pictures.size() == 99
+  expect state.chores.get("expire") == Moment.from_seconds(1101) + 24h * 90
 }
