@@ -3,7 +3,7 @@ import json
 import tasks
 import server/scenarios {
   Reply, TestClient, anonymous, as_user, becomes_true, count_files_containing, day, move_clock,
-  power_loss, start, wait,
+  power_loss, set_disk_fault, start, wait,
 }
 
 with scenarios
@@ -290,5 +290,66 @@ test "a picture's time runs from its upload, under the latest setting, and then 
     _ = configure(100, keep_days: 149)
     expect becomes_true(1m, () => count_files_containing("a dent") == 0)
     expect ids_from("/folders").is_empty()
+  })
+}
+
+test "whatever fails during a division, a camera's retry leaves each picture in one folder" {
+  with_server(() => {
+    _ = configure(4)
+    ids = upload_lanes(1, 4)
+    query = "taken=2027-03-01T08:30:00Z&lane=5"
+    first = simulate(() => upload(query))
+    retry = upload(query)
+    if first.end is :status(201) { expect retry.status() == 200 }
+
+    power_loss()
+    start([])
+    expect open("/folders").int_at("folders.size") == 2
+    expect ids_from("/folders") == ids + [retry.text_at("id")]
+    expect open(retry.text_at("image")).bytes() == jpeg("a truck")
+  })
+}
+
+test "whatever fails during an expiry, just the old pictures go" {
+  with_server(() => {
+    _ = configure(4, keep_days: 2)
+    _ = upload_lanes(1, 3)
+    pass(day)
+    late = upload_lanes(4, 5)
+    simulate(() => pass(day))
+    expect becomes_true(5m, () => column(open("/folders"), "pictures", "id") == late)
+    for id in late {
+      expect open("/pictures/{id}/image").bytes() == jpeg("a truck")
+    }
+  })
+}
+
+test "a clerk misses nothing while cameras upload and the administrator changes the layout" {
+  with_server(() => {
+    _ = configure(4)
+    at_first = upload_lanes(1, 6)
+    (seen, first_camera, second_camera, _) = simulate(
+      only: [],
+      () => tasks.all(
+        () => ids_from("/folders?size=1"),
+        () => upload_lanes(1, 3, "2027-02-28"),
+        () => upload_lanes(7, 9),
+        () => configure(5, ["lane"]),
+      ),
+    )
+
+    expect at_first.all(id => seen.has(id)) and Set.of(seen).size == seen.size
+    expect ids_from("/folders").sorted() == (at_first + first_camera + second_camera).sorted()
+  })
+}
+
+test "a full disk refuses uploads, and pictures can still be seen" {
+  with_server(() => {
+    _ = upload_lanes(1, 2)
+    set_disk_fault(:full)
+    expect upload(at_the_gate).status() == 507
+    expect ids_from("/folders").size == 2
+    set_disk_fault(:ok)
+    expect upload(at_the_gate).status() == 201
   })
 }
