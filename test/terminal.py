@@ -1,0 +1,117 @@
+#!/usr/bin/env python3
+"""Runs the built server under a terminal's traffic, at the largest sizes that it allows.
+
+PICTURES sets how many are uploaded. The default is just enough to divide the largest folder.
+"""
+import http.client
+import json
+import os
+import random
+import subprocess
+import threading
+import time
+from concurrent.futures import ThreadPoolExecutor
+from datetime import datetime, timedelta
+
+PICTURES = int(os.environ.get("PICTURES", 10_500))
+JPEG = b"\xff\xd8\xff\xe0"
+OWNERS = ["MSCU", "MSCU", "MAEU", "CMAU", "HLXU", "TGHU", "ONEU", "EGHU", "APZU"]
+local = threading.local()
+
+
+def token(role):
+    return f"{role}-0123456789abcdef"
+
+
+def send(role, method, url, body=None):
+    if not hasattr(local, "connection"):
+        local.connection = http.client.HTTPConnection("127.0.0.1", os.environ["PORT"], timeout=120)
+    headers = {"authorization": f"Bearer {token(role)}"}
+    if isinstance(body, dict):
+        body, headers["content-type"] = json.dumps(body), "application/json"
+    local.connection.request(method, url, body, headers)
+    response = local.connection.getresponse()
+    return response.status, response.read()
+
+
+def call(role, method, url, body=None):
+    status, reply = send(role, method, url, body)
+    assert 200 <= status < 300, (method, url, status, reply)
+    return json.loads(reply)
+
+
+def start():
+    tokens = {f"{role}_TOKENS": f"{role}:{token(role)}" for role in ["CAMERA", "STAFF", "ADMIN"]}
+    server = subprocess.Popen(
+        [os.environ["PROGRAM"]], env={**os.environ, **tokens}, stderr=open("server.log", "a")
+    )
+    while True:
+        assert server.poll() is None, open("server.log").read()[-2000:]
+        vars(local).clear()
+        try:
+            if send("STAFF", "GET", "/healthz")[0] == 200:
+                return server
+        except ConnectionError:
+            pass
+        time.sleep(0.05)
+
+
+def upload(number):
+    """A truck passes every two minutes, and has four pictures taken."""
+    truck = random.Random(number // 4)
+    taken = datetime(2027, 1, 1) + timedelta(seconds=number // 4 * 120 + number % 4)
+    container = f"{truck.choice(OWNERS)}{truck.randrange(10**7):07}"
+    query = f"taken={taken.isoformat()}Z&lane={truck.randint(1, 8)}&container={container}"
+    return call("CAMERA", "POST", f"/pictures?{query}", JPEG + b"picture %20d" % number)["id"]
+
+
+def browse(url, limit):
+    """Returns the ids under a folder, and checks each folder on the way."""
+    folder = call("STAFF", "GET", url)
+    assert folder["next"] is None and len(folder["folders"]) + len(folder["pictures"]) <= limit
+    labels = [inner["label"] for inner in folder["folders"]]
+    assert len(set(labels)) == len(labels), labels
+    ids = [picture["id"] for picture in folder["pictures"]]
+    for inner in folder["folders"]:
+        ids += browse(inner["url"], limit)
+    assert len(ids) == folder["picture_count"]
+    return ids
+
+
+def configure(limit, ways):
+    began = time.time()
+    settings = call("ADMIN", "PUT", "/settings", {"limit": limit, "ways": ways, "keep_days": 90})
+    while settings["pending"]:
+        time.sleep(0.1)
+        settings = call("ADMIN", "GET", "/settings")
+    print(f"limit {limit} by {ways}: {time.time() - began:.1f} s", flush=True)
+
+
+server = start()
+try:
+    configure(10_000, ["container"])
+    began = time.time()
+    with ThreadPoolExecutor(32) as cameras:
+        ids = sorted(cameras.map(upload, range(PICTURES)))
+    print(f"{PICTURES} uploads: {time.time() - began:.1f} s", flush=True)
+    vars(local).clear()  # The server may have closed a connection that was idle so long.
+    assert len(call("STAFF", "GET", "/folders/cd~~/pictures")["pictures"]) == min(PICTURES, 10_000)
+
+    usual = ["date", "lane", "container"]
+    for limit, ways in [(4, usual), (10_000, ["lane"]), (100, usual)]:
+        configure(limit, ways)
+        assert sorted(browse("/folders", limit)) == ids
+
+    largest = JPEG + os.urandom((32 << 20) - len(JPEG))
+    picture = call("CAMERA", "POST", "/pictures?taken=2027-01-01T00:00:00Z&lane=1", largest)
+
+    server.kill()
+    server.wait()
+    began = time.time()
+    server = start()
+    print(f"restart: {time.time() - began:.1f} s", flush=True)
+    assert send("STAFF", "GET", picture["image"]) == (200, largest)
+    assert sorted(browse("/folders/cd~~", 100)) == sorted(ids + [picture["id"]])
+finally:
+    server.kill()
+    server.wait()
