@@ -28,9 +28,27 @@ fn is_better(depths: [Depth], at: Int, other: Int) -> Bool {
   smaller_side(count, at) > smaller_side(count, other)
 }
 
+spec fn leaves_quarters(entries: Int, before: Int) -> Bool { entries <= 4 * before <= 3 * entries }
+
 // Returns the index of the boundary to cut at.
 fn best_cut(depths: [Depth]) -> Size {
   require not depths.is_empty()
+  claim result < depths.size
+
+  // No way is used while a preferred one could be.
+  claim every depth in depths { depths[result].field <= depth.field }
+
+  // If that way can leave a quarter of the entries on each side, the cut does, and is the roundest
+  // of those that do. If it can't, the cut is as even as it can be.
+  claim every at, depth in depths {
+    if depth.field == depths[result].field {
+      if leaves_quarters(depths.size + 1, at + 1) {
+        leaves_quarters(depths.size + 1, result + 1) and depths[result].size <= depth.size
+      } else {
+        (2 * (result + 1) - (depths.size + 1)).abs() <= (2 * (at + 1) - (depths.size + 1)).abs()
+      }
+    }
+  }
 
   var best = 0
   for at in 1..depths.size {

@@ -36,10 +36,11 @@ pub fn page(
   size: Int,
 ) -> Page {
   require range.has(cursor.start), 1 <= size <= limit
+  claim result.keys.size + result.folders.size <= size
 
   rest = range.from(cursor.start)
   match cursor.kind {
-    :pictures => picture_page(tree.keys(order, rest, size + 1), size)
+    :pictures => picture_page(rest, tree.keys(order, rest, size + 1), size)
     :folders => {
       level = max(level_shown(tree, order, range, limit), 1)
       var found = folder_page(rest, tree.cuts(order, level, rest, size), size)
@@ -51,14 +52,51 @@ pub fn page(
   }
 }
 
-// `keys` has one more than fits, if there's another page.
-fn picture_page(take keys: List<Text>, size: Int) -> Page {
-  start = if keys.size > size { keys.pop() } else { none }
-  Page { keys, next: start.map(key => Cursor { kind: :pictures, start: key }) }
+// A page covers the keys from its cursor up to this one, which is where the next page begins.
+spec fn Page.end(self, rest: Range) -> Text {
+  if @next is some(next) { next.start } else { rest.end }
+}
+
+fn is_ascending(keys: [Text]) -> Bool {
+  every at in 1..keys.size { keys[at - 1] < keys[at] }
+}
+
+// `keys` are the first of those in `rest`, with one more than fits if there's another page.
+fn picture_page(rest: Range, keys: [Text], size: Int) -> Page {
+  require 1 <= size, keys.size <= size + 1, rest.start < rest.end
+  require is_ascending(keys), keys.all(key => rest.start <= key < rest.end)
+  claim result.keys.size <= size and result.folders.is_empty()
+  claim rest.start < result.end(rest) <= rest.end
+  claim if result.next is some(next) { next.kind is :pictures and next.start < rest.end }
+  claim (result.next is none) == (keys.size <= size)
+
+  // Each picture is on this page once, or else is left for the next.
+  claim is_ascending(result.keys) and every key in result.keys { keys.has(key) }
+  claim every key in keys { result.keys.has(key) == (key < result.end(rest)) }
+
+  if keys.size <= size { return Page { keys, next: none } }
+  Page { keys: keys[..size], next: Cursor { kind: :pictures, start: keys[size] } }
 }
 
 // `cuts` are the first `size` of those in `rest`.
 fn folder_page(rest: Range, cuts: [Text], size: Int) -> Page {
+  require 1 <= size, cuts.size <= size, rest.start < rest.end
+  require is_ascending(cuts), cuts.all(cut => rest.start < cut < rest.end)
+  claim result.folders.size <= size and result.keys.is_empty()
+  claim rest.start < result.end(rest) <= rest.end
+  claim if result.next is some(next) { next.kind is :folders and next.start < rest.end }
+
+  // No two subfolders overlap.
+  claim every later in 0..result.folders.size {
+    every earlier in 0..later { result.folders[earlier].end <= result.folders[later].start }
+  }
+
+  // Together they have each key that the page covers, and no other.
+  claim every key: Text {
+    (rest.start <= key < result.end(rest))
+      == any folder in result.folders { folder.start <= key < folder.end }
+  }
+
   var folders = rest.pieces(cuts)
   later = if folders.size > size { folders.pop() } else { none }
   Page { folders, next: later.map(range => Cursor { kind: :folders, start: range.start }) }

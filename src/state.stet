@@ -168,7 +168,8 @@ pub State is saved_state.Stored {
       new_picture is none and tx.now - picture.received >= 24h * keep_days
     })
 
-    tx.guard_rule("a picture stays as it was sent until it expires", stays)
+    kept_stays = tx.keeps_rule("a picture stays as it was sent until it expires", stays)
+    proved require kept_stays
 
     all_filed = orders.all(order => {
       tree.count(order, picture_level, everything) == pictures.size()
@@ -180,6 +181,9 @@ pub State is saved_state.Stored {
 
     tx.guard_rule("every picture is filed once", all_filed)
     tx.guard_rule("no folder is over the limit", tree.is_still_within(before.tree, layout.limit))
-    tx.guard_rule("no bookmark stops working", before.orders.all(order => orders.has(order)))
+
+    has_orders = before.orders.all(order => orders.has(order))
+    kept_orders = tx.keeps_rule("no bookmark stops working", has_orders)
+    proved require kept_orders
   }
 }

@@ -31,7 +31,9 @@ pub fn Tree.size(self) -> Size { @marks.size() }
 pub const picture_level = 0
 
 // Returns the first `most` keys of the pictures in a range.
-pub fn Tree.keys(self, order: Order, range: Range, most: Int) -> List<Text> {
+pub fn Tree.keys(self, order: Order, range: Range, most: Size) -> List<Text> {
+  claim result.size <= most
+
   code = order.code()
   walk =
     @marks.all().from((code, picture_level, range.start)).before((code, picture_level, range.end))
@@ -46,7 +48,9 @@ pub fn Tree.first_and_last(self, order: Order, range: Range) -> (Text, Text)? {
 }
 
 // Returns the first `most` cuts of a level that are inside a range, and not at its ends.
-pub fn Tree.cuts(self, order: Order, level: Int, range: Range, most: Int) -> List<Text> {
+pub fn Tree.cuts(self, order: Order, level: Int, range: Range, most: Size) -> List<Text> {
+  claim result.size <= most
+
   code = order.code()
   walk = @marks.all().after((code, level, range.start)).before((code, level, range.end))
   walk.limit(most).keys().map(mark => copy mark.2)
