@@ -1,4 +1,7 @@
-import ./samples { usual_order }
+import random
+import ./range { everything }
+import ./samples { any_key, some_orders, usual_order }
+import ./tree { Tree }
 
 // A picture is written as its date, lane, container and time.
 fn key(picture: Str) -> Text {
@@ -46,4 +49,31 @@ test "a label leaves out what its parent's has said" {
   expect hours.label(usual_order, lanes) == "lane 5 MSCU1 09h–14h"
   expect hours.label(usual_order, lane) == "MSCU1 09h–14h"
   expect day.label(usual_order, day) == "2027-03-02"
+}
+
+fn spine_in(tree: Tree, order: Order, folder: Range) -> Spine {
+  (first, last) = tree.first_and_last(order, folder) else panic("no folder is empty")
+  Spine.of(order, folder, first, last)
+}
+
+test "a spine spans its pictures, and no two siblings have the same label" (seed: u64) {
+  var rng = random.new(seed), tree = Tree()
+  order = some_orders[rng.below(some_orders.size)]
+  keys = List.filled_by(200, _ => any_key(edit rng, order))
+  for key in keys { tree.file(order, key, 4) }
+  for key in keys[..rng.below(190)] { tree.unfile(order, key, 4) }
+
+  for level in 1..8 {
+    for parent in everything.pieces(tree.cuts(order, level + 1, everything, 200)) {
+      var labels = Set<Text>()
+      for folder in parent.pieces(tree.cuts(order, level, parent, 200)) {
+        own = spine_in(tree, order, folder)
+        expect tree.keys(order, folder, 200)
+          .all(key => own.first <= key and key[..own.last.size] <= own.last)
+        text = own.label(order, spine_in(tree, order, parent))
+        expect not text.is_empty() and not labels.has(text)
+        labels.add(text)
+      }
+    }
+  }
 }
