@@ -20,3 +20,26 @@ The spec is a short brief. These are the guesses that the owner should look at.
    was divided or rejoined between its pages.
 5. My bookmark always leads to the same range of pictures, even once its folder is gone.
 6. A picture that was accepted stays, unchanged, until it expires.
+
+## Other rules
+
+- At first the limit is 100, and the ways are date, lane and container.
+- When the chosen ways can't tell a crowded folder's pictures apart, it's divided by date, then by
+  time of day, and last by id. The settings show the date after the other ways if it was left out.
+- Two siblings rejoin once they'd fill three quarters of a folder at most, but the pieces of a day or
+  a lane rejoin each other before they join a neighbor. An empty folder always rejoins.
+- A folder shows the smallest entries that fit in the limit. So it shows its pictures as soon as they
+  all fit, and never a lone subfolder with the same range.
+- A label tells what the folder has now, so it can change while the folder's URL doesn't. A picture
+  with no container number is labeled "unread".
+- A listing goes on with the kind of entry that it began with. If it began with pictures and the
+  folder has since divided, the rest of them come in pages, each within the limit.
+- A bookmark whose pictures have all expired is an empty folder, and not a 404.
+- A bookmark from before the ways were changed is still divided in the old ways, and takes new
+  pictures. Each order of ways that has ever been set is kept up for this, and there are 11 in all.
+- A higher limit holds at once, and a lower one when it's no longer `pending`.
+- A change to `keep_days` applies at once to the pictures that are already stored.
+- An upload with the same time, lane, container and bytes as a stored picture is that picture, and
+  doesn't put off its expiry.
+- A time is kept to the millisecond, and a container number in capitals. The number may be partial,
+  and its check digit isn't tested.
