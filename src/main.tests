@@ -56,6 +56,37 @@ test "an upload that's sent again is the same picture, even after a power failur
   })
 }
 
+test "uploads that differ in any one detail are all stored" {
+  with_server(() => {
+    ids = [
+      at_the_gate,
+      at_the_gate.replace("2027-03-01", "2027-03-02"),
+      at_the_gate.replace("08:30:00", "09:30:00"),
+      at_the_gate.replace("08:30:00", "08:30:00.001"),
+      at_the_gate.replace("lane=3", "lane=4"),
+      at_the_gate.replace("MSCU", "MAEU"),
+      at_the_gate.replace("1234565", "1234566"),
+    ].map(query => {
+      reply = upload(query)
+      expect reply.status() == 201
+      reply.text_at("id")
+    })
+
+    expect ids_from("/folders").sorted() == ids.sorted()
+  })
+}
+
+test "an upload that's only spelled differently is the same picture, and keeps its expiry" {
+  with_server(() => {
+    first = upload(at_the_gate)
+    pass(day * 89)
+    again = upload("taken=2027-03-01T09:30:00.0009%2B01:00&lane=3&container=mscu1234565")
+    expect again.status() == 200 and again.body == first.body
+    pass(day)
+    expect open(first.text_at("image")).status() == 404
+  })
+}
+
 test "two copies of an upload that arrive together are stored once" {
   with_server(() => {
     statuses = simulate(only: [], () => tasks.map_index(2, _ => upload(at_the_gate).status()))

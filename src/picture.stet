@@ -30,6 +30,10 @@ pub fn Picture.id(self) -> Text {
   codec.hex(sha256.sha256(sent))[..id_size]
 }
 
+pub fn Picture.is_same_upload(self, other: Picture) -> Bool {
+  @sighting == other.sighting and @file.sha256 == other.file.sha256
+}
+
 pub type KeepDays = Int where 1 <= it <= 36_500
 
 // This goes by the server's clock, since a camera's may be wrong by years.

@@ -57,8 +57,20 @@ const batch_work = 500
 
 // Returns false if the picture is already here.
 pub fn State.add(edit self, picture: Picture) -> Bool {
+  claim result == ((old @pictures).row(picture.id()) is none)
+  claim if result { @pictures.row(picture.id()) == picture }
+
+  // An upload is never passed over for one that only has the same id.
+  claim @pictures.row(picture.id()) is some(stored)
+    and stored.sighting == picture.sighting
+    and stored.file.sha256 == picture.file.sha256
+
   id = picture.id()
-  if @pictures.has(id) { return false }
+  if @pictures.get(id) is some(stored) {
+    if not stored.is_same_upload(picture) { panic("different pictures have different ids") }
+    return false
+  }
+
   @pictures.insert(id, picture)
   _ = @update_trees(id, picture, :file)
   @plan_expiry()
