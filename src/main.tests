@@ -134,6 +134,31 @@ test "staff get back the picture that was sent, even after a power failure" {
   })
 }
 
+const png: List<u8> = [0x89, 'P', 'N', 'G', '\r', '\n', 0x1a, '\n', 0, 0, 0, 13, 'I', 'H', 'D', 'R']
+const webp = concat(["RIFF....WEBPVP8 a truck"])
+
+test "each kind of picture is served as what it is, whatever its camera called it" {
+  with_server(() => {
+    camera = client("gate").with_header("content-type", "image/gif")
+    for (bytes, media_type) in [
+      (jpeg("a truck"), "image/jpeg"),
+      (png, "image/png"),
+      (webp, "image/webp"),
+    ] {
+      sent = camera.call_with_bytes("POST", "/pictures?{at_the_gate}", bytes)
+      expect sent.status() == 201 and sent.int_at("bytes") == bytes.size
+      image = open(sent.text_at("image"))
+      expect image.bytes() == bytes and image.header("content-type") == media_type
+    }
+
+    for other in ["GIF89a a truck", "%PDF-1.7 a truck", "RIFF....WAVEfmt a horn", "<svg></svg>"] {
+      expect camera.call_with_bytes("POST", "/pictures?{at_the_gate}", other).status() == 415
+    }
+
+    expect ids_from("/folders").size == 3
+  })
+}
+
 test "only staff and administrators may look" {
   with_server(() => {
     id = upload(at_the_gate).text_at("id")
