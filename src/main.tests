@@ -1,6 +1,8 @@
 // These tests run the real server on a simulated network, disk and clock.
 import json
+import random
 import tasks
+import time
 import server/scenarios {
   Reply, TestClient, anonymous, as_user, becomes_true, count_files_containing, day, move_clock,
   power_loss, set_disk_fault, start, wait,
@@ -225,6 +227,22 @@ test "the 101st picture divides the root, and a listing that had begun goes on" 
   })
 }
 
+test "a subfolder counts and lists its own pictures, and not its neighbors'" {
+  with_server(() => {
+    _ = configure(4)
+    days =
+      [(1, 2), (2, 4), (3, 3)].map(((date, lanes)) => upload_lanes(1, lanes, "2027-03-0{date}"))
+    root = open("/folders")
+    expect column(root, "folders", "picture_count") == ["2", "4", "3"]
+    for at, url in column(root, "folders", "url") {
+      expect ids_from("{url}/pictures") == days[at]
+      expect ids_from("{url}/pictures?size=1") == days[at]
+      expect open(url).int_at("picture_count") == days[at].size
+      expect column(open(url), "parents", "picture_count") == ["9"]
+    }
+  })
+}
+
 test "a range that never was a folder can be opened too" {
   with_server(() => {
     _ = upload_lanes(1, 2, "2027-02-28")
@@ -407,5 +425,152 @@ test "a full disk refuses uploads, and pictures can still be seen" {
     expect ids_from("/folders").size == 2
     set_disk_fault(:ok)
     expect upload(at_the_gate).status() == 201
+  })
+}
+
+// The rest of this file compares the server with a plain list of pictures. The list shares no code
+// with the server, so it spells out keys and folders' names for itself.
+
+data Shot { id: Text, date: Text, time: Text, lane: Int, container: Text, age_in_days: Int = 0 }
+
+fn Shot.key(self, order: Str) -> Text {
+  fields: List<Text> = order.char_list().map(letter => match letter {
+    'd' => copy @date
+    'l' => @lane.zero_pad(4)
+    else => @container.pad_end(11, '-')
+  })
+
+  (fields + [@time, @id]).join("_")
+}
+
+type Model { shots: List<Shot> = [], limit: Int = 4, order: Text = "dlc", keep_days: Int = 2 }
+
+// Returns the pictures that a folder's URL stands for, in order.
+fn Model.shots_in(self, url: Str) -> List<Shot> {
+  [order, start, end] = url.trim_prefix("/folders/").split('~').list() else panic("it has 3 parts")
+  @shots
+    .filter(shot => start <= shot.key(order) and (end.is_empty() or shot.key(order) < end))
+    .sorted_by(shot => shot.key(order))
+}
+
+// Checks all that a folder shows but its labels, and returns its subfolders.
+fn Model.expect_folder(self, url: Str) -> List<Text> {
+  shots = @shots_in(url)
+  ids = shots.map(shot => copy shot.id)
+  folder = open(url)
+  expect folder.text_at("url") == url and folder.int_at("picture_count") == ids.size
+  expect ids_from("{url}/pictures") == ids
+
+  subfolders = column(folder, "folders", "url")
+  expect folder.json_at("next") == "null" and subfolders.size <= @limit
+  if ids.size <= @limit {
+    expect subfolders.is_empty() and column(folder, "pictures", "id") == ids
+    expect column(folder, "pictures", "taken").map(taken => time.parse(taken))
+      == shots.map(shot => time.parse("{shot.date}T{shot.time}Z"))
+    expect column(folder, "pictures", "lane") == shots.map(shot => "{shot.lane}")
+    expect column(folder, "pictures", "container") == shots.map(shot => copy shot.container)
+  } else {
+    expect folder.int_at("pictures.size") == 0
+    expect subfolders.flat_map(inner => @shots_in(inner)) == shots
+  }
+
+  for list in ["folders", "parents"] {
+    expect column(folder, list, "picture_count")
+      == column(folder, list, "url").map(link => "{@shots_in(link).size}")
+  }
+
+  subfolders
+}
+
+// Checks a folder that's reached through `parents`, and all under it. Returns their URLs.
+fn Model.expect_tree(self, url: Str, parents: [Text]) -> List<Text> {
+  expect column(open(url), "parents", "url") == parents
+  var urls: List<Text> = [url]
+  for inner in @expect_folder(url) {
+    expect not @shots_in(inner).is_empty()
+    urls.append(@expect_tree(inner, parents + [urls[0]]))
+  }
+
+  urls
+}
+
+fn Model.upload_any(edit self, edit rng: random.Rng) {
+  date = ["2026-12-31", "2027-01-01", "2027-01-02"][rng.below(3)]
+  time = ["00:00:00.000", "23:59:59.999"][rng.below(2)]
+  lane = [0, 9, 10][rng.below(3)]
+  container = ["", "MSCU", "TGHU7654321"][rng.below(3)]
+  reply = upload("taken={date}T{time}Z&lane={lane}&container={container}", "{rng.below(1 << 60)}")
+  expect reply.status() == 201
+  @shots.push(Shot { id: reply.text_at("id"), date, time, lane, container })
+}
+
+// A clerk who goes through the whole tree in small pages, while other things happen.
+type Clerk { to_open: List<Text> = ["/folders?size=2"], seen: List<Text> = [] }
+
+fn Clerk.read_a_page(edit self) {
+  page = open(@to_open.pop() else return)
+  @seen.append(column(page, "pictures", "id"))
+  if page.json_at("next") != "null" { @to_open.push(page.text_at("next")) }
+  @to_open.append(column(page, "folders", "url").map(url => "{url}?size=2"))
+}
+
+table Preference | ways: List<Str>               | order: Str {
+  usual          | ["date", "lane", "container"] | "dlc"
+  by_lane        | ["lane"]                      | "ld"
+  by_container   | ["container", "date"]         | "cd"
+}
+
+type SmallLimit = Int where 4 <= it <= 7
+type FewDays = Int where 1 <= it <= 3
+type Action = uploads | next_day | set(SmallLimit, Preference, FewDays) | power_failure
+type Actions = List<Action> where it.size <= 6
+
+fn Model.act(edit self, action: Action, edit rng: random.Rng) {
+  match action {
+    :uploads => for _ in 0..6 { @upload_any(edit rng) }
+    :next_day => {
+      pass(day)
+      for edit shot in @shots { shot.age_in_days += 1 }
+    }
+    :set(limit, preference, keep_days) => {
+      expect configure(limit, preference.ways, keep_days).status() == 200
+      self = Model { shots: @shots, limit, order: preference.order, keep_days }
+      wait(5s)
+    }
+    :power_failure => {
+      power_loss()
+      start([])
+    }
+  }
+
+  keep_days = @keep_days
+  @shots.retain(shot => shot.age_in_days < keep_days)
+}
+
+test "folders, bookmarks and a long listing agree with a plain list" (seed: u64, actions: Actions) {
+  set_time_limit(120s)
+  with_server(() => {
+    var rng = random.new(seed), model = Model {}, clerk = Clerk {}, bookmarks = List<Text>()
+    _ = configure(model.limit, keep_days: model.keep_days)
+    for action in [Action.uploads, :uploads, :next_day, :uploads] { model.act(action, edit rng) }
+    at_first = model.shots.map(shot => copy shot.id)
+
+    for action in actions {
+      for _ in 0..2 { clerk.read_a_page() }
+      model.act(action, edit rng)
+
+      root = "/folders/{model.order}~~"
+      expect open("/folders").body == open(root).body
+      current = model.expect_tree(root, [])
+      bookmarks.push(current[rng.below(current.size)])
+      for url in bookmarks {
+        _ = model.expect_folder(url)
+        expect open(url).json_at("is_current") == "{current.has(url)}"
+      }
+    }
+
+    while not clerk.to_open.is_empty() { clerk.read_a_page() }
+    expect Set.of(clerk.seen).size == clerk.seen.size
+    expect model.shots.all(shot => clerk.seen.has(shot.id) or not at_first.has(shot.id))
   })
 }
