@@ -13,7 +13,12 @@ import ./callers
 import ./folder_routes
 import ./picture_routes
 import ./settings_routes
-import ./state { database, do_chore }
+import ./state { State, database, do_chore }
+
+// The settings are only ever set to what an administrator sent.
+claim never uses State.set_keep_days except [settings_routes.apply]
+claim never uses State.set_layout except [settings_routes.apply]
+claim never uses settings_routes.apply except [settings_routes.replace_all]
 
 fn add_routes(edit router: http.Router<Text>) {
   picture_routes.add_routes(edit router)

@@ -292,6 +292,7 @@ test "bad settings are refused" {
     expect configure(4, ["lane", "lane"]).status() == 400
     expect configure(4, ["color"]).status() == 400
     expect configure(4, keep_days: 0).status() == 400
+    expect configure(4, keep_days: 36_501).status() == 400
   })
 }
 
@@ -364,6 +365,23 @@ test "a picture's time runs from its upload, under the latest setting, and then 
     _ = configure(100, keep_days: 149)
     expect becomes_true(1m, () => count_files_containing("a dent") == 0)
     expect ids_from("/folders").is_empty()
+  })
+}
+
+test "a picture is kept for just as long as the administrator said" {
+  keep_days = each(1, 366, 36_500)
+  with_server(() => {
+    expect configure(100, keep_days: keep_days).int_at("keep_days") == keep_days
+    image = upload(at_the_gate).text_at("image")
+
+    // Nothing else that happens changes the time.
+    power_loss()
+    start([])
+    pass(day * keep_days - 1m)
+    expect client("admin").get("/settings").int_at("keep_days") == keep_days
+    expect open(image).status() == 200
+    pass(1m)
+    expect open(image).status() == 404
   })
 }
 

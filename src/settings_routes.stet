@@ -1,7 +1,9 @@
 // The administrator's routes.
+import error
 import json { Json }
 import server/http { Request, Response, Staff }
 import server/verbs { Verbs }
+import ./callers { admin_role }
 import ./division { Limit }
 import ./order { Order, Ways }
 import ./picture { KeepDays }
@@ -36,9 +38,21 @@ fn show(_: Staff<Text>, request: Request) -> SettingsView {
 }
 
 fn replace_all(admin: Staff<Text>, request: Request, new: NewSettings) -> Response {
+  claim before apply(_, settings, _) { settings == new }
+
   database.write(request, admin, (state, tx) => {
-    state.set_keep_days(new.keep_days)
-    state.set_layout(Layout { limit: new.limit, order: Order.preferring(new.ways) }, tx.now)
+    // The router has checked this, but only the change's own test can be used in a proof.
+    if tx.role < admin_role { fail error.forbidden() }
+    apply(edit state, new, tx.now)
     http.json_of(if state.refiling is none { 200 } else { 202 }, SettingsView.of(state))
   })
+}
+
+fn apply(edit state: State, new: NewSettings, now: Moment) {
+  claim state.keep_days == new.keep_days
+  claim state.wanted_layout().limit == new.limit
+  claim state.wanted_layout().order.ways.starts_with(new.ways)
+
+  state.set_keep_days(new.keep_days)
+  state.set_layout(Layout { limit: new.limit, order: Order.preferring(new.ways) }, now)
 }

@@ -1,6 +1,7 @@
 // The stored data, and the rules that every change to it has to pass.
 import server/saved_state { Tx }
 import server/store
+import ./callers { admin_role }
 import ./division { Limit }
 import ./order { Order }
 import ./picture { KeepDays, Picture }
@@ -77,7 +78,8 @@ pub fn State.add(edit self, picture: Picture) -> Bool {
   true
 }
 
-fn State.wanted_layout(self) -> Layout { @refiling?.wanted else @layout }
+// The layout that the administrator last asked for.
+pub fn State.wanted_layout(self) -> Layout { @refiling?.wanted else @layout }
 
 fn State.orders_kept_up(self) -> List<Order> { @orders + (@refiling?.new_orders else []) }
 
@@ -102,6 +104,8 @@ fn State.update_trees(edit self, id: Str, picture: Picture, update: Update) -> I
 }
 
 pub fn State.set_layout(edit self, wanted: Layout, now: Moment) {
+  claim @wanted_layout() == wanted
+
   if wanted == @wanted_layout() { return }
 
   var new_orders: List<Order> = @refiling?.new_orders else []
@@ -175,9 +179,17 @@ pub State is saved_state.Stored {
   fn rules(before: State, after: State, edit tx: Tx) {
     State { pictures, keep_days, tree, layout, orders, refiling: _, chores: _ } = after
 
+    same_settings =
+      keep_days == before.keep_days and after.wanted_layout() == before.wanted_layout()
+    by_admin = same_settings or tx.role >= admin_role
+    kept_by_admin = tx.keeps_rule("only an administrator changes the settings", by_admin)
+    proved require kept_by_admin
+
+    // A change can't shorten the time and then remove what that has made old.
+    longest_keep = max(keep_days, before.keep_days)
     stays = pictures.all_changes(before.pictures, (_, old_picture, new_picture) => {
-      picture = old_picture else return true
-      new_picture is none and tx.now - picture.received >= 24h * keep_days
+      picture = old_picture else return new_picture?.received == tx.now
+      new_picture is none and tx.now - picture.received >= 24h * longest_keep
     })
 
     kept_stays = tx.keeps_rule("a picture stays as it was sent until it expires", stays)

@@ -20,15 +20,49 @@ fn state_with(pictures: Int, limit: Limit) -> State {
 }
 
 // Makes a change to a copy of the state, and returns the name of the rule that it breaks.
-fn broken_by(before: State, change: fn(edit State), now: Moment = Moment.epoch()) -> Text? {
-  var after = copy before, tx = saved_state.fake_tx("", now)
+fn broken_by(
+  before: State,
+  change: fn(edit State),
+  now: Moment = Moment.epoch(),
+  role: Int = 0,
+) -> Text? {
+  var after = copy before, tx = saved_state.fake_tx("", now, role)
   change(edit after)
   saved_state.run_rules(before, after, edit tx)
   (tx.broken_rule?.text()).map(line => copy Str(line))
 }
 
 test "an upload that divides a folder breaks no rule" {
-  expect broken_by(state_with(4, limit: 4), state => { _ = state.add(picture(4)) }) is none
+  new = picture(4)
+  expect broken_by(state_with(4, limit: 4), state => { _ = state.add(new) }, new.received) is none
+}
+
+test "a picture's time can't start before or after its upload" {
+  new = picture(4)
+  expect broken_by(State {}, state => { _ = state.add(new) }, new.received + each(-1ms, 1ms))
+    == "a picture stays as it was sent until it expires"
+}
+
+test "only an administrator's change may set the time, the limit or the ways" {
+  role = each(0, 1, admin_role)
+  broken = broken_by(State {}, role: role, change: state => match each(0..3) {
+    0 => state.set_keep_days(89)
+    1 => state.set_layout(Layout { ..first_layout, limit: 99 }, Moment.epoch())
+    else => state.set_layout(Layout { limit: 100, order: samples.some_orders[1] }, Moment.epoch())
+  })
+
+  expect broken
+    == if role == admin_role { none } else { "only an administrator changes the settings" }
+}
+
+test "a change can't both shorten the time and remove what that makes old" {
+  now = Moment.epoch() + 24h
+  broken = broken_by(state_with(1, limit: 4), now: now, role: admin_role, change: state => {
+    state.set_keep_days(1)
+    state.expire_batch(now)
+  })
+
+  expect broken == "a picture stays as it was sent until it expires"
 }
 
 test "a picture can't be edited" {
@@ -50,16 +84,17 @@ test "a picture can't be left out of the folders, or be in them twice" {
   order = before.layout.order
   key = order.key(picture(0).id(), picture(0).sighting)
   rule = "every picture is filed once"
-  expect broken_by(before, state => state.pictures.insert("new", picture(1))) == rule
+  expect broken_by(before, state => state.pictures.insert("new", picture(0))) == rule
   expect broken_by(before, state => state.tree.unfile(order, key, 4)) == rule
   expect broken_by(before, state => state.tree.file(order, "1{key[1..]}", 4)) == rule
 }
 
 test "a folder can't go over the limit, by an upload or by rejoining" {
   for pictures in [4, 5] {
-    expect broken_by(state_with(pictures, limit: 4), state => {
+    new = picture(pictures)
+    expect broken_by(state_with(pictures, limit: 4), now: new.received, change: state => {
       state.layout.limit = 100
-      _ = state.add(picture(pictures))
+      _ = state.add(new)
       state.layout.limit = 4
     }) == "no folder is over the limit"
   }
@@ -70,9 +105,9 @@ test "an order that has had bookmarks can't be dropped" {
 }
 
 // Makes a change that has to pass the rules.
-fn change(edit state: State, f: fn(edit State), now: Moment = Moment.epoch()) {
+fn change(edit state: State, f: fn(edit State), now: Moment = Moment.epoch(), role: Int = 0) {
   before = copy state
-  var tx = saved_state.fake_tx("", now)
+  var tx = saved_state.fake_tx("", now, role)
   f(edit state)
   saved_state.run_rules(before, state, edit tx)
   expect tx.broken_rule is none
@@ -103,7 +138,10 @@ test "every picture is shown within the limit all through changes of layout" (st
   var state = state_with(300, limit: 100), wanted = copy state.layout
   for at, step in steps {
     match step {
-      :upload => change(edit state, it => { _ = it.add(picture(300 + at)) })
+      :upload => {
+        new = picture(300 + at)
+        change(edit state, it => { _ = it.add(new) }, new.received)
+      }
       :batch => if state.refiling is not none {
         change(edit state, it => it.refile_batch(Moment.epoch()))
       }
@@ -113,7 +151,7 @@ test "every picture is shown within the limit all through changes of layout" (st
       }
       :set(limit, order) => {
         wanted = Layout { limit, order: samples.some_orders[order] }
-        change(edit state, it => it.set_layout(wanted, Moment.epoch()))
+        change(edit state, it => it.set_layout(wanted, Moment.epoch()), role: admin_role)
       }
     }
 
