@@ -58,12 +58,39 @@ fn best_cut(depths: [Depth]) -> Size {
   best
 }
 
+// Whether one of the `count` boundaries from `first` on is among the cuts.
+spec fn has_cut(boundaries: [Text], first: Int, count: Int, cuts: [Text]) -> Bool {
+  any at, boundary in boundaries { first <= at < first + count and cuts.has(boundary) }
+}
+
 // Given the boundaries between a folder's entries, returns those to cut at, so that no part has
 // more than `limit` entries.
 pub fn cuts(order: Order, boundaries: [Text], limit: Limit) -> List<Text> {
+  // A part with more entries than the limit would have `limit` boundaries in a row with no cut.
+  claim every first in 0..=boundaries.size - limit { has_cut(boundaries, first, limit, result) }
+
+  // It only cuts between entries, leaves alone a folder that fits, and makes just two of one that's
+  // one entry over.
+  claim every cut in result { boundaries.has(cut) }
+  claim if boundaries.size < limit { result.is_empty() }
+  claim if boundaries.size == limit { result.size == 1 }
+
   depths = boundaries.map(boundary => order.depth_of(boundary.size))
   var chosen = List<Text>(), parts: List<(Int, Int)> = [(0, depths.size)]
   while parts.pop() is some((start, end)) {
+    invariant every part in parts { 0 <= part.0 <= part.1 <= boundaries.size }
+    invariant every cut in chosen { boundaries.has(cut) }
+    invariant if boundaries.size < limit { chosen.is_empty() }
+    invariant if boundaries.size == limit {
+      (chosen.is_empty() and parts == [(0, limit)])
+        or (chosen.size == 1 and every part in parts { part.1 - part.0 < limit })
+    }
+
+    invariant every first in 0..=boundaries.size - limit {
+      has_cut(boundaries, first, limit, chosen)
+        or any part in parts { part.0 <= first and first + limit <= part.1 }
+    }
+
     if end - start < limit { continue }
     at = start + best_cut(depths[start..end])
     chosen.push(boundaries[at])

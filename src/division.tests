@@ -1,3 +1,6 @@
+import random
+import ./samples { any_key, some_orders }
+
 const by_date = Order.preferring([:date, :lane])
 const by_container = Order.preferring([:container])
 
@@ -25,6 +28,25 @@ test "the preferred way wins however lopsided it is" {
 test "a folder that's far too large is cut into parts that fit" {
   letters = "BCDEFGHIJKLMNOP".char_list().map(letter => "{letter}")
   expect cuts(by_container, letters, 4) == ["E", "I", "M"]
+}
+
+type SmallLimit = Int where 4 <= it <= 12
+
+// This is the plain way to divide: cut at the best place, and then do the same to each side.
+fn halved(order: Order, boundaries: [Text], limit: Int) -> List<Text> {
+  if boundaries.size + 1 <= limit { return [] }
+  at = best_cut(boundaries.map(boundary => order.depth_of(boundary.size)))
+  halved(order, boundaries[..at], limit)
+    + [boundaries[at]]
+    + halved(order, boundaries[at + 1..], limit)
+}
+
+test "each cut is the best one in the part that it divides" (seed: u64, limit: SmallLimit) {
+  var rng = random.new(seed)
+  order = some_orders[rng.below(some_orders.size)]
+  keys = List.filled_by(1 + rng.below(80), _ => any_key(edit rng, order)).sorted()
+  boundaries = List.filled_by(keys.size - 1, at => order.boundary_between(keys[at], keys[at + 1]))
+  expect cuts(order, boundaries, limit) == halved(order, boundaries, limit)
 }
 
 fn rejoins(start: Str, cut: Str, end: Str, entries: Int) -> Bool {
