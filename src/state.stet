@@ -173,6 +173,35 @@ pub fn do_chore(edit state: State, edit tx: Tx, name: Str) {
   }
 }
 
+// A store may have too many folders to check in the one change in which a new layout takes hold. So
+// each change answers for the pictures that it took the refiling past, and for those that it added.
+// Each has to be in every tree, and in folders that fit a lowered limit.
+fn is_refiled_so_far(before: State, after: State, limit: Limit) -> Bool {
+  is_lowered = limit < before.layout.limit
+  orders = after.orders_kept_up()
+  if not is_lowered and orders == before.orders { return true }
+
+  // Unless it carries on with the same refiling, a change has to start from the first picture.
+  carries_on = after.wanted_layout() == before.wanted_layout() and orders == before.orders_kept_up()
+  var passed = after.pictures.all().after(if carries_on { before.refiling?.last_id } else { none })
+  if after.refiling is some(refiling) { passed = passed.through(refiling.last_id else "") }
+
+  var ids = passed.keys()
+  _ = after.pictures.all_changes(before.pictures, (id, _, new_picture) => {
+    if new_picture is not none { ids.push(id) }
+    true
+  })
+
+  ids.all(id => {
+    picture = after.pictures.get(id) else panic("it was just found")
+    orders.all(order => {
+      key = order.key(id, picture.sighting)
+      after.tree.has(order, key)
+        and (not is_lowered or after.tree.is_within_around(order, key, limit))
+    })
+  })
+}
+
 pub State is saved_state.Stored {
   keeps_files = true
 
@@ -204,7 +233,11 @@ pub State is saved_state.Stored {
     })
 
     tx.guard_rule("every picture is filed once", all_filed)
-    tx.guard_rule("no folder is over the limit", tree.is_still_within(before.tree, layout.limit))
+
+    // A limit that's pending counts here, so that a folder which has been refiled stays within it.
+    limit = min(layout.limit, after.wanted_layout().limit)
+    tx.guard_rule("no folder is over the limit", tree.is_still_within(before.tree, limit))
+    tx.guard_rule("a new layout reaches every folder", is_refiled_so_far(before, after, limit))
 
     has_orders = before.orders.all(order => orders.has(order))
     kept_orders = tx.keeps_rule("no bookmark stops working", has_orders)

@@ -1,3 +1,4 @@
+import random
 import server/attachments
 import ./listing
 import ./order { id_in }
@@ -100,6 +101,62 @@ test "a folder can't go over the limit, by an upload or by rejoining" {
   }
 }
 
+const unfinished = "a new layout reaches every folder"
+
+test "a lower limit can't take hold while a folder is over it" {
+  for (pictures, broken) in [(4, none), (5, some(unfinished))] {
+    before = state_with(pictures, limit: 5)
+    expect broken_by(before, state => state.layout.limit = 4, role: admin_role) == broken
+  }
+}
+
+const lower_limit = Layout { ..first_layout, limit: 4 }
+const other_ways = Layout { ..first_layout, order: samples.some_orders[1] }
+
+// Returns a state whose refiling has begun, but hasn't yet reached a picture.
+fn refiling_to(wanted: Layout) -> State {
+  new_orders: List<Order> = if wanted.order == first_layout.order { [] } else { [wanted.order] }
+  State { ..state_with(20, limit: 100), refiling: Refiling { wanted, new_orders } }
+}
+
+fn State.skip_all(edit self) {
+  if edit @refiling is some(it) { it.last_id = @pictures.all().keys().last() }
+}
+
+test "a refiling can't skip pictures" {
+  before = refiling_to(each(lower_limit, other_ways))
+  expect broken_by(before, state => state.refile_batch(Moment.epoch())) is none
+  expect broken_by(before, state => state.skip_all()) == unfinished
+}
+
+test "a refiling can't end early" {
+  expect broken_by(refiling_to(lower_limit), state => {
+    state.layout = lower_limit
+    state.refiling = none
+  }) == unfinished
+}
+
+test "a refiling that's given another limit has to start again" {
+  var before = refiling_to(Layout { ..first_layout, limit: 50 })
+  change(edit before, state => state.skip_all())
+  expect broken_by(before, role: admin_role, change: state => {
+    if edit state.refiling is some(it) { it.wanted = lower_limit }
+  }) == unfinished
+}
+
+test "an upload during a refiling has to go by the new layout" {
+  new = picture(20)
+  for (wanted, rule) in [(lower_limit, "no folder is over the limit"), (other_ways, unfinished)] {
+    before = refiling_to(wanted)
+    expect broken_by(before, state => { _ = state.add(new) }, new.received) is none
+    expect broken_by(before, now: new.received, change: state => {
+      refiling = state.refiling.take()
+      _ = state.add(new)
+      state.refiling = refiling
+    }) == rule
+  }
+}
+
 test "an order that has had bookmarks can't be dropped" {
   expect broken_by(State {}, state => state.orders.clear()) == "no bookmark stops working"
 }
@@ -160,6 +217,35 @@ test "every picture is shown within the limit all through changes of layout" (st
 
   while state.refiling is not none { change(edit state, it => it.refile_batch(Moment.epoch())) }
   expect state.layout == wanted and not state.chores.has("refile")
+  expect_all_shown(state)
+}
+
+type SmallLimit = Int where 4 <= it <= 6
+
+// Few folders are over a limit that's only a little lower, so those are the easiest to miss.
+test "pictures may come and go while a limit is lowered by a little" (
+  seed: u64,
+  limit: SmallLimit,
+) {
+  var rng = random.new(seed), state = state_with(0, limit: limit + 1), uploads = 0
+  for _ in 0..60 {
+    _ = state.add(Picture { ..picture(uploads), sighting: samples.any_sighting(edit rng) })
+    uploads += 1
+  }
+
+  state.refiling = Refiling { wanted: Layout { ..first_layout, limit }, new_orders: [] }
+  for second in 0..rng.below(60) {
+    now = Moment.from_seconds(second) + 24h * 90
+    change(edit state, it => it.expire_batch(now), now)
+    if rng.below(4) == 0 {
+      new = Picture { ..picture(uploads), sighting: samples.any_sighting(edit rng) }
+      change(edit state, it => { _ = it.add(new) }, new.received)
+      uploads += 1
+    }
+  }
+
+  change(edit state, it => it.refile_batch(Moment.epoch()))
+  expect state.layout.limit == limit
   expect_all_shown(state)
 }
 

@@ -88,8 +88,18 @@ pub fn Tree.is_still_within(self, before: Tree, limit: Limit) -> Bool {
     (code, level, key) = mark
     order = Order.from_code(code) else panic("a mark begins with an order's code")
     grown = if added is not none { level + 1 } else { level }
-    grown == picture_level or @count(order, grown - 1, @folder_at(order, grown, key)) <= limit
+    grown == picture_level or @entries_at(order, grown, key) <= limit
   })
+}
+
+// Whether each folder that has the key is within the limit, up to the root.
+pub fn Tree.is_within_around(self, order: Order, key: Str, limit: Limit) -> Bool {
+  every level in 1..=@root_level(order) { @entries_at(order, level, key) <= limit }
+}
+
+// Counts the entries of the folder of a level that a key falls in.
+fn Tree.entries_at(self, order: Order, level: Int, key: Str) -> Int {
+  @count(order, level - 1, @folder_at(order, level, key))
 }
 
 // Adds a picture's key, unless it's there, and tidies the folders around it.
@@ -113,6 +123,9 @@ fn Tree.tidy(edit self, order: Order, key: Str, limit: Limit) {
   for _ in 0..most_joins_at_once {
     (level, cut) = @needless_cut_near(order, key, limit) else return
     @rejoin(order, level, cut, limit)
+
+    // While the limit is being lowered, an empty folder may have joined one that's still crowded.
+    @divide_crowded(order, key, limit)
   }
 }
 

@@ -101,3 +101,27 @@ test "a stream in key order keeps the tree shallow" {
   expect tree.count(usual_order, picture_level, everything) == 1024
   expect tree.root_level(usual_order) <= 10
 }
+
+fn lane_keys(count: Int) -> List<Text> {
+  List.filled_by(count, lane => samples.key("2027-03-01T09:00:00Z", lane, ""))
+}
+
+test "a folder that takes in an empty one is fitted to a limit that's being lowered" {
+  var tree = Tree {}
+  keys = lane_keys(9)
+  for key in keys { tree.file(usual_order, key, 8) }
+  for key in keys[..4] { tree.unfile(usual_order, key, 4) }
+  expect_sound(tree, keys[4..], 4)
+}
+
+test "the checks notice a folder with too many subfolders" {
+  var tree = Tree {}
+  keys = lane_keys(5)
+  for key in keys { tree.marks.put(("dlc", picture_level, key), Mark {}) }
+  before = copy tree
+  for key in keys[1..] { tree.marks.put(("dlc", 1, key), Mark {}) }
+  for (limit, fits) in [(4, false), (5, true)] {
+    expect tree.is_still_within(before, limit) == fits
+    expect tree.is_within_around(usual_order, keys[0], limit) == fits
+  }
+}
