@@ -3,7 +3,7 @@
 import ./division { Limit }
 import ./order { Order }
 import ./range { Range, everything }
-import ./tree { Tree, picture_level }
+import ./tree { Tree, walks_keep_bounds, picture_level }
 
 // A place in a listing. It's a place among the keys, which no division or rejoining moves. A
 // listing goes on with the kind of entry that it began with.
@@ -16,6 +16,15 @@ pub data Page { keys: List<Text> = [], folders: List<Range> = [], next: Cursor? 
 // Returns the lowest level that has few enough entries in the range. That passes over a folder
 // whose only entry is another folder.
 pub fn level_shown(tree: Tree, order: Order, range: Range, limit: Limit) -> Int {
+  claim result >= picture_level
+  claim if walks_keep_bounds() {
+    if result == picture_level {
+      tree.pictures_in(order, range) <= limit
+    } else {
+      tree.cuts_in(order, result, range) < limit
+    }
+  }
+
   var level = picture_level
   while tree.count(order, level, range) > limit { level += 1 }
   level
@@ -38,6 +47,38 @@ pub fn page(
   require range.has(cursor.start), 1 <= size <= limit
   claim result.keys.size + result.folders.size <= size
 
+  // The next page begins further on in the range, with the same kind of entry.
+  claim cursor.start < result.end(range) <= range.end
+  claim if result.next is some(next) { next.kind == cursor.kind and next.start < range.end }
+
+  // No picture is listed twice, and no two subfolders overlap.
+  claim every at in 1..result.keys.size { result.keys[at - 1] < result.keys[at] }
+  claim every later in 0..result.folders.size {
+    every earlier in 0..later { result.folders[earlier].end <= result.folders[later].start }
+  }
+
+  // It leads to each picture from its cursor up to the next, and to nothing else.
+  claim every key: Text {
+    if result.leads_to(key) { cursor.start <= key < result.end(range) }
+  }
+
+  claim if walks_keep_bounds() {
+    every key: Text {
+      if tree.is_filed(order, key) {
+        result.leads_to(key) == (cursor.start <= key < result.end(range))
+      } else {
+        not result.keys.has(key)
+      }
+    }
+  }
+
+  // Unless a smaller page is asked for, a whole folder is on its first one.
+  claim if walks_keep_bounds()
+      and size == limit
+      and cursor == first_cursor(tree, order, range, limit) {
+    result.next is none
+  }
+
   rest = range.from(cursor.start)
   match cursor.kind {
     :pictures => picture_page(rest, tree.keys(order, rest, size + 1), size)
@@ -55,6 +96,11 @@ pub fn page(
 // A page covers the keys from its cursor up to this one, which is where the next page begins.
 spec fn Page.end(self, rest: Range) -> Text {
   if @next is some(next) { next.start } else { rest.end }
+}
+
+// Whether the page has the picture with this key, or a subfolder for it.
+spec fn Page.leads_to(self, key: Text) -> Bool {
+  @keys.has(key) or any folder in @folders { folder.start <= key < folder.end }
 }
 
 fn is_ascending(keys: [Text]) -> Bool {
@@ -100,6 +146,42 @@ fn folder_page(rest: Range, cuts: [Text], size: Int) -> Page {
   var folders = rest.pieces(cuts)
   later = if folders.size > size { folders.pop() } else { none }
   Page { folders, next: later.map(range => Cursor { kind: :folders, start: range.start }) }
+}
+
+// All that may be different from one page of a listing to the next.
+pub data Visit { tree: Tree, limit: Limit, size: Int } where 1 <= size <= limit
+
+// Nothing calls this, since it's here to be proved. It follows a listing through trees that may
+// have nothing in common but one picture. That picture is never listed twice, and by the end it has
+// been listed once.
+pub fn lists_once(
+  visits: [Visit],
+  order: Order,
+  range: Range,
+  kind: Kind,
+  key: Text,
+) -> ProofOnly<Bool> {
+  require range.start <= key < range.end
+  claim if walks_keep_bounds() and every visit in visits { visit.tree.is_filed(order, key) } {
+    result
+  }
+
+  spec is_always_there = walks_keep_bounds()
+    and every visit in visits { visit.tree.is_filed(order, key) }
+  spec var times_listed = 0
+  var cursor = Cursor { kind, start: range.start }
+  for visit in visits {
+    invariant range.start <= cursor.start < range.end
+    invariant if is_always_there {
+      times_listed == if key < cursor.start { 1 } else { 0 }
+    }
+
+    found = page(visit.tree, order, range, visit.limit, cursor, visit.size)
+    spec times_listed += if found.leads_to(key) { 1 } else { 0 }
+    cursor = found.next else return proof_only(times_listed == 1)
+  }
+
+  proof_only(times_listed <= 1)
 }
 
 // Returns the folders that one opens, from the root down, for as long as one has all of `target`.

@@ -30,14 +30,79 @@ pub fn Tree.size(self) -> Size { @marks.size() }
 
 pub const picture_level = 0
 
+// These are the store's own limits, and are far more than fits in memory.
+const longest_walk = 4_294_967_295
+pub const largest_count = 1 << 50
+
+type MarkKey = (Text, Int, Text)
+
+// The store promises that a walk's bounds compare with keys as tuples do. The prover can't derive
+// that for keys of these three parts, so the claims that need it say so, and tree.tests tests it.
+pub spec fn walks_keep_bounds() -> Bool {
+  every bound: MarkKey {
+    every mark: MarkKey { as_bound(bound).follows(mark) == (mark < bound) }
+  }
+}
+
+spec fn as_bound(mark: MarkKey) -> store.Prefix<MarkKey> { mark }
+
+pub spec fn Tree.is_filed(self, order: Order, key: Text) -> Bool {
+  @marks.row((order.code(), picture_level, key)) is not none
+}
+
+// The pictures' keys in a range, or on a higher level the cuts inside it.
+spec fn Tree.marks_in(self, code: Text, level: Int, range: Range) -> SpecMap<MarkKey, Mark> {
+  @marks.contents().filter((mark, _) => {
+    is_past_start = if level == picture_level {
+      range.start <= mark.2
+    } else {
+      range.start < mark.2
+    }
+
+    mark.0 == code and mark.1 == level and is_past_start and mark.2 < range.end
+  })
+}
+
+pub spec fn Tree.pictures_in(self, order: Order, range: Range) -> Int {
+  @marks_in(order.code(), picture_level, range).size()
+}
+
+pub spec fn Tree.cuts_in(self, order: Order, level: Int, range: Range) -> Int {
+  @marks_in(order.code(), level, range).size()
+}
+
+fn Tree.walk(self, order: Order, level: Int, range: Range) -> store.Iter<MarkKey, Mark> {
+  claim not result.has_started and result.rows_allowed() == longest_walk
+  claim result.plan.is_exact and not result.plan.is_limited and not result.plan.is_reversed
+  claim if walks_keep_bounds() { result.plan.rows == @marks_in(order.code(), level, range) }
+  claim if walks_keep_bounds() {
+    result.plan.rows.size() == @marks_in(order.code(), level, range).size()
+  }
+
+  code = order.code()
+  start = (code, level, range.start)
+  to_end = @marks.all().before((code, level, range.end))
+  if level == picture_level { to_end.from(start) } else { to_end.after(start) }
+}
+
 // Returns the first `most` keys of the pictures in a range.
 pub fn Tree.keys(self, order: Order, range: Range, most: Size) -> List<Text> {
   claim result.size <= most
+  claim if walks_keep_bounds() {
+    result.size <= @pictures_in(order, range)
+      and every key in result { @is_filed(order, key) and range.start <= key < range.end }
+  }
 
-  code = order.code()
-  walk =
-    @marks.all().from((code, picture_level, range.start)).before((code, picture_level, range.end))
-  walk.limit(most).keys().map(mark => copy mark.2)
+  // A key is only left out if there was no room for it.
+  claim if walks_keep_bounds() and most <= longest_walk {
+    every key: Text {
+      if @is_filed(order, key) and range.start <= key < range.end and not result.has(key) {
+        result.size == most and every found in result { found < key }
+      }
+    }
+  }
+
+  @walk(order, picture_level, range).limit(most).keys().map(mark => copy mark.2)
 }
 
 pub fn Tree.first_and_last(self, order: Order, range: Range) -> (Text, Text)? {
@@ -50,18 +115,31 @@ pub fn Tree.first_and_last(self, order: Order, range: Range) -> (Text, Text)? {
 // Returns the first `most` cuts of a level that are inside a range, and not at its ends.
 pub fn Tree.cuts(self, order: Order, level: Int, range: Range, most: Size) -> List<Text> {
   claim result.size <= most
+  claim if walks_keep_bounds() and most <= longest_walk {
+    result.size == min(@cuts_in(order, level, range), most)
+  }
 
-  code = order.code()
-  walk = @marks.all().after((code, level, range.start)).before((code, level, range.end))
-  walk.limit(most).keys().map(mark => copy mark.2)
+  @walk(order, level, range).limit(most).keys().map(mark => copy mark.2)
 }
 
 // Counts the pictures in a range, or on a higher level the folders that reach into it.
 pub fn Tree.count(self, order: Order, level: Int, range: Range) -> Int {
-  code = order.code()
-  start = (code, level, range.start)
-  walk = @marks.all().before((code, level, range.end))
-  if level == picture_level { walk.from(start).count() } else { walk.after(start).count() + 1 }
+  claim if walks_keep_bounds() {
+    if level == picture_level {
+      result == min(@pictures_in(order, range), largest_count)
+    } else {
+      result == min(@cuts_in(order, level, range), largest_count) + 1
+    }
+  }
+
+  claim if walks_keep_bounds() and level == picture_level and result == 0 {
+    every key: Text {
+      not (@is_filed(order, key) and range.start <= key < range.end)
+    }
+  }
+
+  marks = @walk(order, level, range).count()
+  if level == picture_level { marks } else { marks + 1 }
 }
 
 // Returns the folder of a level that a key falls in.

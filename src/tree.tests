@@ -125,3 +125,22 @@ test "the checks notice a folder with too many subfolders" {
     expect tree.is_within_around(usual_order, keys[0], limit) == fits
   }
 }
+
+// The proofs about listings take this for granted.
+test "a walk's bounds compare as tuples do" (bound: MarkKey, other: MarkKey) {
+  var tree = Tree {}
+  for code in [bound.0, other.0, bound.0 + other.0] {
+    for level in [bound.1, other.1] {
+      for key in [bound.2, other.2, bound.2 + other.2] {
+        tree.marks.put((code, level, key), Mark {})
+      }
+    }
+  }
+
+  marks = tree.marks.all().keys()
+  for at in marks {
+    expect tree.marks.all().before(at).keys() == marks.filter(mark => mark < at)
+    expect tree.marks.all().from(at).keys() == marks.filter(mark => mark >= at)
+    expect tree.marks.all().after(at).keys() == marks.filter(mark => mark > at)
+  }
+}
