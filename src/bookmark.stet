@@ -16,6 +16,8 @@ pub fn Bookmark.name(self) -> Text {
 pub fn Bookmark.url(self) -> Text { "/folders/{@name()}" }
 
 pub fn Bookmark.parse(name: Str) -> Bookmark? {
+  claim if result is some(folder) { folder.range.start < folder.range.end }
+
   [code, start, end] = name.split('~').list() else return none
   order = try Order.from_code(code)
   range = Range { start, end: if end.is_empty() { no_end } else { end } }
@@ -32,6 +34,8 @@ pub fn Bookmark.page_url(self, cursor: Cursor) -> Text {
 
 // Returns none unless it's a place in this folder.
 pub fn Bookmark.parse_cursor(self, text: Str) -> Cursor? {
+  claim if result is some(cursor) { @range.start <= cursor.start < @range.end }
+
   [kind, start] = text.split('~').list() else return none
   if not (is_spelled_as_key(start) and @range.has(start)) { return none }
   Cursor { kind: try Kind.from_name(kind), start }

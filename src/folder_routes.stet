@@ -8,10 +8,11 @@ import ./callers { Reader }
 import ./label { Spine }
 import ./listing { Cursor }
 import ./order { Order, id_in }
+import ./picture { id_size }
 import ./picture_routes { PictureView }
 import ./range { Range, everything }
 import ./state { State, database }
-import ./tree { Tree, picture_level }
+import ./tree { Tree, largest_count, picture_level, walks_keep_bounds }
 
 pub fn add_routes(edit router: http.Router<Text>) {
   router.read("GET /folders", open_root)
@@ -63,6 +64,23 @@ fn open_flat(_: Reader, request: Request, name: Str, wanted: FirstPage) -> Folde
 }
 
 fn view(state: State, folder: Bookmark, cursor: Cursor?, size: PageSize?) -> FolderView {
+  claim fails == not state.orders.has(folder.order)
+  claim if succeeds {
+    result.pictures.size + result.folders.size <= state.layout.limit
+  }
+
+  // The reply is a page of this folder, from the cursor or else from its start, with nothing added
+  // or left out.
+  claim if succeeds {
+    any listing.page(tree, order, range, _, place, _) returned page {
+      identical(tree, state.tree)
+        and order == folder.order
+        and range == folder.range
+        and place.start == (cursor?.start else folder.range.start)
+        and result.shows(page, tree, folder)
+    }
+  }
+
   Bookmark { order, range } = folder
   if not state.orders.has(order) { fail error.not_found() }
 
@@ -92,7 +110,28 @@ fn view(state: State, folder: Bookmark, cursor: Cursor?, size: PageSize?) -> Fol
   }
 }
 
+spec fn FolderView.shows(self, page: listing.Page, tree: Tree, folder: Bookmark) -> Bool {
+  @pictures.size == page.keys.size
+    and @folders.size == page.folders.size
+    and (@next is none) == (page.next is none)
+    and is_count_of(@picture_count, tree, folder.order, folder.range)
+    and every at, key in page.keys { @pictures[at].id == key[key.size - id_size..] }
+    and every at, range in page.folders {
+      is_count_of(@folders[at].picture_count, tree, folder.order, range)
+    }
+}
+
+spec fn is_count_of(count: Int, tree: Tree, order: Order, range: Range) -> Bool {
+  if walks_keep_bounds() {
+    count == min(tree.pictures_in(order, range), largest_count)
+  } else {
+    true
+  }
+}
+
 fn link(tree: Tree, order: Order, range: Range, parent: Spine) -> FolderLink {
+  claim is_count_of(result.picture_count, tree, order, range)
+
   FolderLink {
     label: spine(tree, order, range)?.label(order, parent) else "No pictures",
     url: Bookmark { order, range }.url(),
