@@ -1,4 +1,5 @@
 import random
+import ./picture { Container }
 import ./range { everything }
 import ./samples { any_key, some_orders, usual_order }
 import ./tree { Tree }
@@ -54,6 +55,41 @@ test "a label leaves out what its parent's has said" {
 fn spine_in(tree: Tree, order: Order, folder: Range) -> Spine {
   (first, last) = tree.first_and_last(order, folder) else panic("no folder is empty")
   Spine.of(order, folder, first, last)
+}
+
+test "a label goes down to the minute, the second and the id if it has to" {
+  first = key("2027-03-02 5 MSCU1 09:10")
+  lane = Spine { first: "2027-03-02_0005_MSCU1------", last: "2027-03-02_0005_MSCU1------" }
+  for (last, text) in [
+    (samples.key("2027-03-02T09:25:00Z", 5, "MSCU1"), "09:25"),
+    (samples.key("2027-03-02T09:10:37Z", 5, "MSCU1"), "09:10:37"),
+    ("{first[..first.size - 19]}a{"0".repeat(18)}", "09:10:00.000 #0a"),
+  ] {
+    folder = Range { start: usual_order.boundary_between(first, last), end: "~" }
+    expect Spine.of(usual_order, folder, last, last).label(usual_order, lane) == text
+  }
+}
+
+// Anyone can write a bookmark, so its ends needn't be natural boundaries, or even parts of keys.
+test "any range has a label" (seed: u64, endings: (Container, Container)) {
+  var rng = random.new(seed)
+  order = some_orders[rng.below(some_orders.size)]
+  keys = List.filled_by(40, _ => any_key(edit rng, order)).sorted()
+  [start, end] = [endings.0, endings.1].map(ending => {
+    near = keys[rng.below(keys.size)]
+    "{near[..rng.below(near.size + 1)]}{ending}"
+  }) else panic("there are two")
+
+  for range in [Range { start, end }, Range { start, end: "~" }, Range { start: "", end }] {
+    inside = keys.filter(key => range.has(key))
+    if inside.is_empty() or range == everything { continue }
+    outer = Spine.of(order, range, inside[0], inside[inside.size - 1])
+    expect not outer.label(order, Spine {}).is_empty()
+
+    // A subfolder may be the part of a folder that's in the range.
+    inner = Spine.of(order, range, inside[0], inside[0])
+    expect not inner.label(order, outer).is_empty()
+  }
 }
 
 test "a spine spans its pictures, and no two siblings have the same label" (seed: u64) {

@@ -43,6 +43,7 @@ test "an upload is described in UTC and capitals, and needs no container" {
     expect reply.status() == 201
     expect reply.text_at("taken") == "2027-02-28T23:30:00.123Z"
     expect reply.text_at("container") == "MSCU1234565"
+    expect reply.text_at("received").starts_with("2027-03-01T09:00:")
     expect upload("taken=2027-03-01T08:30:00Z&lane=0").text_at("container") == ""
   })
 }
@@ -107,6 +108,8 @@ test "a bad upload is refused" {
       "taken=2027-03-01T08:30:00Z&lane=10000",
       "taken=2027-03-01T08:30:00Z&lane=3&container=MSCU12345678",
       "taken=2027-03-01T08:30:00Z&lane=3&container=MSCU~1",
+      "taken=2027-03-01T08:30:00Z&lane=3&container=MSCU-",
+      "taken=2027-03-01T08:30:00Z&lane=3&container=MSCU_1",
     ] {
       expect upload(query).status() == 400
     }
@@ -214,6 +217,7 @@ test "the 101st picture divides the root, and a listing that had begun goes on" 
     expect root.int_at("pictures.size") == 0 and root.int_at("picture_count") == 101
     expect column(root, "folders", "label") == ["2027-03-01 lanes 1–50", "2027-03-01 lanes 51–101"]
     expect column(first_page, "pictures", "id") + ids_from(first_page.text_at("next")) == ids + last
+    expect open(first_page.text_at("next")).int_at("pictures.size") == 30
     expect ids_from("/folders?size=1") == ids + last
 
     second = open(root.text_at("folders.1.url"))
@@ -243,6 +247,40 @@ test "a subfolder counts and lists its own pictures, and not its neighbors'" {
   })
 }
 
+test "a subfolder's label leaves out what its parent's says, and a parent's is whole" {
+  with_server(() => {
+    _ = configure(4)
+    for date in ["2027-03-01", "2027-03-02"] { _ = upload_lanes(1, 8, date) }
+    tuesday = open(open("/folders").text_at("folders.1.url"))
+    expect tuesday.text_at("label") == "2027-03-02"
+    expect column(tuesday, "folders", "label") == ["lanes 1–2", "lanes 3–4", "lanes 5–8"]
+
+    last = open(tuesday.text_at("folders.2.url"))
+    expect last.text_at("label") == "2027-03-02 lanes 5–8"
+    expect column(last, "parents", "label") == ["All pictures", "2027-03-02"]
+  })
+}
+
+test "a range has the picture at its start, and not the one at its end" {
+  with_server(() => {
+    ids = upload_lanes(1, 3)
+    keys = [1, 3].map(lane => "2027-03-01_000{lane}_MSCU1234565_08:30:00.000_{ids[lane - 1]}")
+    folder = open("/folders/dlc~{keys[0]}~{keys[1]}")
+    expect column(folder, "pictures", "id") == ids[..2] and folder.int_at("picture_count") == 2
+    expect folder.text_at("label").ends_with("lane 2")
+  })
+}
+
+test "a name that's far longer than a key can be opened, up to the server's limit" {
+  with_server(() => {
+    _ = configure(4)
+    ids = upload_lanes(1, 6)
+    long = "2027-03-01_0003_{"A".repeat(4000)}"
+    expect ids_from("/folders/dlc~~{long}") + ids_from("/folders/dlc~{long}~") == ids
+    expect open("/folders/dlc~~{long}{long}").status() == 414
+  })
+}
+
 test "a range that never was a folder can be opened too" {
   with_server(() => {
     _ = upload_lanes(1, 2, "2027-02-28")
@@ -261,6 +299,7 @@ test "a bad request for a folder is refused" {
     expect open("/folders/ld~~").status() == 404
     expect open("/folders?size=0").status() == 400
     expect open("/folders/dlc~2027~2028?cursor=pictures~2026").status() == 400
+    expect open("/folders/dlc~2027~2028?cursor=pictures~2027%26").status() == 400
   })
 }
 
@@ -319,6 +358,8 @@ test "a refiling that's cut off by a power failure is finished afterward" {
     reply = configure(4, ["lane"])
     expect reply.status() == 202
     expect reply.int_at("limit") == 100 and reply.int_at("pending.limit") == 4
+    expect reply.json_at("ways") == `["date","lane","container"]`
+    expect reply.json_at("pending.ways") == `["lane","date"]`
     power_loss()
     start([])
     expect becomes_true(10s, () => client("admin").get("/settings").json_at("pending") == "null")
