@@ -487,6 +487,16 @@ test "a full disk refuses uploads, and pictures can still be seen" {
   })
 }
 
+test "an expiry that the disk refused is made once there's room" {
+  with_server(() => {
+    _ = upload_lanes(1, 2)
+    set_disk_fault(:full)
+    pass(day * 90)
+    set_disk_fault(:ok)
+    expect becomes_true(5m, () => ids_from("/folders").is_empty())
+  })
+}
+
 // The rest of this file compares the server with a plain list of pictures. The list shares no code
 // with the server, so it spells out keys and folders' names for itself.
 

@@ -164,6 +164,9 @@ fn State.expire_batch(edit self, now: Moment) {
 }
 
 pub fn do_chore(edit state: State, edit tx: Tx, name: Str) {
+  // A simulated full disk has no reserve, so no test would notice if expiry stopped using it.
+  claim before State.expire_batch(_, _) { Tx.allow_when_full called }
+
   match Chore.from_name(name) else panic("a chore is saved under its name") {
     :refile => state.refile_batch(tx.now)
     :expire => {

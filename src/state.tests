@@ -220,6 +220,22 @@ test "every picture is shown within the limit all through changes of layout" (st
   expect_all_shown(state)
 }
 
+test "ways that were given up halfway can be set again after pictures have expired" {
+  var state = state_with(600, limit: 100)
+  now = Moment.from_seconds(50) + 24h * 90
+  for layout in [other_ways, first_layout] {
+    change(edit state, it => it.set_layout(layout, now), role: admin_role)
+    expect state.refiling is not none
+  }
+
+  change(edit state, it => it.expire_batch(now), now)
+  change(edit state, it => it.set_layout(other_ways, now), role: admin_role)
+  while state.refiling is not none { change(edit state, it => it.refile_batch(now)) }
+  expect state.layout == other_ways and state.pictures.size() == 549
+  expect state.orders == [first_layout.order, other_ways.order]
+  expect_all_shown(state)
+}
+
 type SmallLimit = Int where 4 <= it <= 6
 
 // Few folders are over a limit that's only a little lower, so those are the easiest to miss.

@@ -27,6 +27,21 @@ fn expect_sound(tree: Tree, keys: [Text], limit: Limit) {
   expect tree.marks.all().keys().all(mark => mark.1 < level)
 }
 
+// No folder that has the key may be left beside a sibling that it should have rejoined.
+fn expect_rejoined(tree: Tree, order: Order, key: Str, limit: Limit) {
+  for level in 1..tree.root_level(order) {
+    ends: List<Text> = [""] + tree.level(level) + [no_end]
+    below = if level == 1 { tree.level(0) } else { [""] + tree.level(level - 1) }
+    for at in 1..ends.size - 1 {
+      joined = Range { start: ends[at - 1], end: ends[at + 1] }
+      if joined.has(key) and not tree.level(level + 1).has(ends[at]) {
+        entries = below.count(entry => joined.has(entry))
+        expect not division.should_rejoin(order, ends[at], joined, entries, limit)
+      }
+    }
+  }
+}
+
 type SmallLimit = Int where 4 <= it <= 7
 
 test "as pictures come and go, folders nest, and none is crowded or empty" (
@@ -42,7 +57,9 @@ test "as pictures come and go, folders nest, and none is crowded or empty" (
         tree.file(order, key, limit)
         keys.push(key)
       } else {
-        tree.unfile(order, keys.swap_remove(rng.below(keys.size)), limit)
+        key = keys.swap_remove(rng.below(keys.size))
+        tree.unfile(order, key, limit)
+        expect_rejoined(tree, order, key, limit)
       }
 
       expect_sound(tree, keys, limit)
