@@ -21,6 +21,11 @@ claim never uses State.set_layout except [settings_routes.apply]
 claim never uses settings_routes.apply except [settings_routes.replace_all]
 
 fn add_routes(edit router: http.Router<Text>) {
+  // A route that's added later can't be left open to strangers by mistake.
+  claim before http.Router.adds(_, route, _) {
+    route.entry is :credential | :staff or route.text == "GET /healthz"
+  }
+
   picture_routes.add_routes(edit router)
   folder_routes.add_routes(edit router)
   settings_routes.add_routes(edit router)

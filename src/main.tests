@@ -4,8 +4,8 @@ import random
 import tasks
 import time
 import server/scenarios {
-  Reply, TestClient, anonymous, as_user, becomes_true, count_files_containing, day, move_clock,
-  power_loss, set_disk_fault, start, wait,
+  Reply, TestClient, anonymous, as_user, becomes_true, count_files_containing, day, kill,
+  move_clock, power_loss, run_command, set_disk_fault, start, wait,
 }
 
 with scenarios
@@ -322,6 +322,15 @@ test "only an administrator may see or change the settings" {
     settings = client("admin").get("/settings")
     expect settings.int_at("limit") == 100
     expect settings.json_at("ways") == `["date","lane","container"]`
+  })
+}
+
+test "the server won't start if one token has two roles" {
+  (first, second) = each(("CAMERA", "STAFF"), ("CAMERA", "ADMIN"), ("STAFF", "ADMIN"))
+  with_server(() => {
+    kill()
+    refused = run_command("{first}_TOKENS=a:{token("same")} {second}_TOKENS=b:{token("same")}")
+    expect refused.exit_code == 2 and refused.stderr.contains("share a token")
   })
 }
 

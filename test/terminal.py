@@ -65,6 +65,16 @@ def upload(number):
     return call("CAMERA", "POST", f"/pictures?{query}", JPEG + b"picture %20d" % number)["id"]
 
 
+def status_for_size(size):
+    """Announces an upload, which is refused before any of it is sent if it's too large."""
+    connection = http.client.HTTPConnection("127.0.0.1", os.environ["PORT"], timeout=30)
+    headers = {"authorization": f"Bearer {token('CAMERA')}", "content-length": size}
+    connection.request("POST", "/pictures?taken=2027-01-01T00:00:00Z&lane=1", headers=headers)
+    status = connection.getresponse().status
+    connection.close()
+    return status
+
+
 def browse(url, limit):
     """Returns the ids under a folder, and checks each folder on the way."""
     folder = call("STAFF", "GET", url)
@@ -104,6 +114,8 @@ try:
 
     largest = JPEG + os.urandom((32 << 20) - len(JPEG))
     picture = call("CAMERA", "POST", "/pictures?taken=2027-01-01T00:00:00Z&lane=1", largest)
+    assert status_for_size((32 << 20) + 1) == 413
+    assert os.stat("data").st_mode & 0o077 == 0, "other users of this machine can read the pictures"
 
     server.kill()
     server.wait()
