@@ -183,27 +183,27 @@ fn Tree.entries_at(self, order: Order, level: Int, key: Str) -> Int {
 // Adds a picture's key, unless it's there, and tidies the folders around it.
 pub fn Tree.file(edit self, order: Order, key: Str, limit: Limit) {
   @marks.put((order.code(), picture_level, key), Mark {})
-  @tidy(order, key, limit)
+  @divide_crowded(order, key, limit)
+  @rejoin_sparse(order, key, limit)
 }
 
 // Removes a picture's key, if it's there, and tidies the folders around it.
 pub fn Tree.unfile(edit self, order: Order, key: Str, limit: Limit) {
   @marks.remove((order.code(), picture_level, key))
-  @tidy(order, key, limit)
+  @rejoin_sparse(order, key, limit)
+
+  // While the limit is being lowered, an empty folder may have joined one that's still crowded.
+  @divide_crowded(order, key, limit)
 }
 
 // After the limit is raised, thousands of folders could rejoin at once, while uploads wait. What's
 // left over is done when their other pictures are filed.
 const most_joins_at_once = 32
 
-fn Tree.tidy(edit self, order: Order, key: Str, limit: Limit) {
-  @divide_crowded(order, key, limit)
+fn Tree.rejoin_sparse(edit self, order: Order, key: Str, limit: Limit) {
   for _ in 0..most_joins_at_once {
     (level, cut) = @needless_cut_near(order, key, limit) else return
     @rejoin(order, level, cut, limit)
-
-    // While the limit is being lowered, an empty folder may have joined one that's still crowded.
-    @divide_crowded(order, key, limit)
   }
 }
 
