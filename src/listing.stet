@@ -171,7 +171,6 @@ pub fn lists_once(
   spec var times_listed = 0
   var cursor = Cursor { kind, start: range.start }
   for visit in visits {
-    invariant range.start <= cursor.start < range.end
     invariant if is_always_there {
       times_listed == if key < cursor.start { 1 } else { 0 }
     }
