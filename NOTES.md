@@ -20,6 +20,8 @@ The spec is a short brief. These are the guesses that the owner should look at.
    was divided or rejoined between its pages.
 5. My bookmark always leads to the same range of pictures, even once its folder is gone.
 6. A picture that was accepted stays, unchanged, until it expires.
+7. Two different uploads never become one picture.
+8. Only an administrator changes the settings, and they're saved as they were sent.
 
 ## Other rules
 

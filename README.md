@@ -50,35 +50,64 @@ show them as `pending` while the old folders go on being served.
 
 ## What's proved, checked and tested
 
-**Proved**
+The proofs are about calls that return, and take the store's word for how its tables work.
 
-- No page of a listing has more entries than the page size. That the size is within the limit is
-  checked on every call.
-- The subfolders that a page is made from never overlap, and together have every key from its cursor
-  to the next page's. Each picture that's fetched for a page is on it once, or else comes at or after
-  the next page's cursor. That what's fetched from the store is in order and in range is checked on
-  every call. That the fetch misses nothing, and that only empty subfolders are left out, are only
-  tested.
+**Proved of listings** (src/listing.stet and src/folder_routes.stet)
+
+- A listing that's followed to its end has each picture that was in its range throughout just once,
+  by itself or in one subfolder, however the folders, the limit and the page size change meanwhile.
+- No reply has more entries than the limit, and a folder that's opened at that size has no next page.
+- A page's subfolders never overlap, and stay inside its range.
+- A reply has its page's pictures and as many subfolders, and the `picture_count` of the folder and
+  of each subfolder is the number of pictures filed in its range.
+
+These suppose that the store compares a walk's bounds with its keys as tuples. The prover can't
+derive that for keys like ours, so it's tested. That the keys which the store returns are in order
+and in range is checked on every call. The proofs start from a range and a cursor, so writing those
+in a URL and reading them back is only tested, and so is giving each picture the right key.
+
+**Proved of dividing** (src/division.stet and src/order.stet)
+
+- The cuts that are chosen for a crowded folder leave no part over the limit, and a folder that fits
+  isn't cut. That the stored folders then fit is checked at every change, as below.
 - A boundary that's made between two pictures separates them.
-- Each cut uses the most preferred way that the folder can be divided by. If that way can leave a
-  quarter of the entries on each side, it's the roundest cut that does, and otherwise the most even.
-  Working out a boundary's way and roundness is only tested.
-- No route or job edits a picture, or removes one that's younger than `keep_days`.
-- No route or job drops an order of ways that bookmarks may use.
+- The best cut uses the most preferred way that the folder can be divided by. If that way can leave
+  a quarter of the entries on each side, it's the roundest cut that does, and otherwise the most
+  even. Working out a boundary's way and roundness is only tested, as is that each cut is the best.
 
-The last two take the store's word for how its tables work.
+**Proved of every route and job** (src/state.stet, src/settings_routes.stet and src/main.stet)
 
-**Checked at every change,** which is refused if it breaks one: each order's tree has one key for
-each picture, and no folder that was added to or widened is over the limit. Folders are stored only as
-the cuts between them, so there's no way to store a gap or an overlap (src/tree.stet).
+- None edits a picture, or removes one until `keep_days` after its upload. A change that sets
+  `keep_days` is held to the longer of the old time and the new.
+- Only an administrator's request changes `keep_days`, or asks for another limit or other ways.
+  `PUT /settings` never saves a time or a limit other than the one that was sent, and the ways that
+  were sent come first. That it accepts valid settings is only tested.
+- None drops an order of ways that bookmarks may use.
+- Each route but `/healthz` needs a token. Which role may use which is only tested.
+- Expiry asks for the store's reserve, so that it can go on when the disk is full. No test shows it
+  doing so, since the simulated disk has no reserve.
 
-**Only tested:** browsing from the root finds each picture once; whole listings repeat and skip
-nothing while folders divide and rejoin; bookmarks keep their ranges; a lowered limit reaches every
-folder; rejoining; labels; who may call what; and crashes, power failures and a full disk.
+**Checked at every change,** which is refused if it breaks one
+
+- Each order's tree has one key for each picture.
+- No folder that was added to or widened is over the limit, or over a lower one that's pending.
+- A lower limit only takes hold once each folder that has a picture has been found within it, and
+  new ways once their tree has every picture. Each batch of a refiling checks its own share.
+- An upload is only taken for a stored picture if it has the same time, lane, container and bytes.
+
+Folders are stored only as the cuts between them, so there's no way to store a gap or an overlap
+(src/tree.stet).
+
+**Only tested:** opening folder after folder from the root ends, and finds each picture once;
+bookmarks keep their ranges; `parents` and `is_current`; different uploads get different ids; a
+picture is served with its own bytes and type; a refiling ends, and old pictures do go; rejoining;
+labels; and crashes, power failures and a full disk. One test compares the whole server with a plain
+list of pictures, through uploads, expiries, new settings and power failures.
 
 ## Size
 
 Pictures are files, and their details are kept in memory. On four cores, 300,000 pictures took about
 210 MB, arrived at 900 a second, and took 4 seconds to load at a restart. A change of limit or ways
-took one or two minutes. Memory grows with the pictures that are kept, and once three quarters of it
-is in use, uploads get 507 until some expire.
+took one or two minutes, and lowering the limit has since become about a fifth slower, for the check
+above. Memory grows with the pictures that are kept, and once three quarters of it is in use,
+uploads get 507 until some expire.
