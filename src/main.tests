@@ -485,6 +485,16 @@ test "a clerk misses nothing while cameras upload and the administrator changes 
   })
 }
 
+test "an upload and a lower limit that arrive together both hold" {
+  with_server(() => {
+    _ = configure(5)
+    at_first = upload_lanes(1, 4)
+    (added, set) = simulate(only: [], () => tasks.all(() => upload_lanes(5, 5), () => configure(4)))
+    expect set.status() == 200 and open("/folders").int_at("folders.size") == 2
+    expect ids_from("/folders") == at_first + added
+  })
+}
+
 test "a full disk refuses uploads, and pictures can still be seen" {
   with_server(() => {
     _ = upload_lanes(1, 2)
