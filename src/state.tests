@@ -220,6 +220,18 @@ test "every picture is shown within the limit all through changes of layout" (st
   expect_all_shown(state)
 }
 
+test "ways that were withdrawn before they took hold leave nothing behind" {
+  var state = state_with(600, limit: 100)
+  for layout in [other_ways, first_layout] {
+    change(edit state, it => it.set_layout(layout, Moment.epoch()), role: admin_role)
+    expect state.refiling is not none
+  }
+
+  while state.refiling is not none { change(edit state, it => it.refile_batch(Moment.epoch())) }
+  expect state.tree.count(other_ways.order, picture_level, everything) == 0
+  expect state.orders == [first_layout.order]
+}
+
 test "ways that were given up halfway can be set again after pictures have expired" {
   var state = state_with(600, limit: 100)
   now = Moment.from_seconds(50) + 24h * 90
