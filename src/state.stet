@@ -81,6 +81,8 @@ pub fn State.add(edit self, picture: Picture) -> Bool {
 // The layout that the administrator last asked for.
 pub fn State.wanted_layout(self) -> Layout { @refiling?.wanted else @layout }
 
+fn State.orders_with_trees(self) -> List<Order> { @orders + (@refiling?.new_orders else []) }
+
 fn State.orders_kept_up(self) -> List<Order> { @orders + (@refiling?.new_orders else []) }
 
 type Update = file | unfile
@@ -245,5 +247,14 @@ pub State is saved_state.Stored {
     has_orders = before.orders.all(order => orders.has(order))
     kept_orders = tx.keeps_rule("no bookmark stops working", has_orders)
     proved require kept_orders
+
+    // A tree takes memory for every picture, and can't be dropped once it may have bookmarks.
+    were_shown = orders.all(order => before.orders.has(order) or order == layout.order)
+    kept_shown = tx.keeps_rule("only ways that have taken hold are kept", were_shown)
+    proved require kept_shown
+
+    in_use = after.orders_with_trees()
+    none_left = before.orders_with_trees().all(order => in_use.has(order) or tree.is_empty(order))
+    tx.guard_rule("no tree is left behind", none_left)
   }
 }

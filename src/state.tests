@@ -161,6 +161,21 @@ test "an order that has had bookmarks can't be dropped" {
   expect broken_by(State {}, state => state.orders.clear()) == "no bookmark stops working"
 }
 
+test "a withdrawn order's tree can't be forgotten, or kept for good" {
+  order = other_ways.order
+  var before = state_with(20, limit: 100)
+  before.refiling = Refiling { wanted: first_layout, new_orders: [order] }
+  for (id, stored) in before.pictures.all().to_list() {
+    before.tree.file(order, order.key(id, stored.sighting), 100)
+  }
+
+  expect broken_by(before, state => state.refiling = none) == "no tree is left behind"
+  expect broken_by(before, state => {
+    state.refiling = none
+    state.orders.push(order)
+  }) == "only ways that have taken hold are kept"
+}
+
 // Makes a change that has to pass the rules.
 fn change(edit state: State, f: fn(edit State), now: Moment = Moment.epoch(), role: Int = 0) {
   before = copy state
@@ -193,6 +208,7 @@ type Steps = List<Step> where it.size <= 8
 
 test "every picture is shown within the limit all through changes of layout" (steps: Steps) {
   var state = state_with(300, limit: 100), wanted = copy state.layout
+  var shown: List<Order> = [state.layout.order]
   for at, step in steps {
     match step {
       :upload => {
@@ -213,10 +229,38 @@ test "every picture is shown within the limit all through changes of layout" (st
     }
 
     expect_all_shown(state)
+    shown.push(state.layout.order)
   }
 
   while state.refiling is not none { change(edit state, it => it.refile_batch(Moment.epoch())) }
   expect state.layout == wanted and not state.chores.has("refile")
+  expect_all_shown(state)
+  expect_trees_only_for(state, shown + [wanted.order])
+}
+
+// Only an order that staff could have bookmarked still has a tree.
+fn expect_trees_only_for(state: State, shown: [Order]) {
+  for order in samples.some_orders {
+    expect state.orders.has(order) == shown.has(order)
+    expect state.tree.is_empty(order) == not shown.has(order)
+  }
+}
+
+test "however soon the ways are changed again, just those that took hold keep a tree" {
+  var state = state_with(200, limit: 100), shown: List<Order> = [state.layout.order]
+  batches_between = each(0, 1)
+  for at in [1, each(0..3), each(0..3)] {
+    wanted = Layout { limit: 100, order: samples.some_orders[at] }
+    change(edit state, it => it.set_layout(wanted, Moment.epoch()), role: admin_role)
+    for _ in 0..batches_between {
+      if state.refiling is not none { change(edit state, it => it.refile_batch(Moment.epoch())) }
+    }
+
+    shown.push(state.layout.order)
+  }
+
+  while state.refiling is not none { change(edit state, it => it.refile_batch(Moment.epoch())) }
+  expect_trees_only_for(state, shown + [state.layout.order])
   expect_all_shown(state)
 }
 

@@ -28,6 +28,8 @@ pub fn Tree.new() -> Tree { Tree {} }
 // Counts the keys and cuts of all the orders.
 pub fn Tree.size(self) -> Size { @marks.size() }
 
+pub fn Tree.is_empty(self, order: Order) -> Bool { @marks.count_under(order.code()) == 0 }
+
 pub const picture_level = 0
 
 // These are the store's own limits, and are far more than fits in memory.
