@@ -38,7 +38,8 @@ The spec is a short brief. These are the guesses that the owner should look at.
   folder has since divided, the rest of them come in pages, each within the limit.
 - A bookmark whose pictures have all expired is an empty folder, and not a 404.
 - A bookmark from before the ways were changed is still divided in the old ways, and takes new
-  pictures. Each order of ways that has ever been set is kept up for this, and there are 11 in all.
+  pictures. Each order of ways that has ever been in force is kept up for this, and there are 11 in
+  all. Ways that are replaced while they're still `pending` have no bookmarks, and are forgotten.
 - A higher limit holds at once, and a lower one when it's no longer `pending`.
 - A change to `keep_days` applies at once to the pictures that are already stored.
 - An upload with the same time, lane, container and bytes as a stored picture is that picture, and

@@ -15,7 +15,18 @@ const first_layout = Layout { limit: 100, order: Order.preferring([:date, :lane,
 
 // A change of layout that's under way. Each picture is filed again, in the order of their ids and a
 // batch at a time, while the old layout goes on being shown.
-pub data Refiling { wanted: Layout, new_orders: List<Order>, last_id: Text? = none }
+pub data Refiling {
+  wanted: Layout,
+
+  // The orders whose trees were begun and have never been shown. Any but the wanted one has been
+  // withdrawn, and its tree is taken down first.
+  new_orders: List<Order>,
+  last_id: Text? = none,
+}
+
+fn Refiling.withdrawn_order(self) -> Order? {
+  @new_orders.first_where(order => order != @wanted.order)
+}
 
 // Work that goes on in the background.
 type Chore = refile | expire
@@ -83,26 +94,34 @@ pub fn State.wanted_layout(self) -> Layout { @refiling?.wanted else @layout }
 
 fn State.orders_with_trees(self) -> List<Order> { @orders + (@refiling?.new_orders else []) }
 
-fn State.orders_kept_up(self) -> List<Order> { @orders + (@refiling?.new_orders else []) }
+fn State.orders_kept_up(self) -> List<Order> {
+  wanted = @wanted_layout().order
+  if @orders.has(wanted) { @orders } else { @orders + [wanted] }
+}
 
 type Update = file | unfile
 
-// Puts a picture in each tree or takes it out, and returns how much work that was.
+// Puts a picture in the trees or takes it out, and returns how much work that was.
 fn State.update_trees(edit self, id: Str, picture: Picture, update: Update) -> Int {
-  limit = @wanted_layout().limit
+  // A withdrawn order may be asked for again, so its tree mustn't hold on to a picture that's gone.
+  orders = if update is :file { @orders_kept_up() } else { @orders_with_trees() }
   var work = 0
-  for order in @orders_kept_up() {
-    size_before = @tree.size()
-    key = order.key(id, picture.sighting)
-    match update {
-      :file => @tree.file(order, key, limit)
-      :unfile => @tree.unfile(order, key, limit)
-    }
-
-    work += 1 + (@tree.size() - size_before).abs()
+  for order in orders {
+    work += @update_tree(order, order.key(id, picture.sighting), update)
   }
 
   work
+}
+
+fn State.update_tree(edit self, order: Order, key: Str, update: Update) -> Int {
+  limit = @wanted_layout().limit
+  size_before = @tree.size()
+  match update {
+    :file => @tree.file(order, key, limit)
+    :unfile => @tree.unfile(order, key, limit)
+  }
+
+  1 + (@tree.size() - size_before).abs()
 }
 
 pub fn State.set_layout(edit self, wanted: Layout, now: Moment) {
@@ -123,9 +142,18 @@ fn State.refile_batch(edit self, now: Moment) {
   var refiling = @refiling else panic("this chore is only due during a refiling")
   var work = 0
   while work < batch_work {
+    if refiling.withdrawn_order() is some(order) {
+      match @tree.keys(order, everything, 1).pop() {
+        some(key) => work += @update_tree(order, key, :unfile)
+        none => refiling.new_orders.retain(other => other != order)
+      }
+
+      continue
+    }
+
     [(id, picture)] = @pictures.all().after(refiling.last_id).limit(1).to_list() else {
       @layout = refiling.wanted
-      @orders.extend(refiling.new_orders)
+      @orders.push_unique(refiling.wanted.order)
       @refiling = none
       @chores.remove(Chore.refile.name)
       return
@@ -170,7 +198,11 @@ pub fn do_chore(edit state: State, edit tx: Tx, name: Str) {
   claim before State.expire_batch(_, _) { Tx.allow_when_full called }
 
   match Chore.from_name(name) else panic("a chore is saved under its name") {
-    :refile => state.refile_batch(tx.now)
+    :refile => {
+      // A withdrawn order's tree may be what filled the memory.
+      if state.refiling?.withdrawn_order() is not none { tx.allow_when_full() }
+      state.refile_batch(tx.now)
+    }
     :expire => {
       tx.allow_when_full()  // This is what makes room.
       state.expire_batch(tx.now)

@@ -292,6 +292,26 @@ test "ways that were given up halfway can be set again after pictures have expir
   expect_all_shown(state)
 }
 
+test "a tree that's half taken down takes no uploads, and can be built up again" {
+  var state = state_with(900, limit: 100)
+  now = Moment.from_seconds(100) + 24h * 90
+  change(edit state, it => it.set_layout(other_ways, now), role: admin_role)
+  for _ in 0..2 { change(edit state, it => it.refile_batch(now)) }
+  change(edit state, it => it.set_layout(each(first_layout, lower_limit), now), role: admin_role)
+  left = state.tree.count(other_ways.order, picture_level, everything)
+  expect left > 100
+
+  new = picture(900)
+  change(edit state, it => { _ = it.add(new) }, new.received)
+  expect state.tree.count(other_ways.order, picture_level, everything) == left
+
+  change(edit state, it => it.expire_batch(now), now)
+  change(edit state, it => it.set_layout(other_ways, now), role: admin_role)
+  while state.refiling is not none { change(edit state, it => it.refile_batch(now)) }
+  expect state.layout == other_ways and state.pictures.size() < 900
+  expect_all_shown(state)
+}
+
 type SmallLimit = Int where 4 <= it <= 6
 
 // Few folders are over a limit that's only a little lower, so those are the easiest to miss.
