@@ -3,7 +3,7 @@ import server/saved_state { Tx }
 import server/store
 import ./callers { admin_role }
 import ./division { Limit }
-import ./order { Order }
+import ./order { Order, id_in }
 import ./picture { KeepDays, Picture }
 import ./range { everything }
 import ./tree { Tree, picture_level }
@@ -269,7 +269,12 @@ pub State is saved_state.Stored {
         })
     })
 
-    tx.guard_rule("every picture is filed once", all_filed)
+    // The counts alone wouldn't show that one key was swapped for another.
+    keys_match = tree.all_new_keys(before.tree, (order, key) => {
+      pictures.get(id_in(key)) is some(picture) and key == order.key(id_in(key), picture.sighting)
+    })
+
+    tx.guard_rule("every picture is filed once", all_filed and keys_match)
 
     // A limit that's pending counts here, so that a folder which has been refiled stays within it.
     limit = min(layout.limit, after.wanted_layout().limit)

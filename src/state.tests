@@ -1,7 +1,6 @@
 import random
 import server/attachments
 import ./listing
-import ./order { id_in }
 import ./range { Range }
 import ./samples
 
@@ -90,6 +89,21 @@ test "a picture can't be left out of the folders, or be in them twice" {
   expect broken_by(before, state => state.tree.file(order, "1{key[1..]}", 4)) == rule
 }
 
+test "a stored picture can't be moved to a key that isn't its own" {
+  before = state_with(2, limit: 4)
+  order = before.layout.order
+  key = order.key(picture(0).id(), picture(0).sighting)
+  wrong_key = each(
+    order.key(picture(0).id(), picture(1).sighting),
+    order.key(picture(2).id(), picture(0).sighting),
+  )
+
+  expect broken_by(before, state => {
+    state.tree.unfile(order, key, 4)
+    state.tree.file(order, wrong_key, 4)
+  }) == "every picture is filed once"
+}
+
 test "a folder can't go over the limit, by an upload or by rejoining" {
   for pictures in [4, 5] {
     new = picture(pictures)
@@ -134,6 +148,11 @@ test "a refiling can't end early" {
     state.layout = lower_limit
     state.refiling = none
   }) == unfinished
+}
+
+test "new ways can't take hold without their tree" {
+  before = state_with(20, limit: 100)
+  expect broken_by(before, state => state.layout = other_ways, role: admin_role) == unfinished
 }
 
 test "a refiling that's given another limit has to start again" {

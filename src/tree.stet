@@ -161,14 +161,25 @@ pub fn Tree.has(self, order: Order, key: Str) -> Bool {
   @marks.has((order.code(), picture_level, key))
 }
 
+// Whether `is_right` holds of each picture's key that was filed since `before`.
+pub fn Tree.all_new_keys(self, before: Tree, is_right: fn(Order, Str) -> Bool) -> Bool {
+  @marks.all_changes(before.marks, (mark, _, added) => {
+    (code, level, key) = mark
+    level != picture_level or added is none or is_right(order_named(code), key)
+  })
+}
+
+fn order_named(code: Str) -> Order {
+  Order.from_code(code) else panic("a mark begins with an order's code")
+}
+
 // Whether each folder that was given an entry, or a wider range, since `before` is within the
 // limit.
 pub fn Tree.is_still_within(self, before: Tree, limit: Limit) -> Bool {
   @marks.all_changes(before.marks, (mark, _, added) => {
     (code, level, key) = mark
-    order = Order.from_code(code) else panic("a mark begins with an order's code")
     grown = if added is not none { level + 1 } else { level }
-    grown == picture_level or @entries_at(order, grown, key) <= limit
+    grown == picture_level or @entries_at(order_named(code), grown, key) <= limit
   })
 }
 
