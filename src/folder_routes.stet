@@ -69,6 +69,11 @@ fn view(state: State, folder: Bookmark, cursor: Cursor?, size: PageSize?) -> Fol
     result.pictures.size + result.folders.size <= state.layout.limit
   }
 
+  // Unless a smaller page is asked for, a folder that's opened is all there.
+  claim if succeeds and walks_keep_bounds() and cursor is none {
+    result.next is none or size is some(entries) and entries < state.layout.limit
+  }
+
   // The reply is a page of this folder, from the cursor or else from its start, with nothing added
   // or left out.
   claim if succeeds {
@@ -77,6 +82,7 @@ fn view(state: State, folder: Bookmark, cursor: Cursor?, size: PageSize?) -> Fol
         and order == folder.order
         and range == folder.range
         and place.start == (cursor?.start else folder.range.start)
+        and place.kind == (cursor?.kind else place.kind)
         and result.shows(page, tree, folder)
     }
   }
@@ -114,10 +120,12 @@ spec fn FolderView.shows(self, page: listing.Page, tree: Tree, folder: Bookmark)
   @pictures.size == page.keys.size
     and @folders.size == page.folders.size
     and (@next is none) == (page.next is none)
+    and @url == folder.url()
     and is_count_of(@picture_count, tree, folder.order, folder.range)
     and every at, key in page.keys { @pictures[at].id == key[key.size - id_size..] }
     and every at, range in page.folders {
-      is_count_of(@folders[at].picture_count, tree, folder.order, range)
+      @folders[at].url == Bookmark { order: folder.order, range }.url()
+        and is_count_of(@folders[at].picture_count, tree, folder.order, range)
     }
 }
 
@@ -130,6 +138,7 @@ spec fn is_count_of(count: Int, tree: Tree, order: Order, range: Range) -> Bool 
 }
 
 fn link(tree: Tree, order: Order, range: Range, parent: Spine) -> FolderLink {
+  claim result.url == Bookmark { order, range }.url()
   claim is_count_of(result.picture_count, tree, order, range)
 
   FolderLink {
