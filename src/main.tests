@@ -495,6 +495,13 @@ test "an upload and a lower limit that arrive together both hold" {
   })
 }
 
+// A day's pictures have one owner, and the usual quota of 1 GiB or 100,000 files is too much to
+// send here.
+test "a busy day's pictures have no quota" {
+  expect store_options.files.max_bytes_per_owner == system.no_limit
+  expect store_options.files.max_files_per_owner == system.no_limit
+}
+
 test "a full disk refuses uploads, and pictures can still be seen" {
   with_server(() => {
     _ = upload_lanes(1, 2)

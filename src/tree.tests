@@ -95,6 +95,24 @@ test "sparse folders rejoin, but not as soon as they would fit" {
   expect tree.level(1).is_empty()
 }
 
+test "a sparse folder that could join either neighbor leaves the rounder boundary" {
+  (days, finer_cut) = each(
+    (["2027-02-20", "2027-03-05", "2027-03-20"], "2027-03-10"),
+    (["2027-02-05", "2027-02-20", "2027-03-20"], "2027-02-10"),
+  )
+
+  var tree = Tree {}
+  for day in days {
+    for lane in 0..2 {
+      tree.marks.put(("dlc", picture_level, samples.key("{day}T09:00:00Z", lane, "")), Mark {})
+    }
+  }
+
+  for cut in ["2027-03", finer_cut] { tree.marks.put(("dlc", 1, cut), Mark {}) }
+  tree.unfile(usual_order, samples.key("{days[1]}T09:00:00Z", 0, ""), 4)
+  expect tree.level(1) == ["2027-03"]
+}
+
 test "busy days are divided from each other, and then by lane" {
   var tree = Tree {}
   for day in 1..=2 {
