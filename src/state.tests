@@ -360,6 +360,17 @@ test "pictures may come and go while a limit is lowered by a little" (
   expect_all_shown(state)
 }
 
+// A request is stopped once it has used its share of the CPU, and most of that goes on new cuts.
+test "an upload into a large folder stays quick while the limit is lowered by a lot" {
+  var state = state_with(4001, limit: 4000)
+  state.set_layout(lower_limit, Moment.epoch())
+  for number in 4001..4008 {
+    size_before = state.tree.size()
+    _ = state.add(picture(number))
+    expect state.tree.size() - size_before <= batch_work
+  }
+}
+
 test "a backlog expires in batches, and then the next expiry is planned" {
   var state = state_with(1200, limit: 100), batches = 0
   var now = Moment.from_seconds(1100) + 24h * 90
