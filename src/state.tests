@@ -195,13 +195,17 @@ test "a withdrawn order's tree can't be forgotten, or kept for good" {
   }) == "only ways that have taken hold are kept"
 }
 
-// Makes a change that has to pass the rules.
+// Makes a change that has to pass the rules, and to be small enough to end in time.
 fn change(edit state: State, f: fn(edit State), now: Moment = Moment.epoch(), role: Int = 0) {
   before = copy state
   var tx = saved_state.fake_tx("", now, role)
   f(edit state)
   saved_state.run_rules(before, state, edit tx)
   expect tx.broken_rule is none
+
+  // A batch may go over its share by one picture.
+  most_work = batch_work * (1 + before.orders_with_trees().size)
+  expect (state.tree.size() - before.tree.size()).abs() <= most_work
 }
 
 // Returns the ids under a folder, which has to show all its entries within the limit.
@@ -369,6 +373,26 @@ test "an upload into a large folder stays quick while the limit is lowered by a 
     _ = state.add(picture(number))
     expect state.tree.size() - size_before <= batch_work
   }
+}
+
+test "no change has too much to do, however far the limit moves" {
+  set_time_limit(120s)
+  (from, to) = each((10_000, 4), (10_000, 100), (3000, 5), (401, 4), (400, 4), (4, 10_000))
+  var state = state_with(min(from * 2 + 1000, 10_001), limit: from)
+  now = Moment.from_seconds(20) + 24h * 90
+  wanted = Layout { ..first_layout, limit: to }
+  change(edit state, it => it.set_layout(wanted, now), role: admin_role)
+  change(edit state, it => it.expire_batch(now), now)
+  var uploads = 20_000
+  while state.refiling is not none {
+    new = picture(uploads)
+    uploads += 1
+    change(edit state, it => { _ = it.add(new) }, new.received)
+    change(edit state, it => it.refile_batch(now))
+  }
+
+  expect state.layout == wanted
+  expect_all_shown(state)
 }
 
 test "a backlog expires in batches, and then the next expiry is planned" {
