@@ -90,7 +90,8 @@ in a URL and reading them back is only tested, and so is giving each picture the
 **Checked at every change,** which is refused if it breaks one
 
 - Each order's tree has one key for each picture.
-- No folder that was added to or widened is over the limit, or over a lower one that's pending.
+- No folder that was added to or widened is over the limit, or over the lower one that folders are
+  being divided to. A limit that falls more than a hundredfold takes two passes, by way of 100.
 - A lower limit only takes hold once each folder that has a picture has been found within it, and
   new ways once their tree has every picture. Each batch of a refiling checks its own share.
 - An upload is only taken for a stored picture if it has the same time, lane, container and bytes.

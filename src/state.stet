@@ -22,7 +22,14 @@ pub data Refiling {
   // withdrawn, and its tree is taken down first.
   new_orders: List<Order>,
   last_id: Text? = none,
+
+  // This is set during the first of two passes, which only divides the folders this far.
+  interim_limit: Limit? = none,
 }
+
+// A folder is divided all at once, so one pass lowers the limit by this factor at most. Two passes
+// can reach any limit.
+const steepest_drop = 100
 
 fn Refiling.withdrawn_order(self) -> Order? {
   @new_orders.first_where(order => order != @wanted.order)
@@ -92,6 +99,9 @@ pub fn State.add(edit self, picture: Picture) -> Bool {
 // The layout that the administrator last asked for.
 pub fn State.wanted_layout(self) -> Layout { @refiling?.wanted else @layout }
 
+// The limit that folders are being divided to.
+fn State.working_limit(self) -> Limit { @refiling?.interim_limit else @wanted_layout().limit }
+
 fn State.orders_with_trees(self) -> List<Order> { @orders + (@refiling?.new_orders else []) }
 
 fn State.orders_kept_up(self) -> List<Order> {
@@ -114,7 +124,7 @@ fn State.update_trees(edit self, id: Str, picture: Picture, update: Update) -> I
 }
 
 fn State.update_tree(edit self, order: Order, key: Str, update: Update) -> Int {
-  limit = @wanted_layout().limit
+  limit = @working_limit()
   size_before = @tree.size()
   match update {
     :file => @tree.file(order, key, limit)
@@ -131,7 +141,12 @@ pub fn State.set_layout(edit self, wanted: Layout, now: Moment) {
 
   var new_orders: List<Order> = @refiling?.new_orders else []
   if not @orders.has(wanted.order) { new_orders.push_unique(wanted.order) }
-  @refiling = Refiling { wanted, new_orders }
+  is_steep = @layout.limit > wanted.limit * steepest_drop
+  @refiling = Refiling {
+    wanted,
+    new_orders,
+    interim_limit: if is_steep { steepest_drop } else { none },
+  }
 
   // Folders may grow to a higher limit at once. A lower one only holds when all have been divided.
   @layout.limit = max(@layout.limit, wanted.limit)
@@ -152,6 +167,15 @@ fn State.refile_batch(edit self, now: Moment) {
     }
 
     [(id, picture)] = @pictures.all().after(refiling.last_id).limit(1).to_list() else {
+      if refiling.interim_limit is not none {
+        // The rules hold a change to one limit, so the second pass begins in a change of its own.
+        if work == 0 {
+          refiling = Refiling { ..refiling, last_id: none, interim_limit: none }
+        }
+
+        break
+      }
+
       @layout = refiling.wanted
       @orders.push_unique(refiling.wanted.order)
       @refiling = none
@@ -218,8 +242,10 @@ fn is_refiled_so_far(before: State, after: State, limit: Limit) -> Bool {
   orders = after.orders_kept_up()
   if not is_lowered and orders == before.orders { return true }
 
-  // Unless it carries on with the same refiling, a change has to start from the first picture.
-  carries_on = after.wanted_layout() == before.wanted_layout() and orders == before.orders_kept_up()
+  // Unless it carries on with the same pass, a change has to start from the first picture.
+  carries_on = after.wanted_layout() == before.wanted_layout()
+    and after.working_limit() == before.working_limit()
+    and orders == before.orders_kept_up()
   var passed = after.pictures.all().after(if carries_on { before.refiling?.last_id } else { none })
   if after.refiling is some(refiling) { passed = passed.through(refiling.last_id else "") }
 
@@ -277,7 +303,7 @@ pub State is saved_state.Stored {
     tx.guard_rule("every picture is filed once", all_filed and keys_match)
 
     // A limit that's pending counts here, so that a folder which has been refiled stays within it.
-    limit = min(layout.limit, after.wanted_layout().limit)
+    limit = min(layout.limit, after.working_limit())
     tx.guard_rule("no folder is over the limit", tree.is_still_within(before.tree, limit))
     tx.guard_rule("a new layout reaches every folder", is_refiled_so_far(before, after, limit))
 

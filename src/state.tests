@@ -163,6 +163,21 @@ test "a refiling that's given another limit has to start again" {
   }) == unfinished
 }
 
+test "the first of two passes can't stand in for the second" {
+  var before = refiling_to(lower_limit)
+  before.layout.limit = 1000
+  if edit before.refiling is some(it) { it.interim_limit = 100 }
+  change(edit before, state => state.refile_batch(Moment.epoch()))
+  expect broken_by(before, state => {
+    if edit state.refiling is some(it) { it.interim_limit = none }
+  }) == unfinished
+
+  expect broken_by(before, state => {
+    state.layout = lower_limit
+    state.refiling = none
+  }) == unfinished
+}
+
 test "an upload during a refiling has to go by the new layout" {
   new = picture(20)
   for (wanted, rule) in [(lower_limit, "no folder is over the limit"), (other_ways, unfinished)] {
