@@ -5,10 +5,18 @@
 The spec is a short brief. These are the guesses that the owner should look at.
 
 - **How long are pictures kept?** For 90 days, until the administrator sets another time. It counts
-  from the upload, so a camera with a wrong clock can't make a picture expire early or never.
+  from the upload, so a camera with a wrong clock can't make a picture expire early or never. But
+  if the server's clock jumps ahead, or `keep_days` is mistyped, pictures go at once and for good.
 - **Whose midnight ends a date?** UTC's. A terminal far from Greenwich may want its own.
 - **What if a natural boundary isn't a balanced one?** The administrator's order of ways wins. A
   crowded folder with 3 pictures from Monday and 98 from Tuesday is divided between the days.
+- **Should folders be balanced again after the limit is raised?** They only rejoin, so 744 pictures
+  can be left beside 20, at a cut that suited the old limit. Dividing afresh would look better, but
+  would change most folders' URLs.
+- **May bookmarks from former ways ever lapse?** They never do, so each order of ways that has been
+  in force costs memory and time for good, even if it was only tried for a minute.
+- **Should a bookmark to the newest folder stop at its label?** Its range has no end, so one that's
+  made as `2027-01-07` goes on to take every later day. The oldest folder has no start, likewise.
 - **Are lanes numbers?** They're taken to be, from 0 to 9999.
 
 ## Rules that must always hold
@@ -28,8 +36,9 @@ The spec is a short brief. These are the guesses that the owner should look at.
 - At first the limit is 100, and the ways are date, lane and container.
 - When the chosen ways can't tell a crowded folder's pictures apart, it's divided by date, then by
   time of day, and last by id. The settings show the date after the other ways if it was left out.
-- Two siblings rejoin once they'd fill three quarters of a folder at most, but the pieces of a day or
-  a lane rejoin each other before they join a neighbor. An empty folder always rejoins.
+- When a picture enters or leaves a folder, that rejoins a sibling if the two would fill three
+  quarters of a folder at most. The pieces of a day or a lane rejoin each other before they join a
+  neighbor, and given a choice, the rounder boundary stays. An empty folder always rejoins.
 - A folder shows the smallest entries that fit in the limit. So it shows its pictures as soon as they
   all fit, and never a lone subfolder with the same range.
 - A label tells what the folder has now, so it can change while the folder's URL doesn't. A picture

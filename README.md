@@ -58,8 +58,8 @@ The proofs are about calls that return, and take the store's word for how its ta
   by itself or in one subfolder, however the folders, the limit and the page size change meanwhile.
 - No reply has more entries than the limit, and a folder that's opened at that size has no next page.
 - A page's subfolders never overlap, and stay inside its range.
-- A reply has its page's pictures and as many subfolders, and the `picture_count` of the folder and
-  of each subfolder is the number of pictures filed in its range.
+- A reply has its page's pictures and a link to each of its subfolders, and the `picture_count` of
+  the folder and of each subfolder is the number of pictures filed in its range.
 
 These suppose that the store compares a walk's bounds with its keys as tuples. The prover can't
 derive that for keys like ours, so it's tested. That the keys which the store returns are in order
@@ -82,14 +82,15 @@ in a URL and reading them back is only tested, and so is giving each picture the
 - Only an administrator's request changes `keep_days`, or asks for another limit or other ways.
   `PUT /settings` never saves a time or a limit other than the one that was sent, and the ways that
   were sent come first. That it accepts valid settings is only tested.
-- None drops an order of ways that bookmarks may use.
+- None drops an order of ways that bookmarks may use, or keeps one that has never been in force.
 - Each route but `/healthz` needs a token. Which role may use which is only tested.
-- Expiry asks for the store's reserve, so that it can go on when the disk is full. No test shows it
-  doing so, since the simulated disk has no reserve.
+- Expiry asks for the store's reserve, so that it can go on when the disk or the memory is full. No
+  test shows it doing so, since the simulated disk has no reserve. It was tried by hand for memory.
 
 **Checked at every change,** which is refused if it breaks one
 
-- Each order's tree has one key for each picture.
+- Each order's tree has one key for each picture, and that's the picture's own.
+- Ways that were withdrawn while they were pending are only forgotten once their tree is gone.
 - No folder that was added to or widened is over the limit, or over the lower one that folders are
   being divided to. A limit that falls more than a hundredfold takes two passes, by way of 100.
 - A lower limit only takes hold once each folder that has a picture has been found within it, and
@@ -102,13 +103,18 @@ Folders are stored only as the cuts between them, so there's no way to store a g
 **Only tested:** opening folder after folder from the root ends, and finds each picture once;
 bookmarks keep their ranges; `parents` and `is_current`; different uploads get different ids; a
 picture is served with its own bytes and type; a refiling ends, and old pictures do go; rejoining;
-labels; and crashes, power failures and a full disk. One test compares the whole server with a plain
-list of pictures, through uploads, expiries, new settings and power failures.
+labels; that no change has too much to do; and crashes, power failures and a full disk. One test
+compares the whole server with a plain list of pictures, through uploads, expiries, new settings and
+power failures.
 
 ## Size
 
 Pictures are files, and their details are kept in memory. On four cores, 300,000 pictures took about
 210 MB, arrived at 900 a second, and took 4 seconds to load at a restart. A change of limit or ways
-took one or two minutes, and lowering the limit has since become about a fifth slower, for the check
-above. Memory grows with the pictures that are kept, and once three quarters of it is in use,
-uploads get 507 until some expire.
+takes a minute or two at that size. Each order of ways that's kept up adds about 7% to the memory,
+and slows such a change: with all 11, going from 10,000 to 4 took four minutes for 79,000 pictures.
+
+Memory grows with the pictures that are kept. Once three quarters of `STET_MEMORY` is in use, uploads
+get 507, and a new layout may stay `pending`. To take one back, send the old settings again. Expiry
+makes room too, but in one trial half of the pictures had to go before every upload was accepted. A
+restart packs the rest more tightly.
