@@ -2,22 +2,7 @@
 
 ## Open questions
 
-The spec is a short brief. These are the guesses that the owner should look at.
-
-- **How long are pictures kept?** For 90 days, until the administrator sets another time. It counts
-  from the upload, so a camera with a wrong clock can't make a picture expire early or never. But
-  if the server's clock jumps ahead, or `keep_days` is mistyped, pictures go at once and for good.
-- **Whose midnight ends a date?** UTC's. A terminal far from Greenwich may want its own.
-- **What if a natural boundary isn't a balanced one?** The administrator's order of ways wins. A
-  crowded folder with 3 pictures from Monday and 98 from Tuesday is divided between the days.
-- **Should folders be balanced again after the limit is raised?** They only rejoin, so 744 pictures
-  can be left beside 20, at a cut that suited the old limit. Dividing afresh would look better, but
-  would change most folders' URLs.
-- **May bookmarks from former ways ever lapse?** They never do, so each order of ways that has been
-  in force costs memory and time for good, even if it was only tried for a minute.
-- **Should a bookmark to the newest folder stop at its label?** Its range has no end, so one that's
-  made as `2027-01-07` goes on to take every later day. The oldest folder has no start, likewise.
-- **Are lanes numbers?** They're taken to be, from 0 to 9999.
+None.
 
 ## Rules that must always hold
 
@@ -33,7 +18,14 @@ The spec is a short brief. These are the guesses that the owner should look at.
 
 ## Other rules
 
-- At first the limit is 100, and the ways are date, lane and container.
+- At first the limit is 100, the ways are date, lane and container, and pictures are kept for 90 days.
+- A picture's days count from its upload, by the server's clock, which is trusted. So a camera with
+  a wrong clock can't make a picture expire early or never.
+- Dates are UTC's, and lanes are numbers from 0 to 9999.
+- The preferred way beats an even split. A crowded folder with 3 pictures from Monday and 98 from
+  Tuesday is divided between the days.
+- Folders aren't balanced again after the limit is raised. They only rejoin, so 744 pictures can be
+  left beside 20.
 - When the chosen ways can't tell a crowded folder's pictures apart, it's divided by date, then by
   time of day, and last by id. The settings show the date after the other ways if it was left out.
 - When a picture enters or leaves a folder, that rejoins a sibling if the two would fill three
@@ -46,9 +38,10 @@ The spec is a short brief. These are the guesses that the owner should look at.
 - A listing goes on with the kind of entry that it began with. If it began with pictures and the
   folder has since divided, the rest of them come in pages, each within the limit.
 - A bookmark whose pictures have all expired is an empty folder, and not a 404.
-- A bookmark from before the ways were changed is still divided in the old ways, and takes new
-  pictures. Each order of ways that has ever been in force is kept up for this, and there are 11 in
-  all. Ways that are replaced while they're still `pending` have no bookmarks, and are forgotten.
+- A bookmark from before the ways were changed never lapses. It's still divided in the old ways, and
+  takes new pictures. Each order of ways that has ever been in force is kept up for this, and there
+  are 11 in all. Ways that are replaced while they're still `pending` have no bookmarks, and are
+  forgotten.
 - A higher limit holds at once, and a lower one when it's no longer `pending`.
 - A change to `keep_days` applies at once to the pictures that are already stored.
 - An upload with the same time, lane, container and bytes as a stored picture is that picture, and

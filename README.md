@@ -48,6 +48,12 @@ one page, unless you ask for smaller ones with `?size=`. Follow `next` until it'
 A new limit or new ways take a while in a large store. The `PUT` then answers 202, and the settings
 show them as `pending` while the old folders go on being served.
 
+A picture is kept for `keep_days` from its upload, by the server's clock, so keep that right. If it
+jumps ahead, the pictures that then seem old enough go at once, and putting it right brings none
+back. If it jumps back, pictures stay that much longer. One that's uploaded while the clock is wrong
+keeps the wrong time, so once that's put right, it goes early if the clock was behind, and late if
+it was ahead.
+
 ## What's proved, checked and tested
 
 The proofs are about calls that return, and take the store's word for how its tables work.
