@@ -361,6 +361,70 @@ test "a bookmark keeps its range, and takes new pictures, after the ways change"
   })
 }
 
+// Uploads a picture that's taken at 10:00 on this date, and returns its id.
+fn upload_on(date: Str, lane: Int, time: Str = "10:00:00") -> Text {
+  query = "taken={date}T{time}Z&lane={lane}&container=MSCU1234565"
+  upload(query, "truck {open("/folders").int_at("picture_count")}").text_at("id")
+}
+
+test "a bookmark to the newest day takes that day's late pictures, and no later day's" {
+  with_server(() => {
+    _ = configure(4)
+    sixth = [1, 2, 3].map(lane => upload_on("2027-01-06", lane))
+    seventh = [1, 2].map(lane => upload_on("2027-01-07", lane))
+    expect column(open("/folders"), "folders", "label") == ["2027-01-06", "2027-01-07"]
+    bookmark = open("/folders").text_at("folders.1.url")
+    expect open(bookmark).json_at("is_current") == "true"
+    expect column(open(bookmark), "parents", "url") == ["/folders/dlc~~"]
+
+    eighth = upload_on("2027-01-08", 1, "00:00:00.000")
+    late = upload_on("2027-01-07", 9, "23:59:59.999")
+    for _ in 0..2 {
+      expect ids_from(bookmark) == seventh + [late]
+      expect open(bookmark).text_at("label") == "2027-01-07"
+      expect ids_from("/folders") == sixth + seventh + [late, eighth]
+
+      // Earlier releases gave out this URL for the same folder.
+      expect ids_from("/folders/dlc~2027-01-07~") == seventh + [late, eighth]
+      kill()
+      start([])
+    }
+  })
+}
+
+test "a bookmark to a year stops at its end, though the next folder starts years later" {
+  with_server(() => {
+    _ = configure(4)
+    early = [1, 2, 3].map(lane => upload_on("2027-01-07", lane))
+    far = [1, 2].map(lane => upload_on("2031-05-05", lane))
+    expect column(open("/folders"), "folders", "label") == ["2027", "2031"]
+    bookmark = open("/folders").text_at("folders.0.url")
+
+    (last_day, next_year) = (upload_on("2027-12-31", 1), upload_on("2028-01-01", 1))
+    expect ids_from(bookmark) == early + [last_day]
+    expect ids_from("/folders") == early + [last_day, next_year] + far
+
+    // The oldest folder has no start.
+    oldest = upload_on("1999-01-01", 1)
+    expect ids_from(bookmark) == [oldest] + early + [last_day]
+  })
+}
+
+test "a bookmark to a lane's newest day stops there, and one to a whole lane goes on" {
+  with_server(() => {
+    _ = configure(4, ["lane", "date"])
+    for (date, lane, count) in [("2027-01-07", 4, 2), ("2027-01-06", 3, 3), ("2027-01-07", 3, 2)] {
+      for _ in 0..count { _ = upload_on(date, lane) }
+    }
+
+    root = open("/folders")
+    expect column(root, "folders", "label") == ["lane 3 2027-01-06", "lane 3 2027-01-07", "lane 4"]
+    for lane in [3, 4] { _ = upload_on("2027-01-08", lane) }
+    expect open(root.text_at("folders.1.url")).int_at("picture_count") == 2
+    expect open(root.text_at("folders.2.url")).int_at("picture_count") == 3
+  })
+}
+
 test "a refiling that's cut off by a power failure is finished afterward" {
   with_server(() => {
     ids = upload_lanes(1, 150)
