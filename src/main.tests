@@ -733,3 +733,95 @@ test "folders, bookmarks and a long listing agree with a plain list" (seed: u64,
     expect model.shots.all(shot => clerk.seen.has(shot.id) or not at_first.has(shot.id))
   })
 }
+
+// These are at the ends of months, years and the calendar, and just past them.
+const edge_dates: List<Text> = [
+  "0000-01-01", "2027-01-09", "2027-01-10", "2027-01-31", "2027-02-01", "2027-02-02", "2027-02-28",
+  "2027-12-31", "2028-01-01", "2028-02-28", "2028-02-29", "2028-03-01", "9999-12-30", "9999-12-31",
+]
+
+fn edge_shots() -> List<Shot> {
+  var shots = List<Shot>()
+  for date in edge_dates {
+    for (lane, container) in [(3, "MSCU"), (3, "TGHU7654321"), (10, ""), (10, "MSCU")] {
+      for time in ["00:00:00.000", "23:59:59.999"] {
+        shots.push(Shot { id: "", date, time, lane, container })
+      }
+    }
+  }
+
+  shots
+}
+
+// Reads a whole label as a clerk would. If its far end names a day, a month or a year, this returns
+// that, after the lane or container that comes before it, as the start of a key.
+fn last_date_in(label: Str, first_key: Str, last_key: Str, order: Str) -> Text? {
+  fields = last_key.split('_').list()[..order.find('d') else panic("every order has the date")]
+  before_date = fields.map(field => "{field}_").join("")
+
+  // What's the same at both ends is only said once, before the dash.
+  is_one_day = first_key.starts_with(last_key[..before_date.size + 10])
+  far_end = if is_one_day { label } else { label.cut_text("–").1 else label }
+  date = try far_end.words()
+    .first_where(word => edge_dates.any(date => { word.size >= 4 and date.starts_with(word) }))
+
+  "{before_date}{date}"
+}
+
+// Checks which pictures would ever be in a folder's bookmark, and in those under it. `next_start`
+// is where the next folder starts, and `outer_dates` are the last dates of its parents' labels.
+fn Model.expect_dates(self, url: Str, next_start: Str, outer_dates: [Text]) {
+  folder = open(url)
+  expect folder.json_at("is_current") == "true"
+  keys = @shots_in(url).map(shot => shot.key(@order))
+  var dates = copy outer_dates
+  if last_date_in(folder.text_at("label"), keys[0], keys[keys.size - 1], @order) is some(date) {
+    dates.push(date)
+  }
+
+  // It reaches to the next folder, but not past any of those dates.
+  start = start_of(url)
+  uncut_url = "/folders/{@order}~{start}~{next_start}"
+  future = Model { shots: edge_shots() }
+  expect future.shots_in(url) == future.shots_in(uncut_url)
+    .filter(shot => { dates.all(date => shot.key(@order)[..date.size] <= date) })
+
+  // Stopping there changes no label.
+  uncut = open(uncut_url)
+  expect folder.text_at("label") == uncut.text_at("label")
+  expect column(folder, "folders", "label") == column(uncut, "folders", "label")
+
+  subfolders = column(folder, "folders", "url")
+  for at, inner in subfolders {
+    inner_next = if at + 1 < subfolders.size { start_of(subfolders[at + 1]) } else { next_start }
+    @expect_dates(inner, inner_next, dates)
+  }
+}
+
+fn start_of(url: Str) -> Str { url.split('~').get(1) else panic("it has 3 parts") }
+
+test "in every order of ways, a bookmark reaches its label's last date and no further" (seed: u64) {
+  set_time_limit(120s)
+  with_server(() => {
+    var rng = random.new(seed), ways: List<Text> = ["date", "lane", "container"]
+    rng.shuffle(edit ways)
+    ways.truncate(rng.below(4))
+    ways.push_unique("date")
+    var model = Model { order: ways.map(way => copy way[..1]).join("") }
+    _ = configure(model.limit, ways.map(way => way[..]))
+
+    // The fewer kinds of picture there are, the further down the labels go.
+    var kinds = edge_shots()
+    rng.shuffle(edit kinds)
+    kinds.truncate(1 + rng.below(16))
+    for number in 0..24 {
+      shot = kinds[rng.below(kinds.size)]
+      query = "taken={shot.date}T{shot.time}Z&lane={shot.lane}&container={shot.container}"
+      model.shots.push(Shot { ..shot, id: upload(query, "truck {number}").text_at("id") })
+    }
+
+    root = "/folders/{model.order}~~"
+    _ = model.expect_tree(root, [])
+    model.expect_dates(root, "", [])
+  })
+}
