@@ -2,7 +2,10 @@
 
 ## Open questions
 
-None.
+- **Should a subfolder's bookmark ever outrun its parent's?** A folder labeled `2027-02` can sit in
+  one labeled `2027-01-07 – 2027-02-10`. Read with its parent's, that label is taken to end on 10
+  February, so its `url` stops there, and not at the end of the month. Otherwise the parent's
+  bookmark could lead to days that it doesn't cover.
 
 ## Rules that must always hold
 
@@ -15,6 +18,7 @@ None.
 6. A picture that was accepted stays, unchanged, until it expires.
 7. Two different uploads never become one picture.
 8. Only an administrator changes the settings, and they're saved as they were sent.
+9. A bookmark that I take from a folder whose label ends at a date never runs on past that date.
 
 ## Other rules
 
@@ -33,8 +37,11 @@ None.
   neighbor, and given a choice, the rounder boundary stays. An empty folder always rejoins.
 - A folder shows the smallest entries that fit in the limit. So it shows its pictures as soon as they
   all fit, and never a lone subfolder with the same range.
-- A label tells what the folder has now, so it can change while the folder's URL doesn't. A picture
-  with no container number is labeled "unread".
+- A label tells what the folder has now, so it can change. Unless the folder divides or rejoins, its
+  URL only changes with the last date in its label, or in a parent's. A picture with no container
+  number is labeled "unread".
+- A URL that was given out with an open end keeps it. Its `is_current` is false if the root now leads
+  to that folder by a URL that stops at a date.
 - A listing goes on with the kind of entry that it began with. If it began with pictures and the
   folder has since divided, the rest of them come in pages, each within the limit.
 - A bookmark whose pictures have all expired is an empty folder, and not a 404.

@@ -42,8 +42,13 @@ curl -H 'authorization: Bearer [REDACTED]' 127.0.0.1:8080/folders/dl
 | `GET /settings`, `PUT /settings` | admins | The `limit` on a folder's entries (4 to 10,000), the `ways` to divide (any of `date`, `lane` and `container`, best first), and `keep_days` |
 
 A folder has a `label`, a `url` to bookmark, a `picture_count`, its `parents`, and either `folders`
-or `pictures`. `is_current` is false if it can no longer be reached from the root. A folder fits on
-one page, unless you ask for smaller ones with `?size=`. Follow `next` until it's null.
+or `pictures`. `is_current` is false if browsing from the root no longer gives that URL. A folder fits
+on one page, unless you ask for smaller ones with `?size=`. Follow `next` until it's null.
+
+If a folder's label, read with its parents', ends at a day, a month or a year, its link stops at the
+end of that, unless the folder ends sooner. So a bookmark to the newest folder takes late pictures
+for its dates, and none for later ones. A label such as `All pictures` or `lane 4` goes on taking new
+days, and the oldest folder has no start.
 
 A new limit or new ways take a while in a large store. The `PUT` then answers 202, and the settings
 show them as `pending` while the old folders go on being served.
@@ -58,7 +63,7 @@ it was ahead.
 
 The proofs are about calls that return, and take the store's word for how its tables work.
 
-**Proved of listings** (src/listing.stet and src/folder_routes.stet)
+**Proved of listings** (src/listing.stet, src/folder.stet and src/folder_routes.stet)
 
 - A listing that's followed to its end has each picture that was in its range throughout just once,
   by itself or in one subfolder, however the folders, the limit and the page size change meanwhile.
@@ -66,11 +71,14 @@ The proofs are about calls that return, and take the store's word for how its ta
 - A page's subfolders never overlap, and stay inside its range.
 - A reply has its page's pictures and a link to each of its subfolders, and the `picture_count` of
   the folder and of each subfolder is the number of pictures filed in its range.
+- A subfolder's link may stop before the subfolder does, but it leaves out none of the pictures that
+  are there. That it stops at its label's last date is only tested, in all 11 orders of ways.
 
 These suppose that the store compares a walk's bounds with its keys as tuples. The prover can't
 derive that for keys like ours, so it's tested. That the keys which the store returns are in order
-and in range is checked on every call. The proofs start from a range and a cursor, so writing those
-in a URL and reading them back is only tested, and so is giving each picture the right key.
+and in range is checked on every call, and so is that a label's last date takes in its last picture.
+The proofs start from a range and a cursor, so writing those in a URL and reading them back is only
+tested, and so is giving each picture the right key.
 
 **Proved of dividing** (src/division.stet and src/order.stet)
 

@@ -5,6 +5,7 @@ import server/http { Request }
 import server/verbs { Verbs }
 import ./bookmark { Bookmark }
 import ./callers { Reader }
+import ./folder { Folder, has_none_from, is_trimmed }
 import ./label { Spine }
 import ./listing { Cursor }
 import ./order { Order, id_in }
@@ -96,18 +97,24 @@ fn view(state: State, folder: Bookmark, cursor: Cursor?, size: PageSize?) -> Fol
   page = listing.page(tree, order, range, limit, place, min(size else limit, limit))
   size_query = if size is some(entries) { "&size={entries}" } else { "" }
 
-  trail = listing.trail(tree, order, range, limit)
-  own_spine = spine(tree, order, range)
-  FolderLink { label, url, picture_count } = link(tree, order, range, Spine {})
+  trail = Folder.trail(tree, order, range, limit)
+  in_tree = trail.last_where(it => it.range == range)
+  own = in_tree else Folder(tree, order, range, range.end)
+  prove has_none_from(own.range.end, range, tree, order)
+  prove every piece in page.folders { has_none_from(own.range.end, piece, tree, order) }
+  subfolders = page.folders.map(piece => own.subfolder(tree, order, piece, range.end))
+  links = subfolders.map(subfolder => link(tree, order, subfolder, own.spine else Spine {}))
+  prove every at, piece in page.folders { is_trimmed(subfolders[at].range, piece, tree, order) }
+  prove every at, piece in page.folders { links[at].leads_to(piece, tree, order) }
   FolderView {
-    label,
-    url,
-    picture_count,
-    is_current: order == state.layout.order and trail.has(range),
+    label: own.label(order),
+    url: folder.url(),
+    picture_count: tree.count(order, picture_level, range),
+    is_current: order == state.layout.order and in_tree is not none,
     parents: trail
-      .filter(parent => parent != range)
+      .filter(parent => parent.whole != own.whole)
       .map(parent => link(tree, order, parent, Spine {})),
-    folders: page.folders.map(subfolder => link(tree, order, subfolder, own_spine else Spine {})),
+    folders: links,
     pictures: page.keys.map(key => {
       id = id_in(key)
       PictureView.of(id, state.pictures.get(id) else panic("a filed picture is stored"))
@@ -123,10 +130,16 @@ spec fn FolderView.shows(self, page: listing.Page, tree: Tree, folder: Bookmark)
     and @url == folder.url()
     and is_count_of(@picture_count, tree, folder.order, folder.range)
     and every at, key in page.keys { @pictures[at].id == key[key.size - id_size..] }
-    and every at, range in page.folders {
-      @folders[at].url == Bookmark { order: folder.order, range }.url()
-        and is_count_of(@folders[at].picture_count, tree, folder.order, range)
-    }
+    and every at, range in page.folders { @folders[at].leads_to(range, tree, folder.order) }
+}
+
+// The link's range may end sooner than the piece of the listing does, but it has the same pictures.
+spec fn FolderLink.leads_to(self, piece: Range, tree: Tree, order: Order) -> Bool {
+  any range: Range {
+    @url == Bookmark { order, range }.url()
+      and is_count_of(@picture_count, tree, order, range)
+      and is_trimmed(range, piece, tree, order)
+  }
 }
 
 spec fn is_count_of(count: Int, tree: Tree, order: Order, range: Range) -> Bool {
@@ -137,20 +150,13 @@ spec fn is_count_of(count: Int, tree: Tree, order: Order, range: Range) -> Bool 
   }
 }
 
-fn link(tree: Tree, order: Order, range: Range, parent: Spine) -> FolderLink {
-  claim result.url == Bookmark { order, range }.url()
-  claim is_count_of(result.picture_count, tree, order, range)
+fn link(tree: Tree, order: Order, folder: Folder, parent: Spine) -> FolderLink {
+  claim result.url == Bookmark { order, range: folder.range }.url()
+  claim is_count_of(result.picture_count, tree, order, folder.range)
 
   FolderLink {
-    label: spine(tree, order, range)?.label(order, parent) else "No pictures",
-    url: Bookmark { order, range }.url(),
-    picture_count: tree.count(order, picture_level, range),
+    label: folder.label(order, parent),
+    url: Bookmark { order, range: folder.range }.url(),
+    picture_count: tree.count(order, picture_level, folder.range),
   }
-}
-
-// Returns none for a range whose pictures are all gone.
-fn spine(tree: Tree, order: Order, range: Range) -> Spine? {
-  if range == everything { return Spine {} }
-  (first, last) = try tree.first_and_last(order, range)
-  Spine.of(order, range, first, last)
 }

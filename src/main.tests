@@ -385,7 +385,9 @@ test "a bookmark to the newest day takes that day's late pictures, and no later 
       expect ids_from("/folders") == sixth + seventh + [late, eighth]
 
       // Earlier releases gave out this URL for the same folder.
-      expect ids_from("/folders/dlc~2027-01-07~") == seventh + [late, eighth]
+      former = "/folders/dlc~2027-01-07~"
+      expect ids_from(former) == seventh + [late, eighth] and open(former).text_at("url") == former
+      expect column(open(former), "parents", "url") == ["/folders/dlc~~"]
       kill()
       start([])
     }
@@ -422,6 +424,25 @@ test "a bookmark to a lane's newest day stops there, and one to a whole lane goe
     for lane in [3, 4] { _ = upload_on("2027-01-08", lane) }
     expect open(root.text_at("folders.1.url")).int_at("picture_count") == 2
     expect open(root.text_at("folders.2.url")).int_at("picture_count") == 3
+  })
+}
+
+test "a subfolder's bookmark stops where its parent's does, though its own label is rounder" {
+  with_server(() => {
+    _ = configure(4)
+    for date in ["01-05", "01-06", "01-07", "01-08", "02-09", "02-10"] {
+      _ = upload_lanes(1, if date < "02" { 4 } else { 2 }, "2027-{date}")
+    }
+
+    parent = open(open("/folders").text_at("folders.1.url"))
+    expect parent.text_at("label") == "2027-01-07 – 2027-02-10"
+    expect parent.text_at("folders.2.label") == "2027-02"
+    february = parent.text_at("folders.2.url")
+    expect open(february).text_at("label") == "2027-02"
+    expect column(open(february), "parents", "url") == ["/folders/dlc~~", parent.text_at("url")]
+
+    _ = upload_on("2027-02-11", 1)
+    expect ids_from(february).size == 4 and ids_from(parent.text_at("url")).size == 12
   })
 }
 

@@ -8,6 +8,7 @@
 // shorter it is, the rounder.
 import time
 import ./picture { Sighting, id_size }
+import ./range { no_end }
 
 // What an administrator can choose to divide by.
 pub table Way | letter: Str | field: Field {
@@ -109,4 +110,25 @@ pub fn Order.boundary_between(self, left: Str, right: Str) -> Text {
   claim left < result <= right
 
   right[..@depth_of(shared_size(left, right) + 1).size]
+}
+
+// `key_start` ends at a natural boundary. If it names a year, a month or a day, this returns the
+// roundest boundary at the end of that, in the same lane or container if those come first.
+pub fn Order.end_of_date(self, key_start: Str) -> Text {
+  date_at = @ways.find(:date) else panic("every order has the date")
+  start = @ways[..date_at].sum(way => way.field.width + 1)
+  if key_start.size <= start { return no_end }
+  "{key_start[..start]}{date_after(key_start[start..].first_bytes(Field.date.width))}"
+}
+
+fn date_after(date: Str) -> Text {
+  numbers = date.split('-').map(part => part.to_int() else panic("a key's date is in digits"))
+  match numbers {
+    [year, month, day] if day < time.days_in_month(year, month) => {
+      "{date[..8]}{(day + 1).zero_pad(2)}"
+    }
+    [_, month, ..] if month < 12 => "{date[..5]}{(month + 1).zero_pad(2)}"
+    [year, ..] if year < 9999 => (year + 1).zero_pad(4)
+    else => "end"  // This sorts after every date, as 10000 wouldn't.
+  }
 }

@@ -37,6 +37,26 @@ test boundary_before {
   "2027-03-01T08:30:00.2Z", 3, "MSCU"      => "2027-03-01_0003_MSCU-------_08:30:00.200"
 }
 
+fn end_of_date(code: Str, key_start: Str) -> Text {
+  (Order.from_code(code) else panic("that's an order")).end_of_date(key_start)
+}
+
+test end_of_date {
+  "dlc", ""                            => "~"
+  "dlc", "2027"                        => "2028"
+  "dlc", "2027-09"                     => "2027-10"
+  "dlc", "2027-12"                     => "2028"
+  "dlc", "2027-01-09_0010_T"           => "2027-01-10"
+  "dlc", "2027-02-28"                  => "2027-03"
+  "dlc", "2028-02-28"                  => "2028-02-29"
+  "dlc", "0000-12-31"                  => "0001"
+  "ld", "0004"                         => "~"
+  "ld", "0003_2027-01-07"              => "0003_2027-01-08"
+  "ld", "0003_9999-12-31"              => "0003_end"
+  "lcd", "0003_MSCU-------"            => "~"
+  "cdl", "MSCU-------_2027-01-07_0003" => "MSCU-------_2027-01-08"
+}
+
 test "keys sort as their fields do" (a: Sighting, b: Sighting) {
   order = Order.preferring([:lane, :container])
   id = "0".repeat(id_size)

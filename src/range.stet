@@ -15,6 +15,11 @@ pub fn Range.covers(self, other: Range) -> Bool { @start <= other.start and othe
 // Returns what's left of the range from `start` on.
 pub fn Range.from(self, start: Str) -> Range { Range { start, end: @end } }
 
+// Returns what's left of the range before `end`.
+pub fn Range.before(self, end: Str) -> Range {
+  Range { start: @start, end: if end < @end { end } else { @end } }
+}
+
 // Returns the pieces between the cuts, which are in order and inside the range.
 pub fn Range.pieces(self, cuts: [Text]) -> List<Range> {
   List.filled_by(cuts.size + 1, at => Range {

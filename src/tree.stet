@@ -108,6 +108,14 @@ pub fn Tree.keys(self, order: Order, range: Range, most: Size) -> List<Text> {
 }
 
 pub fn Tree.first_and_last(self, order: Order, range: Range) -> (Text, Text)? {
+  claim if walks_keep_bounds() {
+    every key: Text {
+      if @is_filed(order, key) and range.start <= key < range.end {
+        result is some((_, last)) and key <= last
+      }
+    }
+  }
+
   code = order.code()
   firsts = @keys(order, range, 1)
   lasts = @marks.all().before((code, picture_level, range.end)).reversed().limit(1).keys()
