@@ -503,6 +503,34 @@ test "a picture's time runs from its upload, under the latest setting, and then 
   })
 }
 
+// Returns the ids of 10 pictures that were uploaded 30 days ago, and of 5 from 2 days ago.
+fn upload_old_and_recent() -> (List<Text>, List<Text>) {
+  old_ids = upload_lanes(1, 10)
+  pass(day * 28)
+  recent_ids = upload_lanes(11, 15)
+  pass(day * 2)
+  (old_ids, recent_ids)
+}
+
+fn expect_refused(reply: Reply, pictures: Int) {
+  expect reply.status() == 409
+  expect reply.text_at("message").words().filter_map(word => word.to_int()) == [pictures]
+}
+
+test "a time that would delete pictures at once is refused, and changes nothing" {
+  with_server(() => {
+    (old_ids, recent_ids) = upload_old_and_recent()
+    at_first = client("admin").get("/settings").body
+    expect_refused(configure(50, ["lane", "date"], keep_days: 9), pictures: 10)
+    expect_refused(configure(50, ["lane", "date"], keep_days: 30), pictures: 10)
+    expect configure(2, ["lane", "date"], keep_days: 9).status() == 400
+
+    pass(1h)
+    expect client("admin").get("/settings").body == at_first
+    expect ids_from("/folders") == old_ids + recent_ids
+  })
+}
+
 test "a picture is kept for just as long as the administrator said" {
   keep_days = each(1, 366, 36_500)
   with_server(() => {
