@@ -6,7 +6,7 @@ import server/verbs { Verbs }
 import ./callers { admin_role }
 import ./division { Limit }
 import ./order { Order, Ways }
-import ./picture { KeepDays }
+import ./picture { KeepDays, Picture }
 import ./state { Layout, State, database }
 
 pub fn add_routes(edit router: http.Router<Text>) {
@@ -14,7 +14,12 @@ pub fn add_routes(edit router: http.Router<Text>) {
   router.write("PUT /settings", replace_all)
 }
 
-data NewSettings is Json { limit: Limit, ways: Ways, keep_days: KeepDays }
+data NewSettings is Json {
+  limit: Limit,
+  ways: Ways,
+  keep_days: KeepDays,
+  expire_now: Bool = false,  // whether a lower `keep_days` may delete pictures at once
+}
 
 // These are the settings in force. `pending` has those that wait for a refiling to end.
 data SettingsView { limit: Limit, ways: Ways, keep_days: KeepDays, pending: Pending? }
@@ -53,6 +58,18 @@ fn apply(edit state: State, new: NewSettings, now: Moment) {
   claim state.wanted_layout().limit == new.limit
   claim state.wanted_layout().order.ways.starts_with(new.ways)
 
+  // Unless the administrator says so, no picture that had time left is now due to expire. By the
+  // claims in main.stet, nothing else sets the time.
+  claim new.expire_now or every id: Text {
+    if (old state).pictures.row(id) is some(picture) and is_as_old(picture, state.keep_days, now) {
+      is_as_old(picture, old state.keep_days, now)
+    }
+  }
+
   state.set_keep_days(new.keep_days)
   state.set_layout(Layout { limit: new.limit, order: Order.preferring(new.ways) }, now)
+}
+
+spec fn is_as_old(picture: Picture, days: KeepDays, now: Moment) -> Bool {
+  now - picture.received >= 24h * days
 }
