@@ -19,6 +19,7 @@
 7. Two different uploads never become one picture.
 8. Only an administrator changes the settings, and they're saved as they were sent.
 9. A bookmark that I take from a folder whose label ends at a date never runs on past that date.
+10. A change of settings never makes a picture expire at once unless I said `expire_now`.
 
 ## Other rules
 
@@ -51,6 +52,8 @@
   forgotten.
 - A higher limit holds at once, and a lower one when it's no longer `pending`.
 - A change to `keep_days` applies at once to the pictures that are already stored.
+- The 409 for a lower `keep_days` has the code `would_expire`. Its count includes pictures that were
+  due under the old time too, and haven't gone yet.
 - An upload with the same time, lane, container and bytes as a stored picture is that picture, and
   doesn't put off its expiry.
 - A time is kept to the millisecond, and a container number in capitals. The number may be partial,

@@ -53,6 +53,9 @@ days, and the oldest folder has no start.
 A new limit or new ways take a while in a large store. The `PUT` then answers 202, and the settings
 show them as `pending` while the old folders go on being served.
 
+A lower `keep_days` that some pictures have already reached gets 409, with their number, and changes
+nothing. To delete them, send it again with `"expire_now": true`, which holds for that request alone.
+
 A picture is kept for `keep_days` from its upload, by the server's clock, so keep that right. If it
 jumps ahead, the pictures that then seem old enough go at once, and putting it right brings none
 back. If it jumps back, pictures stay that much longer. One that's uploaded while the clock is wrong
@@ -93,6 +96,9 @@ tested, and so is giving each picture the right key.
 
 - None edits a picture, or removes one until `keep_days` after its upload. A change that sets
   `keep_days` is held to the longer of the old time and the new.
+- Without `expire_now`, a change of settings makes no picture due to expire that wasn't already. It's
+  refused for that only if it lowers `keep_days` and a picture is that old, and then changes nothing.
+  The status and the number in the message are only tested.
 - Only an administrator's request changes `keep_days`, or asks for another limit or other ways.
   `PUT /settings` never saves a time or a limit other than the one that was sent, and the ways that
   were sent come first. That it accepts valid settings is only tested.

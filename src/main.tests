@@ -307,9 +307,11 @@ fn configure(
   limit: Int,
   ways: [Str] = ["date", "lane", "container"],
   keep_days: Int = 90,
+  expire_now: Bool? = none,
 ) -> Reply {
-  body = json.object().put("limit", limit).put("ways", ways).put("keep_days", keep_days).finish()
-  client("admin").put("/settings", body)
+  var body = json.object().put("limit", limit).put("ways", ways).put("keep_days", keep_days)
+  if expire_now is some(said) { body = body.put("expire_now", said) }
+  client("admin").put("/settings", body.finish())
 }
 
 test "only an administrator may see or change the settings" {
@@ -497,7 +499,7 @@ test "a picture's time runs from its upload, under the latest setting, and then 
     pass(day * 150)
     expect ids_from("/folders").size == 2 and count_files_containing("a dent") > 0
 
-    _ = configure(100, keep_days: 149)
+    _ = configure(100, keep_days: 149, expire_now: true)
     expect becomes_true(1m, () => count_files_containing("a dent") == 0)
     expect ids_from("/folders").is_empty()
   })
@@ -522,12 +524,56 @@ test "a time that would delete pictures at once is refused, and changes nothing"
     (old_ids, recent_ids) = upload_old_and_recent()
     at_first = client("admin").get("/settings").body
     expect_refused(configure(50, ["lane", "date"], keep_days: 9), pictures: 10)
+    expect_refused(configure(50, ["lane", "date"], keep_days: 9, expire_now: false), pictures: 10)
     expect_refused(configure(50, ["lane", "date"], keep_days: 30), pictures: 10)
     expect configure(2, ["lane", "date"], keep_days: 9).status() == 400
+    for (caller, status) in [(anonymous(), 401), (client("gate"), 403), (client("clerk"), 403)] {
+      expect caller.put("/settings", `{"limit":50,"ways":[],"keep_days":9}`).status() == status
+    }
 
     pass(1h)
     expect client("admin").get("/settings").body == at_first
     expect ids_from("/folders") == old_ids + recent_ids
+  })
+}
+
+test "a lower time goes through if no picture is that old, or with expire_now, which isn't kept" {
+  with_server(() => {
+    (old_ids, recent_ids) = upload_old_and_recent()
+    expect configure(100, keep_days: 31).status() == 200
+    pass(1h)
+    expect ids_from("/folders") == old_ids + recent_ids
+
+    reply = configure(100, keep_days: 9, expire_now: true)
+    expect reply.status() == 200 and reply.int_at("keep_days") == 9
+    expect not reply.contains("expire_now") and client("admin").get("/settings").body == reply.body
+    expect becomes_true(1m, () => ids_from("/folders") == recent_ids)
+    expect_refused(configure(100, keep_days: 1), pictures: 5)
+  })
+}
+
+test "pictures that are already due don't hold up the same time, or a higher one" {
+  keep_days = each(90, 91)
+  with_server(() => {
+    _ = upload_lanes(1, 2)
+    move_clock(day * 100)
+    expect open("/folders").int_at("picture_count") == 2
+    expect configure(50, keep_days: keep_days).status() == 200
+  })
+}
+
+test "of two lower times that arrive together, each is judged by the one in force" {
+  with_server(() => {
+    ids = upload_lanes(1, 2)
+    pass(day * 30)
+    (typo, meant) = simulate(
+      only: [],
+      () => tasks.all(() => configure(100, keep_days: 4), () => configure(100, keep_days: 40)),
+    )
+
+    expect_refused(typo, pictures: 2)
+    pass(1h)
+    expect meant.status() == 200 and ids_from("/folders") == ids
   })
 }
 
@@ -741,7 +787,12 @@ fn Model.act(edit self, action: Action, edit rng: random.Rng) {
       for edit shot in @shots { shot.age_in_days += 1 }
     }
     :set(limit, preference, keep_days) => {
-      expect configure(limit, preference.ways, keep_days).status() == 200
+      too_old = @shots.count(shot => shot.age_in_days >= keep_days)
+      if too_old > 0 {
+        expect_refused(configure(limit, preference.ways, keep_days), too_old)
+      }
+
+      expect configure(limit, preference.ways, keep_days, expire_now: too_old > 0).status() == 200
       self = Model { shots: @shots, limit, order: preference.order, keep_days }
       wait(5s)
     }

@@ -38,3 +38,7 @@ pub type KeepDays = Int where 1 <= it <= 36_500
 
 // This goes by the server's clock, since a camera's may be wrong by years.
 pub fn Picture.expiry(self, keep_days: KeepDays) -> Moment { @received + 24h * keep_days }
+
+pub spec fn Picture.is_as_old_as(self, days: KeepDays, now: Moment) -> Bool {
+  now - @received >= 24h * days
+}

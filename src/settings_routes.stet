@@ -2,11 +2,12 @@
 import error
 import json { Json }
 import server/http { Request, Response, Staff }
+import server/saved_state { ChangeTime }
 import server/verbs { Verbs }
 import ./callers { admin_role }
 import ./division { Limit }
 import ./order { Order, Ways }
-import ./picture { KeepDays, Picture }
+import ./picture { KeepDays }
 import ./state { Layout, State, database }
 
 pub fn add_routes(edit router: http.Router<Text>) {
@@ -53,23 +54,38 @@ fn replace_all(admin: Staff<Text>, request: Request, new: NewSettings) -> Respon
   })
 }
 
-fn apply(edit state: State, new: NewSettings, now: Moment) {
-  claim state.keep_days == new.keep_days
-  claim state.wanted_layout().limit == new.limit
-  claim state.wanted_layout().order.ways.starts_with(new.ways)
+fn apply(edit state: State, new: NewSettings, now: ChangeTime) {
+  claim if succeeds { state.keep_days == new.keep_days }
+  claim if succeeds { state.wanted_layout().limit == new.limit }
+  claim if succeeds { state.wanted_layout().order.ways.starts_with(new.ways) }
+
+  // Only a lower time that some picture has already reached is refused, and that changes nothing.
+  claim fails
+    == (not new.expire_now
+      and new.keep_days < old state.keep_days
+      and (old state).has_one_as_old_as(new.keep_days, now))
+
+  claim if fails { identical(state, old state) }
 
   // Unless the administrator says so, no picture that had time left is now due to expire. By the
   // claims in main.stet, nothing else sets the time.
   claim new.expire_now or every id: Text {
-    if (old state).pictures.row(id) is some(picture) and is_as_old(picture, state.keep_days, now) {
-      is_as_old(picture, old state.keep_days, now)
+    if (old state).pictures.row(id) is some(picture)
+        and picture.is_as_old_as(state.keep_days, now) {
+      picture.is_as_old_as(old state.keep_days, now)
     }
+  }
+
+  if new.keep_days < state.keep_days
+      and not new.expire_now
+      and state.has_expired(new.keep_days, now) {
+    count = state.count_expired(new.keep_days, now)
+    fail error.conflict(
+      "that keep_days would delete {count} of the pictures at once, which needs expire_now",
+      code: "would_expire",
+    )
   }
 
   state.set_keep_days(new.keep_days)
   state.set_layout(Layout { limit: new.limit, order: Order.preferring(new.ways) }, now)
-}
-
-spec fn is_as_old(picture: Picture, days: KeepDays, now: Moment) -> Bool {
-  now - picture.received >= 24h * days
 }

@@ -1,5 +1,5 @@
 // The stored data, and the rules that every change to it has to pass.
-import server/saved_state { Tx }
+import server/saved_state { ChangeTime, Tx }
 import server/store
 import ./callers { admin_role }
 import ./division { Limit }
@@ -194,6 +194,24 @@ fn State.refile_batch(edit self, now: Moment) {
 pub fn State.set_keep_days(edit self, keep_days: KeepDays) {
   @keep_days = keep_days
   @plan_expiry()
+}
+
+pub spec fn State.has_one_as_old_as(self, days: KeepDays, now: Moment) -> Bool {
+  any id: Text {
+    @pictures.row(id) is some(picture) and picture.is_as_old_as(days, now)
+  }
+}
+
+// Whether a picture would be due to expire if pictures were kept for this long.
+pub fn State.has_expired(self, keep_days: KeepDays, now: ChangeTime) -> Bool {
+  claim result == @has_one_as_old_as(keep_days, now)
+
+  @oldest() is some((_, picture)) and picture.expiry(keep_days) <= now
+}
+
+// Counts those pictures.
+pub fn State.count_expired(self, keep_days: KeepDays, now: Moment) -> Size {
+  @pictures.all_by(it => it.received).through(now - 24h * keep_days).count()
 }
 
 fn State.oldest(self) -> (Text, Picture)? {

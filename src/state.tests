@@ -65,6 +65,14 @@ test "a change can't both shorten the time and remove what that makes old" {
   expect broken == "a picture stays as it was sent until it expires"
 }
 
+test "a picture counts as expired from the very moment that its time is up" {
+  state = state_with(3, limit: 4)
+  second_expiry = picture(1).received + 24h * 9
+  expect state.count_expired(9, second_expiry - 1ms) == 1
+  expect state.count_expired(9, second_expiry) == 2
+  expect state.count_expired(36_500, second_expiry) == 0
+}
+
 test "a picture can't be edited" {
   expect broken_by(state_with(1, limit: 4), state => {
     _ = state.pictures.update(picture(0).id(), stored => { stored.media_type = "image/png" })
