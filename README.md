@@ -104,8 +104,9 @@ tested, and so is giving each picture the right key.
   were sent come first. That it accepts valid settings is only tested.
 - None drops an order of ways that bookmarks may use, or keeps one that has never been in force.
 - Each route but `/healthz` needs a token. Which role may use which is only tested.
-- Expiry asks for the store's reserve, so that it can go on when the disk or the memory is full. No
-  test shows it doing so, since the simulated disk has no reserve. It was tried by hand for memory.
+- Expiry asks for the store's reserve, so that it can go on when the disk or the memory is full, and
+  so does the job that takes down the tree of withdrawn ways. No test shows the reserve being used,
+  since the simulated disk has none. Expiry was tried by hand with memory full.
 
 **Checked at every change,** which is refused if it breaks one
 

@@ -239,6 +239,13 @@ pub fn do_chore(edit state: State, edit tx: Tx, name: Str) {
   // A simulated full disk has no reserve, so no test would notice if expiry stopped using it.
   claim before State.expire_batch(_, _) { Tx.allow_when_full called }
 
+  // Nor would one notice if a batch that has a withdrawn order's tree to take down did.
+  claim before State.refile_batch(current, _) {
+    if current.refiling is some(it) and any order in it.new_orders { order != it.wanted.order } {
+      Tx.allow_when_full called
+    }
+  }
+
   match Chore.from_name(name) else panic("a chore is saved under its name") {
     :refile => {
       // A withdrawn order's tree may be what filled the memory.
