@@ -136,6 +136,6 @@ takes a minute or two at that size. Each order of ways that's kept up adds about
 and slows such a change: with all 11, going from 10,000 to 4 took four minutes for 79,000 pictures.
 
 Memory grows with the pictures that are kept. Once three quarters of `STET_MEMORY` is in use, uploads
-get 507, and a new layout may stay `pending`. To take one back, send the old settings again. Expiry
-makes room too, but in one trial half of the pictures had to go before every upload was accepted. A
-restart packs the rest more tightly.
+get 507, and a new layout may stay `pending`. To take one back, send the old settings again, as
+slow/full_memory.py does. Expiry makes room too, but in one trial half of the pictures had to go
+before every upload was accepted. A restart packs the rest more tightly.

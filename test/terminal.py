@@ -97,33 +97,39 @@ def configure(limit, ways):
     print(f"limit {limit} by {ways}: {time.time() - began:.1f} s", flush=True)
 
 
-server = start()
-try:
-    configure(10_000, ["container"])
-    began = time.time()
-    with ThreadPoolExecutor(32) as cameras:
-        ids = sorted(cameras.map(upload, range(PICTURES)))
-    print(f"{PICTURES} uploads: {time.time() - began:.1f} s", flush=True)
-    vars(local).clear()  # The server may have closed a connection that was idle so long.
-    assert len(call("STAFF", "GET", "/folders/cd~~/pictures")["pictures"]) == min(PICTURES, 10_000)
-
-    usual = ["date", "lane", "container"]
-    for limit, ways in [(4, usual), (10_000, ["lane"]), (100, usual)]:
-        configure(limit, ways)
-        assert sorted(browse("/folders", limit)) == ids
-
-    largest = JPEG + os.urandom((32 << 20) - len(JPEG))
-    picture = call("CAMERA", "POST", "/pictures?taken=2027-01-01T00:00:00Z&lane=1", largest)
-    assert status_for_size((32 << 20) + 1) == 413
-    assert os.stat("data").st_mode & 0o077 == 0, "other users of this machine can read the pictures"
-
-    server.kill()
-    server.wait()
-    began = time.time()
+def main():
     server = start()
-    print(f"restart: {time.time() - began:.1f} s", flush=True)
-    assert send("STAFF", "GET", picture["image"]) == (200, largest)
-    assert sorted(browse("/folders/cd~~", 100)) == sorted(ids + [picture["id"]])
-finally:
-    server.kill()
-    server.wait()
+    try:
+        configure(10_000, ["container"])
+        began = time.time()
+        with ThreadPoolExecutor(32) as cameras:
+            ids = sorted(cameras.map(upload, range(PICTURES)))
+        print(f"{PICTURES} uploads: {time.time() - began:.1f} s", flush=True)
+        vars(local).clear()  # The server may have closed a connection that was idle so long.
+        flat = call("STAFF", "GET", "/folders/cd~~/pictures")
+        assert len(flat["pictures"]) == min(PICTURES, 10_000)
+
+        usual = ["date", "lane", "container"]
+        for limit, ways in [(4, usual), (10_000, ["lane"]), (100, usual)]:
+            configure(limit, ways)
+            assert sorted(browse("/folders", limit)) == ids
+
+        largest = JPEG + os.urandom((32 << 20) - len(JPEG))
+        picture = call("CAMERA", "POST", "/pictures?taken=2027-01-01T00:00:00Z&lane=1", largest)
+        assert status_for_size((32 << 20) + 1) == 413
+        assert os.stat("data").st_mode & 0o077 == 0, "this machine's other users can read them"
+
+        server.kill()
+        server.wait()
+        began = time.time()
+        server = start()
+        print(f"restart: {time.time() - began:.1f} s", flush=True)
+        assert send("STAFF", "GET", picture["image"]) == (200, largest)
+        assert sorted(browse("/folders/cd~~", 100)) == sorted(ids + [picture["id"]])
+    finally:
+        server.kill()
+        server.wait()
+
+
+if __name__ == "__main__":
+    main()
