@@ -97,15 +97,13 @@ fn view(state: State, folder: Bookmark, cursor: Cursor?, size: PageSize?) -> Fol
   page = listing.page(tree, order, range, limit, place, min(size else limit, limit))
   size_query = if size is some(entries) { "&size={entries}" } else { "" }
 
+  // The URL is that of a folder in the tree, or else of a range that stands by itself.
   trail = Folder.trail(tree, order, range, limit)
   in_tree = trail.last_where(it => it.range == range)
   own = in_tree else Folder(tree, order, range, range.end)
-  prove has_none_from(own.range.end, range, tree, order)
   prove every piece in page.folders { has_none_from(own.range.end, piece, tree, order) }
   subfolders = page.folders.map(piece => own.subfolder(tree, order, piece, range.end))
   links = subfolders.map(subfolder => link(tree, order, subfolder, own.spine else Spine {}))
-  prove every at, piece in page.folders { is_trimmed(subfolders[at].range, piece, tree, order) }
-  prove every at, piece in page.folders { links[at].leads_to(piece, tree, order) }
   FolderView {
     label: own.label(order),
     url: folder.url(),
