@@ -20,6 +20,7 @@
 8. Only an administrator changes the settings, and they're saved as they were sent.
 9. A bookmark that I take from a folder whose label ends at a date never runs on past that date.
 10. A change of settings never makes a picture expire at once unless I said `expire_now`.
+11. I can take back pending ways even when they've filled the memory.
 
 ## Other rules
 

@@ -96,7 +96,7 @@ tested, and so is giving each picture the right key.
 
 - None edits a picture, or removes one until `keep_days` after its upload. A change that sets
   `keep_days` is held to the longer of the old time and the new.
-- Without `expire_now`, a change of settings makes no picture due to expire that wasn't already. It's
+- Without `expire_now`, `PUT /settings` makes no picture due to expire that wasn't already. It's
   refused for that only if it lowers `keep_days` and a picture is that old, and then changes nothing.
   The status and the number in the message are only tested.
 - Only an administrator's request changes `keep_days`, or asks for another limit or other ways.

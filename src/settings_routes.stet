@@ -68,7 +68,7 @@ fn apply(edit state: State, new: NewSettings, now: ChangeTime) {
   claim if fails { identical(state, old state) }
 
   // Unless the administrator says so, no picture that had time left is now due to expire. By the
-  // claims in main.stet, nothing else sets the time.
+  // claims in main.stet, nothing else calls set_keep_days.
   claim new.expire_now or every id: Text {
     if (old state).pictures.row(id) is some(picture)
         and picture.is_as_old_as(state.keep_days, now) {
