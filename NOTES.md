@@ -2,10 +2,7 @@
 
 ## Open questions
 
-- **Should a subfolder's bookmark ever outrun its parent's?** A folder labeled `2027-02` can sit in
-  one labeled `2027-01-07 – 2027-02-10`. Read with its parent's, that label is taken to end on 10
-  February, so its `url` stops there, and not at the end of the month. Otherwise the parent's
-  bookmark could lead to days that it doesn't cover.
+None.
 
 ## Rules that must always hold
 
@@ -21,6 +18,13 @@
 9. A bookmark that I take from a folder whose label ends at a date never runs on past that date.
 10. A change of settings never makes a picture expire at once unless I said `expire_now`.
 11. I can take back pending ways even when they've filled the memory.
+12. A picture that a hold covers is never deleted, whatever happens to the settings or to other holds.
+13. A picture that no hold covers expires when it would have without holds, or when its last hold
+    ends if that's later.
+14. A lookup that I follow to its end has each matching picture that was there throughout just once,
+    and none that doesn't match.
+15. A hold that I release goes on covering its pictures for seven days.
+16. I can place and release a hold even when full memory refuses uploads.
 
 ## Other rules
 
@@ -42,6 +46,8 @@
 - A label tells what the folder has now, so it can change. Unless the folder divides or rejoins, its
   URL only changes with the last date in its label, or in a parent's. A picture with no container
   number is labeled "unread".
+- A subfolder's bookmark never outruns its parent's. A folder labeled `2027-02` inside one labeled
+  `2027-01-07 – 2027-02-10` stops on 10 February.
 - A URL that was given out with an open end keeps it. Its `is_current` is false if the root now leads
   to that folder by a URL that stops at a date.
 - A listing goes on with the kind of entry that it began with. If it began with pictures and the
@@ -53,9 +59,14 @@
   forgotten.
 - A higher limit holds at once, and a lower one when it's no longer `pending`.
 - A change to `keep_days` applies at once to the pictures that are already stored.
-- The 409 for a lower `keep_days` has the code `would_expire`. Its count includes pictures that were
-  due under the old time too, and haven't gone yet.
+- The 409 for a lower `keep_days` has the code `would_expire`. Its count leaves out covered pictures,
+  and includes those that were due under the old time too, and haven't gone yet.
 - An upload with the same time, lane, container and bytes as a stored picture is that picture, and
   doesn't put off its expiry.
 - A time is kept to the millisecond, and a container number in capitals. The number may be partial,
   and its check digit isn't tested.
+- A lookup's or a hold's bounds are cut to the millisecond, as `taken` is. A bound that's left out
+  never means the same as one that's given, however early or late that is.
+- In a query, a blank `from`, `to` or `claim` counts as left out. In a hold's JSON, a bound may be
+  left out or null, and a blank one gets 400. So does a `cursor` that isn't a place in its list.
+- Posting a hold again from its `ends` on makes a new hold, with a new id.
