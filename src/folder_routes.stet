@@ -9,6 +9,7 @@ import ./folder { Folder, has_none_from, is_trimmed }
 import ./label { Spine }
 import ./listing { Cursor }
 import ./order { Order, id_in }
+import ./paging { PageSize, page_size, size_query }
 import ./picture { id_size }
 import ./picture_routes { PictureView }
 import ./range { Range, everything }
@@ -21,7 +22,6 @@ pub fn add_routes(edit router: http.Router<Text>) {
   router.read("GET /folders/:name/pictures", open_flat)
 }
 
-type PageSize = Int where it >= 1
 data FirstPage is http.Query { size: PageSize? }
 data AnyPage is http.Query { size: PageSize?, cursor: Text? }
 
@@ -94,8 +94,7 @@ fn view(state: State, folder: Bookmark, cursor: Cursor?, size: PageSize?) -> Fol
   tree = state.tree
   limit = state.layout.limit
   place = cursor else listing.first_cursor(tree, order, range, limit)
-  page = listing.page(tree, order, range, limit, place, min(size else limit, limit))
-  size_query = if size is some(entries) { "&size={entries}" } else { "" }
+  page = listing.page(tree, order, range, limit, place, page_size(size, limit))
 
   // The URL is that of a folder in the tree, or else of a range that stands by itself.
   trail = Folder.trail(tree, order, range, limit)
@@ -117,7 +116,7 @@ fn view(state: State, folder: Bookmark, cursor: Cursor?, size: PageSize?) -> Fol
       id = id_in(key)
       PictureView.of(id, state.pictures.get(id) else panic("a filed picture is stored"))
     }),
-    next: page.next.map(next => "{folder.page_url(next)}{size_query}"),
+    next: page.next.map(next => "{folder.page_url(next)}{size_query(size)}"),
   }
 }
 

@@ -173,6 +173,7 @@ test "only staff and administrators may look" {
       "/folders",
       "/folders/dlc~~",
       "/folders/dlc~~/pictures",
+      "/pictures?container=MSCU1234565",
     ] {
       expect anonymous().get(path).status() == 401
       expect client("gate").get(path).status() == 403
@@ -679,6 +680,146 @@ test "an expiry that the disk refused is made once there's room" {
     pass(day * 90)
     set_disk_fault(:ok)
     expect becomes_true(5m, () => ids_from("/folders").is_empty())
+  })
+}
+
+// The pictures a to h, which the tests of lookups and holds begin with. The limit is 4.
+const eight: List<(Text, Text, Int)> = [
+  ("MSCU1234565", "2027-01-06T10:00:00Z", 7),
+  ("MSCU1234565", "2027-01-07T00:00:00.000Z", 9),
+  ("MSCU1234565", "2027-01-07T10:00:00Z", 2),
+  ("MSCU1234565", "2027-01-07T23:59:59.999Z", 1),
+  ("MSCU1234565", "2027-01-08T00:00:00.000Z", 3),
+  ("MSCU123456", "2027-01-07T10:00:00Z", 2),
+  ("MSCU1234566", "2027-01-07T10:00:00Z", 2),
+  ("", "2027-01-07T10:00:00Z", 2),
+]
+
+fn noon(date: Str) -> Moment { time.parse("{date}T12:00:00Z") else panic("that's a date") }
+
+// Sets the server's clock.
+fn go_to(moment: Moment) { move_clock(moment - Clock.now()) }
+
+// Runs a scene after they've been uploaded at noon on 2027-01-09. Each has its letter as contents.
+fn with_eight(scene: fn()) {
+  with_server(() => {
+    _ = configure(4)
+    go_to(noon("2027-01-09"))
+    for at, (container, taken, lane) in eight {
+      _ = upload("taken={taken}&lane={lane}&container={container}", "abcdefgh"[at..at + 1])
+    }
+
+    scene()
+  })
+}
+
+// Tells pictures by the bytes that they're served with.
+fn letters_of(ids: [Text]) -> Text {
+  ids
+    .map(id => {
+      image = open("/pictures/{id}/image").bytes()
+      letter = image.last_items(1).utf8_lossy()
+      expect image == jpeg(letter)
+      letter
+    })
+    .join("")
+}
+
+fn letters_on(page: Reply) -> Text { letters_of(column(page, "pictures", "id")) }
+
+// Returns the letters on each page of a lookup.
+fn pages_from(url: Str) -> List<Text> {
+  page = open(url)
+  var pages: List<Text> = [letters_on(page)]
+  if page.json_at("next") != "null" { pages.append(pages_from(page.text_at("next"))) }
+  pages
+}
+
+// Returns the ids in one of a reply's lists, through all its pages.
+fn listed_from(url: Str, list: Str) -> List<Text> {
+  page = open(url)
+  ids = column(page, list, "id")
+  if page.json_at("next") == "null" { ids } else { ids + listed_from(page.text_at("next"), list) }
+}
+
+test "a lookup finds just that container's pictures between its bounds, in order" {
+  with_eight(() => {
+    first = open("/pictures?container=mscu%20123456-5")
+    expect first.int_at("picture_count") == 5
+    expect open(first.text_at("next")).int_at("picture_count") == 5
+    expect first.json_at("pictures.0") == open("/pictures/{first.text_at("pictures.0.id")}").body
+
+    for (query, pages) in [
+      ("mscu%20123456-5", "abcd e"),
+      ("MSCU1234565&size=5000", "abcd e"),
+      ("MSCU1234565&from=&to=", "abcd e"),
+      ("MSCU1234565&from=2027-01-07", "bcde"),
+      ("MSCU1234565&from=2027-01-07&to=2027-01-07", "bcd"),
+      ("MSCU1234565&from=2027-01-07&to=2027-01-07&size=1", "b c d"),
+      ("MSCU1234565&from=2027-01-07T00:00:00-08:00&to=2027-01-07T16:00:00-08:00", "cde"),
+      ("MSCU1234565&from=2027-01-07T10:00:00.0009Z&to=2027-01-07T10:00:00Z", "c"),
+      ("MSCU1234565&from=0000-01-01&to=9999-12-31&size=3", "abc de"),
+      ("MSCU123456", "f"),
+      ("TGHU7654321", ""),
+    ] {
+      url = "/pictures?container={query}"
+      expect pages_from(url).join(" ") == pages
+      expect open(url).int_at("picture_count") == pages.replace(" ", "").size
+    }
+  })
+}
+
+test "a bad lookup is refused" {
+  with_server(() => {
+    for query in [
+      "",
+      "container=",
+      "container=---",
+      "container=MSCU12345650",
+      "container=MSCU_1",
+      "container=MSC%C3%9C",
+      "container=MSCU&from=2027-02-30",
+      "container=MSCU&to=2027-02",
+      "container=MSCU&to=2027-02-01T10:00:00",
+      "container=MSCU&to=9999-12-31T23:59:59-01:00",
+      "container=MSCU&from=2027-01-08&to=2027-01-07",
+      "container=MSCU&size=0",
+      "container=MSCU&cursor=nonsense",
+      "container=MSCU&cursor=2027-01-07T00:00:00Z~0",
+      "container=MSCU&from=2027-01-08&cursor=2027-01-07T00:00:00Z~{"0".repeat(20)}",
+      "container=MSCU&to=2027-01-06&cursor=2027-01-07T00:00:00Z~{"0".repeat(20)}",
+    ] {
+      expect open("/pictures?{query}").status() == 400
+    }
+  })
+}
+
+test "a lookup goes on from its place after an upload, new ways and a restart" {
+  with_eight(() => {
+    first = open("/pictures?container=MSCU1234565&size=2")
+    expect letters_on(first) == "ab"
+    _ = upload("taken=2027-01-05T10:00:00Z&lane=1&container=MSCU1234565", "i")
+    _ = configure(4, ["lane", "date"])
+    kill()
+    start([])
+    expect pages_from(first.text_at("next")) == ["cd", "e"]
+  })
+}
+
+test "pictures that were taken together come in order of id, even if a page's last has gone" {
+  with_server(() => {
+    early = upload_lanes(1, 4)
+    pass(day)
+    late = upload_lanes(5, 9)
+    url = "/pictures?container=MSCU1234565&size=2"
+    expect listed_from(url, "pictures") == (early + late).sorted()
+
+    first_pages = List.filled_by(8, at => open("/pictures?container=MSCU1234565&size={at + 1}"))
+    pass(day * 89)
+    for page in first_pages {
+      seen = column(page, "pictures", "id").filter(id => late.has(id))
+      expect seen + listed_from(page.text_at("next"), "pictures") == late.sorted()
+    }
   })
 }
 

@@ -1,4 +1,4 @@
-// The routes for single pictures.
+// The routes for single pictures, and for looking up a container's.
 import error
 import json { Json }
 import time
@@ -7,8 +7,10 @@ import server/http { Request }
 import server/rules
 import server/verbs { Verbs }
 import ./callers { Camera, Reader }
+import ./lookup { Lookup, Place }
+import ./paging { PageSize, page_size, size_query }
 import ./picture { Container, Lane, Picture, Sighting, Taken }
-import ./state { database }
+import ./state { State, database }
 
 const max_picture_bytes = 32 << 20
 
@@ -17,6 +19,7 @@ pub fn add_routes(edit router: http.Router<Text>) {
     group.write_stream("POST /pictures", upload)
   })
 
+  router.read("GET /pictures", look_up)
   router.read("GET /pictures/:id", show)
   router.stream("GET /pictures/:id/image", send_image)
 }
@@ -81,4 +84,43 @@ fn show(_: Reader, request: Request, id: Str) -> PictureView {
 fn send_image(_: Reader, edit out: http.Stream, request: Request, id: Str) {
   picture = error.found(database.read(request, state => state.pictures.get(id)))
   attachments.show(request, database.upload_folder(), picture.file, picture.media_type, edit out)
+}
+
+data Search is http.Query {
+  container: Text,
+  from: Text?,
+  to: Text?,
+  size: PageSize?,
+  cursor: Text?,
+}
+
+data LookupView { picture_count: Int, pictures: List<PictureView>, next: Text? }
+LookupView is Json { writes_null = true }
+
+fn look_up(_: Reader, request: Request, wanted: Search) -> LookupView {
+  lookup = Lookup.parse(wanted.container, wanted.from, wanted.to)
+  cursor = if wanted.cursor is some(text) {
+    error.check_field("cursor", lookup.parse_cursor(text), "isn't a place in this lookup")
+  } else {
+    lookup.start()
+  }
+
+  database.read(request, state => LookupView.of(state, lookup, cursor, wanted.size))
+}
+
+fn LookupView.of(state: State, lookup: Lookup, cursor: Place, size: PageSize?) -> LookupView {
+  most = page_size(size, state.layout.limit)
+  found = lookup.find(state.pictures, cursor, most + 1)
+  next: Text? = if found.size > most {
+    (id, last) = found[most - 1]
+    "{lookup.page_url(Place { time: last.sighting.taken, id })}{size_query(size)}"
+  } else {
+    none
+  }
+
+  LookupView {
+    picture_count: lookup.count(state.pictures),
+    pictures: found.first_items(most).map(((id, picture)) => PictureView.of(id, picture)),
+    next,
+  }
 }

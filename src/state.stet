@@ -44,15 +44,23 @@ ChoreIndexes is store.Indexes<Text, Moment> {
   fn add_keys(edit self, _name: Text, due: Moment) { @due.add(due) }
 }
 
-pub data PictureIndexes { received: store.Index<Moment> }
-
-PictureIndexes is store.Indexes<Text, Picture> {
-  fn add_keys(edit self, _id: Text, picture: Picture) { @received.add(picture.received) }
+pub data PictureIndexes {
+  received: store.Index<Moment>,
+  sighted: store.Index<(Text, Moment)>,  // by container, and then by when it was taken
 }
+
+pub PictureIndexes is store.Indexes<Text, Picture> {
+  fn add_keys(edit self, _id: Text, picture: Picture) {
+    @received.add(picture.received)
+    @sighted.add((picture.sighting.container, picture.sighting.taken))
+  }
+}
+
+pub type Pictures = store.Table<Text, Picture, store.InMemory, PictureIndexes>
 
 pub type State {
   // The pictures, by id.
-  pub readonly pictures: store.Table<Text, Picture, store.InMemory, PictureIndexes> = store.Table(),
+  pub readonly pictures: Pictures = store.Table(),
   pub readonly keep_days: KeepDays = 90,
 
   pub readonly tree: Tree = Tree(),
