@@ -1,5 +1,5 @@
-// Who may call. Cameras only upload, claims staff only browse, and an administrator browses and
-// changes the settings.
+// Who may call. Cameras only upload, claims staff browse and hold pictures, and an administrator
+// also changes the settings.
 import error
 import settings
 import server/auth

@@ -11,6 +11,7 @@ import server/jobs
 import server/saved_state
 import ./callers
 import ./folder_routes
+import ./hold_routes
 import ./picture_routes
 import ./settings_routes
 import ./state { State, database, do_chore }
@@ -28,6 +29,7 @@ fn add_routes(edit router: http.Router<Text>) {
 
   picture_routes.add_routes(edit router)
   folder_routes.add_routes(edit router)
+  hold_routes.add_routes(edit router)
   settings_routes.add_routes(edit router)
   router.health("/healthz", () => true)
   router.background(

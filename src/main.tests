@@ -823,6 +823,136 @@ test "pictures that were taken together come in order of id, even if a page's la
   })
 }
 
+fn hold(
+  claim_number: Str,
+  container: Str = "MSCU1234565",
+  from: Str? = none,
+  to: Str? = none,
+) -> Reply {
+  var body = json.object().put("claim", claim_number).put("container", container)
+  if from is some(bound) { body = body.put("from", bound) }
+  if to is some(bound) { body = body.put("to", bound) }
+  client("clerk").post("/holds", body.finish())
+}
+
+fn url_of(held: Reply) -> Text { "/holds/{held.text_at("id")}" }
+
+// Returns the letters of all the pictures that browsing finds, once the server has had time.
+fn letters_at(moment: Moment) -> Text {
+  go_to(moment)
+  wait(5s)
+  letters_of(ids_from("/folders"))
+}
+
+// Holds the pictures of 7 January, and uploads i, which is one more of them, on the 10th.
+fn hold_the_seventh() -> Reply {
+  held = hold("c-1", from: "2027-01-07", to: "2027-01-07")
+  go_to(noon("2027-01-10"))
+  _ = upload("taken=2027-01-07T12:00:00Z&lane=1&container=MSCU1234565", "i")
+  held
+}
+
+test "a hold is shown as it was understood, and one that means the same is that hold" {
+  with_eight(() => {
+    held = hold("c-1", from: "2027-01-07", to: "2027-01-07")
+    expect held.status() == 201 and held.text_at("claim") == "C-1"
+    expect held.text_at("container") == "MSCU1234565"
+    expect held.text_at("from") == "2027-01-07T00:00:00.000Z"
+    expect held.text_at("to") == "2027-01-07T23:59:59.999Z"
+    expect held.int_at("picture_count") == 3 and pages_from(held.text_at("lookup")) == ["bcd"]
+    expect open(url_of(held)).body == held.body and open("/holds/unknown").status() == 404
+
+    again = hold("C-1", "mscu1234565", from: "2027-01-07T00:00:00Z", to: "2027-01-07")
+    expect again.status() == 200 and again.body == held.body
+    for other in [
+      hold("C-2", from: "2027-01-07", to: "2027-01-07"),
+      hold("C-1", "MSCU123456", from: "2027-01-07", to: "2027-01-07"),
+      hold("C-1", from: "2027-01-07T00:00:00.001Z", to: "2027-01-07"),
+      hold("C-1", from: "2027-01-07"),
+    ] {
+      expect other.status() == 201
+    }
+
+    unbounded = client("admin").post("/holds", `{"claim":"C-1","container":"TGHU","from":null}`)
+    expect unbounded.json_at("from") == "null" and unbounded.json_at("to") == "null"
+    expect unbounded.status() == 201 and unbounded.int_at("picture_count") == 0
+  })
+}
+
+test "a bad hold is refused" {
+  with_server(() => {
+    for refused in [
+      hold(""),
+      hold("C 1"),
+      hold("C".repeat(41)),
+      hold("C-1", "---"),
+      hold("C-1", from: ""),
+      hold("C-1", to: "2027-02-30"),
+      hold("C-1", from: "2027-01-08", to: "2027-01-07"),
+      client("clerk").post("/holds", `{"claim":"C-1"}`),
+      client("clerk").post("/holds", `{"container":"MSCU"}`),
+    ] {
+      expect refused.status() == 400
+    }
+
+    expect hold("C".repeat(40)).status() == 201
+  })
+}
+
+test "only staff and administrators may use holds" {
+  with_server(() => {
+    url = url_of(hold("C-1"))
+    for (caller, status) in [
+      (anonymous(), 401),
+      (client("gate"), 403),
+      (client("clerk"), 200),
+      (client("admin"), 200),
+    ] {
+      expect caller.post("/holds", `{"claim":"C-1","container":"MSCU1234565"}`).status() == status
+      expect caller.get(url).status() == status
+    }
+  })
+}
+
+test "a hold keeps its pictures in their folders, and those that come later, across a restart" {
+  with_eight(() => {
+    held = hold_the_seventh()
+    expect open(url_of(held)).int_at("picture_count") == 4
+    power_loss()
+    start([])
+    expect letters_at(noon("2027-05-01")) == "idcb"
+    expect pages_from(held.text_at("lookup")) == ["bcid"]
+  })
+}
+
+test "a hold saves pictures that were due, and hadn't gone" {
+  with_eight(() => {
+    go_to(noon("2027-05-01"))
+    expect hold("C-1").int_at("picture_count") == 5
+    expect letters_at(noon("2027-05-02")) == "adcbe"
+  })
+}
+
+test "two copies of a hold that arrive together are one hold" {
+  with_server(() => {
+    replies = simulate(only: [], () => tasks.map_index(2, _ => hold("C-1")))
+    expect replies.map(reply => reply.status()).sorted() == [200, 201]
+    expect replies[0].body == replies[1].body
+  })
+}
+
+test "a hold that races with expiry keeps as many pictures as it counted" {
+  with_eight(() => {
+    go_to(noon("2027-05-01"))
+    held = simulate(only: [], () => {
+      wait(each(0ms, 990ms, 1s, 2s))
+      hold("C-1")
+    })
+
+    expect letters_at(noon("2027-05-02")).size == held.int_at("picture_count")
+  })
+}
+
 // The rest of this file compares the server with a plain list of pictures. The list shares no code
 // with the server, so it spells out keys and folders' names for itself.
 

@@ -3,6 +3,8 @@ import server/saved_state { ChangeTime, Tx }
 import server/store
 import ./callers { admin_role }
 import ./division { Limit }
+import ./hold { Hold, Holds }
+import ./lookup { Place }
 import ./order { Order, id_in }
 import ./picture { KeepDays, Picture }
 import ./range { everything }
@@ -62,6 +64,11 @@ pub type State {
   // The pictures, by id.
   pub readonly pictures: Pictures = store.Table(),
   pub readonly keep_days: KeepDays = 90,
+  pub readonly holds: Holds = Holds(),
+
+  // Expiry goes through the pictures in order of upload, and has got this far. Any that are still
+  // behind this place are held, so it needn't look at them again until a hold ends.
+  passed: Place? = none,
 
   pub readonly tree: Tree = Tree(),
   pub readonly layout: Layout = first_layout,
@@ -79,7 +86,8 @@ pub State is store.Tables
 pub const database = saved_state.Database<State>.new()
 
 // Uploads wait for a batch of a chore, so it ends after about this much work. Each visit to a tree
-// counts as 1, and so does each key or cut that the tree gains or loses.
+// counts as 1, and so does each key or cut that the tree gains or loses, and each picture that's
+// looked at and left.
 const batch_work = 500
 
 // Returns false if the picture is already here.
@@ -100,6 +108,7 @@ pub fn State.add(edit self, picture: Picture) -> Bool {
 
   @pictures.insert(id, picture)
   _ = @update_trees(id, picture, :file)
+  @await_expiry(id, picture)  // The clock may have been set back.
   @plan_expiry()
   true
 }
@@ -226,18 +235,39 @@ fn State.oldest(self) -> (Text, Picture)? {
   @pictures.all_by(it => it.received).limit(1).to_list().pop()
 }
 
+pub fn State.place_hold(edit self, hold: Hold, new_id: Str) -> Text { @holds.place(hold, new_id) }
+
+// Returns the oldest picture that expiry hasn't passed over.
+fn State.next_to_expire(self) -> (Text, Picture)? {
+  Place { time, id } = @passed else return @oldest()
+  @pictures.all_with_key(it => it.received, time).after(id).limit(1).to_list().pop()
+    else @pictures.all_by(it => it.received).after(time).limit(1).to_list().pop()
+}
+
+// Sees that expiry has still to come to a picture.
+fn State.await_expiry(edit self, id: Str, picture: Picture) {
+  if @passed is some(place) and Place { time: picture.received, id } <= place {
+    @passed = Place { time: picture.received }
+  }
+}
+
 fn State.plan_expiry(edit self) {
-  (_, oldest) = @oldest() else return @chores.remove(Chore.expire.name)
-  due = oldest.expiry(@keep_days)
+  (_, next) = @next_to_expire() else return @chores.remove(Chore.expire.name)
+  due = next.expiry(@keep_days)
   if @chores.get(Chore.expire.name) != due { @chores.put(Chore.expire.name, due) }
 }
 
-fn State.expire_batch(edit self, now: Moment) {
+fn State.expire_batch(edit self, now: Moment, most_work: Int = batch_work) {
   var work = 0
-  while @oldest() is some((id, picture)) and picture.expiry(@keep_days) <= now {
-    if work >= batch_work { return @chores.put(Chore.expire.name, now + 1ms) }
-    @pictures.remove(id)
-    work += @update_trees(id, picture, :unfile)
+  while @next_to_expire() is some((id, picture)) and picture.expiry(@keep_days) <= now {
+    if work >= most_work { return @chores.put(Chore.expire.name, now + 1ms) }
+    if @holds.covering(picture.sighting) is none {
+      @pictures.remove(id)
+      work += @update_trees(id, picture, :unfile)
+    } else {
+      @passed = Place { time: picture.received, id }
+      work += 1
+    }
   }
 
   @plan_expiry()
@@ -302,7 +332,8 @@ pub State is saved_state.Stored {
   keeps_files = true
 
   fn rules(before: State, after: State, edit tx: Tx) {
-    State { pictures, keep_days, tree, layout, orders, refiling: _, chores: _ } = after
+    State { pictures, keep_days, holds, tree, layout, orders, passed: _, refiling: _, chores: _ } =
+      after
 
     same_settings =
       keep_days == before.keep_days and after.wanted_layout() == before.wanted_layout()
@@ -319,6 +350,14 @@ pub State is saved_state.Stored {
 
     kept_stays = tx.keeps_rule("a picture stays as it was sent until it expires", stays)
     proved require kept_stays
+
+    none_held =
+      pictures.all_old_rows(before.pictures, picture => holds.covering(picture.sighting) is none)
+    tx.guard_rule("a held picture is never deleted", none_held)
+    tx.guard_rule(
+      "a hold stays as it was placed",
+      holds.by_id.all_old_rows(before.holds.by_id, _ => false),
+    )
 
     all_filed = orders.all(order => {
       tree.count(order, picture_level, everything) == pictures.size()

@@ -1,6 +1,7 @@
 import random
 import server/attachments
 import ./listing
+import ./lookup { Lookup }
 import ./range { Range }
 import ./samples
 
@@ -429,4 +430,38 @@ test "a backlog expires in batches, and then the next expiry is planned" {
 
   expect batches == 5 and state.pictures.size() == 99
   expect state.chores.get("expire") == Moment.from_seconds(1101) + 24h * 90
+}
+
+fn hold_on(container: Str) -> Hold {
+  Hold { claim_number: "C-1", lookup: Lookup { container, from: none, to: none } }
+}
+
+test "a held picture can't be removed, however old it is" {
+  var before = state_with(1, limit: 4)
+  _ = before.place_hold(hold_on("C0"), "first")
+  expect broken_by(before, now: Moment.epoch() + 24h * 900, change: state => {
+    state.pictures.remove(picture(0).id())
+    _ = state.update_trees(picture(0).id(), picture(0), :unfile)
+  }) == "a held picture is never deleted"
+}
+
+test "a hold can't be edited" {
+  var before = State {}
+  _ = before.place_hold(hold_on("C0"), "first")
+  rule = "a hold stays as it was placed"
+  expect broken_by(before, state => { _ = state.place_hold(hold_on("C1"), "first") }) == rule
+}
+
+test "expiry passes over a held picture just once, and still finds one from a clock that's behind" {
+  var state = state_with(20, limit: 4)
+  for container in ["C0", "C9"] { _ = state.place_hold(hold_on(container), container) }
+  now = Moment.epoch() + 24h * 100
+  change(edit state, it => it.expire_batch(now), now)
+  expect state.pictures.size() == 4 and not state.chores.has("expire")
+
+  behind = picture(each(1, 18))
+  change(edit state, it => { _ = it.add(behind) }, behind.received)
+  expect state.chores.get("expire") is some(due) and due <= behind.expiry(90)
+  change(edit state, it => it.expire_batch(now), now)
+  expect state.pictures.size() == 4
 }
