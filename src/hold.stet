@@ -49,6 +49,12 @@ fn Holds.id_of(self, hold: Hold) -> Text? {
   none
 }
 
+pub spec fn Holds.cover(self, sighting: Sighting) -> Bool {
+  any id: Text {
+    @by_id.row(id) is some(hold) and hold.lookup.matches(sighting)
+  }
+}
+
 // Returns one of the holds that cover a picture.
 pub fn Holds.covering(self, sighting: Sighting) -> Hold? {
   Sighting { container, taken, lane: _ } = sighting
@@ -57,4 +63,21 @@ pub fn Holds.covering(self, sighting: Sighting) -> Hold? {
   }
 
   none
+}
+
+// Returns lookups that between them find each covered picture just once.
+pub fn Holds.merged(self) -> List<Lookup> {
+  var lookups = @by_id.all().map(row => row.value().lookup), merged = List<Lookup>()
+  lookups.sort_by(it => (it.container[..], it.earliest()))
+  for lookup in lookups {
+    if edit merged.last() is some(last)
+        and last.container == lookup.container
+        and lookup.earliest() <= last.latest() {
+      if lookup.latest() > last.latest() { last.to = lookup.to }
+    } else {
+      merged.push(lookup)
+    }
+  }
+
+  merged
 }

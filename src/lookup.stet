@@ -1,6 +1,7 @@
 // Finding a container's pictures, whatever folders they're in.
 import error
 import time
+import server/store
 import ./picture { Container, Picture, Sighting, Taken, id_size }
 import ./state { Pictures }
 
@@ -71,13 +72,14 @@ pub fn Lookup.parse_cursor(self, text: Str) -> Place? {
   if is_id and @earliest() <= taken <= @latest() { Place { time: taken, id } } else { none }
 }
 
-pub fn Lookup.count(self, pictures: Pictures) -> Size {
-  pictures
-    .all_by(it => it.sighted)
-    .from((@container, @earliest()))
-    .through((@container, @latest()))
-    .count()
+pub fn Lookup.walk(
+  self,
+  pictures: Pictures,
+) -> store.Iter<Text, Picture, store.InMemory, store.ByIndex<(Text, Moment)>> {
+  pictures.all_by(it => it.sighted).from((@container, @earliest())).through((@container, @latest()))
 }
+
+pub fn Lookup.count(self, pictures: Pictures) -> Size { @walk(pictures).count() }
 
 // Returns the first `most` pictures that come after a place, with their ids.
 pub fn Lookup.find(self, pictures: Pictures, after: Place, most: Size) -> List<(Text, Picture)> {

@@ -953,6 +953,30 @@ test "a hold that races with expiry keeps as many pictures as it counted" {
   })
 }
 
+test "a lower time is only refused for pictures that aren't covered, and takes only those" {
+  with_eight(() => {
+    go_to(noon("2027-02-08"))
+    _ = hold("C-1")
+    expect_refused(configure(4, keep_days: 9), pictures: 3)
+    expect configure(4, keep_days: 9, expire_now: true).status() == 200
+    expect letters_at(noon("2027-02-08") + 1m) == "adcbe"
+    expect configure(4, keep_days: 1).status() == 200
+    expect letters_at(noon("2027-02-09")) == "adcbe"
+  })
+}
+
+test "a picture that several holds cover is left out of the refusal's count once" {
+  with_eight(() => {
+    _ = hold("C-1", to: "2027-01-07T10:00:00Z")
+    _ = hold("C-2", from: "2027-01-07T00:00:00Z", to: "2027-01-07T00:00:00Z")
+    _ = hold("C-3", from: "2027-01-07T10:00:00Z", to: "2027-01-07")
+    _ = hold("C-3", "MSCU123456")
+    go_to(noon("2027-02-08"))
+    _ = upload("taken=2027-01-07T12:00:00Z&lane=1&container=MSCU1234565", "covered, and not old")
+    expect_refused(configure(4, keep_days: 9), pictures: 3)
+  })
+}
+
 // The rest of this file compares the server with a plain list of pictures. The list shares no code
 // with the server, so it spells out keys and folders' names for itself.
 

@@ -59,11 +59,11 @@ fn apply(edit state: State, new: NewSettings, now: ChangeTime) {
   claim if succeeds { state.wanted_layout().limit == new.limit }
   claim if succeeds { state.wanted_layout().order.ways.starts_with(new.ways) }
 
-  // Only a lower time that some picture has already reached is refused, and that changes nothing.
+  // Only a lower time that an uncovered picture has reached is refused, and that changes nothing.
   claim fails
     == (not new.expire_now
       and new.keep_days < old state.keep_days
-      and (old state).has_one_as_old_as(new.keep_days, now))
+      and (old state).has_uncovered_as_old_as(new.keep_days, now))
 
   claim if fails { identical(state, old state) }
 
@@ -71,7 +71,8 @@ fn apply(edit state: State, new: NewSettings, now: ChangeTime) {
   // claims in main.stet, nothing else calls set_keep_days.
   claim new.expire_now or every id: Text {
     if (old state).pictures.row(id) is some(picture)
-        and picture.is_as_old_as(state.keep_days, now) {
+        and picture.is_as_old_as(state.keep_days, now)
+        and not state.holds.cover(picture.sighting) {
       picture.is_as_old_as(old state.keep_days, now)
     }
   }

@@ -4,7 +4,7 @@ import server/store
 import ./callers { admin_role }
 import ./division { Limit }
 import ./hold { Hold, Holds }
-import ./lookup { Place }
+import ./lookup { Lookup, Place }
 import ./order { Order, id_in }
 import ./picture { KeepDays, Picture }
 import ./range { everything }
@@ -213,22 +213,42 @@ pub fn State.set_keep_days(edit self, keep_days: KeepDays) {
   @plan_expiry()
 }
 
-pub spec fn State.has_one_as_old_as(self, days: KeepDays, now: Moment) -> Bool {
+pub spec fn State.has_uncovered_as_old_as(self, days: KeepDays, now: Moment) -> Bool {
   any id: Text {
-    @pictures.row(id) is some(picture) and picture.is_as_old_as(days, now)
+    @pictures.row(id) is some(picture)
+      and picture.is_as_old_as(days, now)
+      and not @holds.cover(picture.sighting)
   }
 }
 
-// Whether a picture would be due to expire if pictures were kept for this long.
+// Whether a picture that no hold covers would be due to expire if pictures were kept for this long.
 pub fn State.has_expired(self, keep_days: KeepDays, now: ChangeTime) -> Bool {
-  claim result == @has_one_as_old_as(keep_days, now)
+  claim result == @has_uncovered_as_old_as(keep_days, now)
 
-  @oldest() is some((_, picture)) and picture.expiry(keep_days) <= now
+  // Every picture may be held, and this has to end within one change. So it first tries the hold
+  // that covered the container's last picture, which is much quicker than a search.
+  var last_used = Map<Text, Lookup>()
+  for row in @pictures.all_by(it => it.received).through(now - 24h * keep_days) {
+    sighting = row.read(picture => copy picture.sighting)
+    if last_used.get(sighting.container) is some(lookup) and lookup.matches(sighting) { continue }
+    hold = @holds.covering(sighting) else return true
+    last_used[sighting.container] = hold.lookup
+  }
+
+  false
 }
 
-// Counts those pictures.
+// Counts those pictures. It only has to visit the ones that are covered.
 pub fn State.count_expired(self, keep_days: KeepDays, now: Moment) -> Size {
-  @pictures.all_by(it => it.received).through(now - 24h * keep_days).count()
+  latest = now - 24h * keep_days
+  var count = @pictures.all_by(it => it.received).through(latest).count()
+  for lookup in @holds.merged() {
+    for row in lookup.walk(@pictures) {
+      if row.read(picture => picture.received <= latest) { count -= 1 }
+    }
+  }
+
+  count
 }
 
 fn State.oldest(self) -> (Text, Picture)? {

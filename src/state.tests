@@ -1,7 +1,6 @@
 import random
 import server/attachments
 import ./listing
-import ./lookup { Lookup }
 import ./range { Range }
 import ./samples
 
