@@ -12,17 +12,27 @@ fn is_claim_number(text: Str) -> Bool {
   1 <= text.size <= 40 and text.bytes.all(byte => byte is 'A'..='Z' | 'a'..='z' | '0'..='9' | '-')
 }
 
-pub data Hold { claim_number: ClaimNumber, lookup: Lookup }
+// `ends` is none until it's released. It may still be stored for a moment after that time.
+pub data Hold { claim_number: ClaimNumber, lookup: Lookup, ends: Moment? = none }
+
+// A released hold lasts this long, so that a slip can be put right.
+const grace = 24h * 7
+
+pub fn Hold.is_in_force(self, now: Moment) -> Bool {
+  if @ends is some(ends) { now < ends } else { true }
+}
 
 pub data HoldIndexes {
   listed: store.Index<(Text, Text)>,   // by claim, and then by id
   reach: store.Index<(Text, Moment)>,  // by container, and then by the last time that it covers
+  ends: store.Index<Moment>,
 }
 
 pub HoldIndexes is store.Indexes<Text, Hold> {
   fn add_keys(edit self, id: Text, hold: Hold) {
     @listed.add((hold.claim_number, id))
     @reach.add((hold.lookup.container, hold.lookup.latest()))
+    if hold.ends is some(ends) { @ends.add(ends) }
   }
 }
 
@@ -34,40 +44,74 @@ pub Holds is store.Tables { may edit }
 
 pub fn Holds.new() -> Holds { Holds {} }
 
-// Returns the hold's id, which is `new_id` unless it was already there.
-pub fn Holds.place(edit self, hold: Hold, new_id: Str) -> Text {
-  id = @id_of(hold) else copy new_id
-  @by_id.put(id, hold)
-  id
+pub fn Holds.get(self, id: Str, now: Moment) -> Hold? {
+  hold = try @by_id.get(id)
+  if hold.is_in_force(now) { hold } else { none }
 }
 
-fn Holds.id_of(self, hold: Hold) -> Text? {
-  for row in @by_id.all_by(it => it.listed).under(hold.claim_number) {
-    if row.read(other => other.lookup == hold.lookup) { return row.key() }
+// Returns the hold's id, which is `new_id` unless it's in force already. That takes back a release.
+pub fn Holds.place(
+  edit self,
+  claim_number: ClaimNumber,
+  lookup: Lookup,
+  new_id: Str,
+  now: Moment,
+) -> Text {
+  for id in @by_id.all_by(it => it.listed).under(claim_number).keys() {
+    if @get(id, now) is some(hold) and hold.lookup == lookup {
+      @by_id.put(id, Hold { ..hold, ends: none })
+      return id
+    }
   }
 
-  none
+  @by_id.insert(new_id, Hold { claim_number, lookup })
+  new_id
 }
 
-pub spec fn Holds.cover(self, sighting: Sighting) -> Bool {
+// Returns when the hold ends, or none if there's no such hold.
+pub fn Holds.release(edit self, id: Str, now: Moment) -> Moment? {
+  hold = try @get(id, now)
+  ends = hold.ends else (now + grace)
+  @by_id.put(id, Hold { ..hold, ends })
+  ends
+}
+
+pub fn Holds.first_to_end(self) -> (Text, Hold)? {
+  @by_id.all_by(it => it.ends).limit(1).to_list().pop()
+}
+
+pub fn Holds.remove_one_ended(edit self, now: Moment) -> Hold? {
+  (id, hold) = try @first_to_end()
+  if hold.is_in_force(now) { return none }
+  @by_id.remove(id)
+  hold
+}
+
+pub spec fn Holds.cover(self, sighting: Sighting, now: Moment) -> Bool {
   any id: Text {
-    @by_id.row(id) is some(hold) and hold.lookup.matches(sighting)
+    @by_id.row(id) is some(hold) and hold.is_in_force(now) and hold.lookup.matches(sighting)
   }
 }
 
-// Returns one of the holds that cover a picture.
-pub fn Holds.covering(self, sighting: Sighting) -> Hold? {
+// Returns one of the holds that cover a picture. With no time, one that has ended will do too.
+pub fn Holds.covering(self, sighting: Sighting, now: Moment?) -> Hold? {
   Sighting { container, taken, lane: _ } = sighting
   for row in @by_id.all_by(it => it.reach).under(container).from((container, taken)) {
-    if row.read(hold => hold.lookup.matches(sighting)) { return row.value() }
+    if row.read(
+      hold => hold.lookup.matches(sighting) and (now.map(it => hold.is_in_force(it)) else true)
+    ) {
+      return row.value()
+    }
   }
 
   none
 }
 
 // Returns lookups that between them find each covered picture just once.
-pub fn Holds.merged(self) -> List<Lookup> {
-  var lookups = @by_id.all().map(row => row.value().lookup), merged = List<Lookup>()
+pub fn Holds.merged(self, now: Moment) -> List<Lookup> {
+  var lookups =
+    @by_id.all().values().filter(hold => hold.is_in_force(now)).map(hold => copy hold.lookup)
+  var merged = List<Lookup>()
   lookups.sort_by(it => (it.container[..], it.earliest()))
   for lookup in lookups {
     if edit merged.last() is some(last)

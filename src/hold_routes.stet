@@ -12,6 +12,7 @@ import ./state { State, database }
 pub fn add_routes(edit router: http.Router<Text>) {
   router.write("POST /holds", place)
   router.read("GET /holds/:id", show)
+  router.write("DELETE /holds/:id", release)
 }
 
 data HoldView {
@@ -22,6 +23,7 @@ data HoldView {
   to: Moment?,
   picture_count: Int,
   lookup: Text,
+  ends: Moment?,
 }
 
 HoldView is Json {
@@ -39,6 +41,7 @@ fn HoldView.of(state: State, id: Str, hold: Hold) -> HoldView {
     to,
     picture_count: hold.lookup.count(state.pictures),
     lookup: hold.lookup.url(),
+    ends: hold.ends,
   }
 }
 
@@ -46,19 +49,28 @@ data NewHold { claim_number: ClaimNumber, container: Text, from: Text?, to: Text
 NewHold is Json { claim_number as "claim" }
 
 fn place(clerk: Reader, request: Request, new: NewHold) -> Response {
-  hold = Hold {
-    claim_number: new.claim_number.upper_ascii(),
-    lookup: Lookup.parse(new.container, new.from, new.to),
-  }
-
+  lookup = Lookup.parse(new.container, new.from, new.to)
   database.write(request, clerk.caller, (state, tx) => {
     tx.allow_when_full()
     new_id = tx.new_id()
-    id = state.place_hold(hold, new_id)
-    http.json_of(if id == new_id { 201 } else { 200 }, HoldView.of(state, id, hold))
+    id = state.place_hold(new.claim_number.upper_ascii(), lookup, new_id, tx.now)
+    http.json_of(if id == new_id { 201 } else { 200 }, view(state, id, tx.now))
   })
 }
 
 fn show(_: Reader, request: Request, id: Str) -> HoldView {
-  database.read(request, state => HoldView.of(state, id, error.found(state.holds.by_id.get(id))))
+  now = Clock.now()
+  database.read(request, state => view(state, id, now))
+}
+
+fn release(clerk: Reader, request: Request, id: Str) -> Response {
+  database.write(request, clerk.caller, (state, tx) => {
+    tx.allow_when_full()
+    state.release_hold(id, tx.now)
+    http.json_of(200, view(state, id, tx.now))
+  })
+}
+
+fn view(state: State, id: Str, now: Moment) -> HoldView {
+  HoldView.of(state, id, error.found(state.holds.get(id, now)))
 }

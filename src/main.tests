@@ -697,8 +697,8 @@ const eight: List<(Text, Text, Int)> = [
 
 fn noon(date: Str) -> Moment { time.parse("{date}T12:00:00Z") else panic("that's a date") }
 
-// Sets the server's clock.
-fn go_to(moment: Moment) { move_clock(moment - Clock.now()) }
+// Sets the server's clock, which only moves by whole milliseconds.
+fn go_to(moment: Moment) { move_clock(moment - Clock.now().round_down(1ms)) }
 
 // Runs a scene after they've been uploaded at noon on 2027-01-09. Each has its letter as contents.
 fn with_eight(scene: fn()) {
@@ -861,6 +861,7 @@ test "a hold is shown as it was understood, and one that means the same is that 
     expect held.text_at("to") == "2027-01-07T23:59:59.999Z"
     expect held.int_at("picture_count") == 3 and pages_from(held.text_at("lookup")) == ["bcd"]
     expect open(url_of(held)).body == held.body and open("/holds/unknown").status() == 404
+    expect held.json_at("ends") == "null"
 
     again = hold("C-1", "mscu1234565", from: "2027-01-07T00:00:00Z", to: "2027-01-07")
     expect again.status() == 200 and again.body == held.body
@@ -909,7 +910,7 @@ test "only staff and administrators may use holds" {
       (client("admin"), 200),
     ] {
       expect caller.post("/holds", `{"claim":"C-1","container":"MSCU1234565"}`).status() == status
-      expect caller.get(url).status() == status
+      expect caller.get(url).status() == status and caller.delete(url).status() == status
     }
   })
 }
@@ -974,6 +975,104 @@ test "a picture that several holds cover is left out of the refusal's count once
     go_to(noon("2027-02-08"))
     _ = upload("taken=2027-01-07T12:00:00Z&lane=1&container=MSCU1234565", "covered, and not old")
     expect_refused(configure(4, keep_days: 9), pictures: 3)
+  })
+}
+
+fn release(held: Reply) -> Reply { client("clerk").delete(url_of(held)) }
+
+fn time_at(reply: Reply, path: Str) -> Moment {
+  time.parse(reply.text_at(path)) else panic("that's a time")
+}
+
+// A request takes a few of the simulated clock's milliseconds.
+fn is_noon_on(reply: Reply, path: Str, date: Str) -> Bool {
+  noon(date) <= time_at(reply, path) < noon(date) + 1s
+}
+
+// On 1 May, holds d for a second claim and releases the first. Returns the release's answer.
+fn release_the_seventh() -> Reply {
+  first = hold_the_seventh()
+  expect letters_at(noon("2027-04-30")) == "idcb"
+  go_to(noon("2027-05-01"))
+  expect hold("C-2", from: "2027-01-07T23:00:00Z").int_at("picture_count") == 1
+  release(first)
+}
+
+test "a released hold covers its pictures for seven days, and then those that no other covers go" {
+  with_eight(() => {
+    released = release_the_seventh()
+    expect released.status() == 200 and is_noon_on(released, "ends", "2027-05-08")
+    go_to(noon("2027-05-03"))
+    again = release(released)
+    expect again.status() == 200 and again.body == released.body
+    power_loss()
+    start([])
+
+    ends = time_at(released, "ends")
+    expect letters_at(ends - 10s) == "idcb" and open(url_of(released)).body == released.body
+    go_to(ends)
+    expect open(url_of(released)).status() == 404 and release(released).status() == 404
+    expect letters_at(ends) == "d"
+  })
+}
+
+test "a hold that's posted again before it ends is no longer released" {
+  with_eight(() => {
+    released = release_the_seventh()
+    go_to(noon("2027-05-07"))
+    again = hold("C-1", from: "2027-01-07", to: "2027-01-07")
+    expect again.status() == 200 and again.json_at("ends") == "null"
+    expect url_of(again) == url_of(released) and letters_at(noon("2027-06-01")) == "idcb"
+    go_to(noon("2027-06-02"))
+    expect is_noon_on(release(again), "ends", "2027-06-09")
+  })
+}
+
+test "a hold that's posted again once it has ended is a new one, and saves what hadn't gone" {
+  with_eight(() => {
+    released = release_the_seventh()
+    go_to(time_at(released, "ends"))
+    again = hold("C-1", from: "2027-01-07", to: "2027-01-07")
+    expect again.status() == 201 and url_of(again) != url_of(released)
+    expect letters_at(noon("2027-06-01")) == "idcb" and open(url_of(released)).status() == 404
+  })
+}
+
+test "a hold that ends early leaves its pictures their own time" {
+  with_eight(() => {
+    go_to(noon("2027-01-10"))
+    released = release(hold("C-1"))
+    go_to(time_at(released, "ends"))
+    expect is_noon_on(released, "ends", "2027-01-17") and open(url_of(released)).status() == 404
+    expect letters_at(noon("2027-04-08")).size == 8 and letters_at(noon("2027-04-10")) == ""
+  })
+}
+
+test "an overdue picture whose hold ends after keep_days was raised goes at the new time" {
+  with_eight(() => {
+    released = release_the_seventh()
+    _ = configure(4, keep_days: 365)
+    expect letters_at(noon("2027-05-09")) == "idcb" and open(url_of(released)).status() == 404
+    expect letters_at(noon("2028-01-09") - 1m) == "idcb"
+    expect letters_at(noon("2028-01-09")) == "id" and letters_at(noon("2028-01-10")) == "d"
+  })
+}
+
+test "a released hold keeps its pictures out of the refusal's count until it ends" {
+  with_eight(() => {
+    ends = time_at(release(hold("C-1")), "ends")
+    go_to(ends - 1s)
+    expect_refused(configure(4, keep_days: 1), pictures: 3)
+    go_to(ends)
+    expect_refused(configure(4, keep_days: 1), pictures: 8)
+  })
+}
+
+test "whatever fails as a hold ends, just the pictures that it alone covered go" {
+  with_eight(() => {
+    go_to(time_at(release_the_seventh(), "ends") - 1m)
+    simulate(() => pass(1m))
+    expect becomes_true(5m, () => letters_on(open("/folders")) == "d")
   })
 }
 

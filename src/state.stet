@@ -3,7 +3,7 @@ import server/saved_state { ChangeTime, Tx }
 import server/store
 import ./callers { admin_role }
 import ./division { Limit }
-import ./hold { Hold, Holds }
+import ./hold { ClaimNumber, Holds }
 import ./lookup { Lookup, Place }
 import ./order { Order, id_in }
 import ./picture { KeepDays, Picture }
@@ -37,8 +37,11 @@ fn Refiling.withdrawn_order(self) -> Order? {
   @new_orders.first_where(order => order != @wanted.order)
 }
 
+// The pictures of a hold that has ended, and how far they've been looked through.
+data Sweep { lookup: Lookup, place: Place }
+
 // Work that goes on in the background.
-type Chore = refile | expire
+type Chore = refile | expire | end_holds
 
 pub data ChoreIndexes { due: store.Due }
 
@@ -66,9 +69,10 @@ pub type State {
   pub readonly keep_days: KeepDays = 90,
   pub readonly holds: Holds = Holds(),
 
-  // Expiry goes through the pictures in order of upload, and has got this far. Any that are still
-  // behind this place are held, so it needn't look at them again until a hold ends.
+  // Expiry goes through the pictures in order of upload, and has got this far. Each that's still
+  // behind this place belongs to a stored hold, or to the rest of the sweep after one has ended.
   passed: Place? = none,
+  sweep: Sweep? = none,
 
   pub readonly tree: Tree = Tree(),
   pub readonly layout: Layout = first_layout,
@@ -217,7 +221,7 @@ pub spec fn State.has_uncovered_as_old_as(self, days: KeepDays, now: Moment) -> 
   any id: Text {
     @pictures.row(id) is some(picture)
       and picture.is_as_old_as(days, now)
-      and not @holds.cover(picture.sighting)
+      and not @holds.cover(picture.sighting, now)
   }
 }
 
@@ -231,7 +235,7 @@ pub fn State.has_expired(self, keep_days: KeepDays, now: ChangeTime) -> Bool {
   for row in @pictures.all_by(it => it.received).through(now - 24h * keep_days) {
     sighting = row.read(picture => copy picture.sighting)
     if last_used.get(sighting.container) is some(lookup) and lookup.matches(sighting) { continue }
-    hold = @holds.covering(sighting) else return true
+    hold = @holds.covering(sighting, now) else return true
     last_used[sighting.container] = hold.lookup
   }
 
@@ -242,7 +246,7 @@ pub fn State.has_expired(self, keep_days: KeepDays, now: ChangeTime) -> Bool {
 pub fn State.count_expired(self, keep_days: KeepDays, now: Moment) -> Size {
   latest = now - 24h * keep_days
   var count = @pictures.all_by(it => it.received).through(latest).count()
-  for lookup in @holds.merged() {
+  for lookup in @holds.merged(now) {
     for row in lookup.walk(@pictures) {
       if row.read(picture => picture.received <= latest) { count -= 1 }
     }
@@ -254,8 +258,6 @@ pub fn State.count_expired(self, keep_days: KeepDays, now: Moment) -> Size {
 fn State.oldest(self) -> (Text, Picture)? {
   @pictures.all_by(it => it.received).limit(1).to_list().pop()
 }
-
-pub fn State.place_hold(edit self, hold: Hold, new_id: Str) -> Text { @holds.place(hold, new_id) }
 
 // Returns the oldest picture that expiry hasn't passed over.
 fn State.next_to_expire(self) -> (Text, Picture)? {
@@ -277,13 +279,18 @@ fn State.plan_expiry(edit self) {
   if @chores.get(Chore.expire.name) != due { @chores.put(Chore.expire.name, due) }
 }
 
+// Returns how much work that was.
+fn State.delete(edit self, id: Str, picture: Picture) -> Int {
+  @pictures.remove(id)
+  @update_trees(id, picture, :unfile)
+}
+
 fn State.expire_batch(edit self, now: Moment, most_work: Int = batch_work) {
   var work = 0
   while @next_to_expire() is some((id, picture)) and picture.expiry(@keep_days) <= now {
     if work >= most_work { return @chores.put(Chore.expire.name, now + 1ms) }
-    if @holds.covering(picture.sighting) is none {
-      @pictures.remove(id)
-      work += @update_trees(id, picture, :unfile)
+    if @holds.covering(picture.sighting, now) is none {
+      work += @delete(id, picture)
     } else {
       @passed = Place { time: picture.received, id }
       work += 1
@@ -293,9 +300,64 @@ fn State.expire_batch(edit self, now: Moment, most_work: Int = batch_work) {
   @plan_expiry()
 }
 
+pub fn State.place_hold(
+  edit self,
+  claim_number: ClaimNumber,
+  lookup: Lookup,
+  new_id: Str,
+  now: Moment,
+) -> Text {
+  @holds.place(claim_number, lookup, new_id, now)
+}
+
+// Does nothing if there's no such hold.
+pub fn State.release_hold(edit self, id: Str, now: Moment) {
+  ends = @holds.release(id, now) else return
+  @chores.put(Chore.end_holds.name, min(ends, @chores.get(Chore.end_holds.name) else ends))
+}
+
+// Removes the holds that have ended, one at a time, and sweeps the pictures of each.
+fn State.end_holds_batch(edit self, now: Moment, most_work: Int = batch_work) {
+  var work = 0
+  while work < most_work {
+    if @sweep.take() is some(sweep) {
+      work += @sweep_next(sweep, now)
+    } else {
+      ended = @holds.remove_one_ended(now) else break
+      @sweep = Sweep { lookup: ended.lookup, place: ended.lookup.start() }
+    }
+
+    work += 1
+  }
+
+  @plan_expiry()
+  due: Moment? = if work >= most_work { now + 1ms } else { @holds.first_to_end()?.1.ends }
+  @chores.put(Chore.end_holds.name, due else return @chores.remove(Chore.end_holds.name))
+}
+
+// Deals with a sweep's next picture, and saves the sweep again unless it's over. Returns how much
+// work the trees took.
+fn State.sweep_next(edit self, sweep: Sweep, now: Moment) -> Int {
+  lookup = sweep.lookup
+  (id, picture) = lookup.find(@pictures, sweep.place, 1).pop() else return 0
+
+  // All that another hold has can be left to that one's sweep, even if it has ended too.
+  if @holds.covering(picture.sighting, none) is some(other) {
+    place = Place { time: other.lookup.latest() + 1ms }
+    if place.time <= lookup.latest() { @sweep = Sweep { lookup, place } }
+    return 0
+  }
+
+  @sweep = Sweep { lookup, place: Place { time: picture.sighting.taken, id } }
+  if picture.expiry(@keep_days) <= now { return @delete(id, picture) }
+  @await_expiry(id, picture)  // It may have been passed over before keep_days was raised.
+  0
+}
+
 pub fn do_chore(edit state: State, edit tx: Tx, name: Str) {
   // A simulated full disk has no reserve, so no test would notice if expiry stopped using it.
   claim before State.expire_batch(_, _) { Tx.allow_when_full called }
+  claim before State.end_holds_batch(_, _) { Tx.allow_when_full called }
 
   // Nor would one notice if a batch that has a withdrawn order's tree to take down did.
   claim before State.refile_batch(current, _) {
@@ -313,6 +375,10 @@ pub fn do_chore(edit state: State, edit tx: Tx, name: Str) {
     :expire => {
       tx.allow_when_full()  // This is what makes room.
       state.expire_batch(tx.now)
+    }
+    :end_holds => {
+      tx.allow_when_full()
+      state.end_holds_batch(tx.now)
     }
   }
 }
@@ -352,8 +418,18 @@ pub State is saved_state.Stored {
   keeps_files = true
 
   fn rules(before: State, after: State, edit tx: Tx) {
-    State { pictures, keep_days, holds, tree, layout, orders, passed: _, refiling: _, chores: _ } =
-      after
+    State {
+      pictures,
+      keep_days,
+      holds,
+      tree,
+      layout,
+      orders,
+      passed: _,
+      sweep: _,
+      refiling: _,
+      chores: _,
+    } = after
 
     same_settings =
       keep_days == before.keep_days and after.wanted_layout() == before.wanted_layout()
@@ -371,13 +447,23 @@ pub State is saved_state.Stored {
     kept_stays = tx.keeps_rule("a picture stays as it was sent until it expires", stays)
     proved require kept_stays
 
-    none_held =
-      pictures.all_old_rows(before.pictures, picture => holds.covering(picture.sighting) is none)
-    tx.guard_rule("a held picture is never deleted", none_held)
-    tx.guard_rule(
-      "a hold stays as it was placed",
-      holds.by_id.all_old_rows(before.holds.by_id, _ => false),
+    none_held = pictures.all_old_rows(
+      before.pictures,
+      picture => holds.covering(picture.sighting, tx.now) is none,
     )
+    tx.guard_rule("a held picture is never deleted", none_held)
+
+    holds_last = holds.by_id.all_changes(before.holds.by_id, (_, old_hold, new_hold) => {
+      was = old_hold else return new_hold?.ends is none
+      hold = new_hold else return not was.is_in_force(tx.now)
+      is_released = was.ends is none and hold.ends == tx.now + 24h * 7
+      hold.claim_number == was.claim_number
+        and hold.lookup == was.lookup
+        and was.is_in_force(tx.now)
+        and (is_released or hold.ends is none)
+    })
+
+    tx.guard_rule("a hold stays as it was placed until seven days after its release", holds_last)
 
     all_filed = orders.all(order => {
       tree.count(order, picture_level, everything) == pictures.size()

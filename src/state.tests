@@ -431,29 +431,39 @@ test "a backlog expires in batches, and then the next expiry is planned" {
   expect state.chores.get("expire") == Moment.from_seconds(1101) + 24h * 90
 }
 
-fn hold_on(container: Str) -> Hold {
-  Hold { claim_number: "C-1", lookup: Lookup { container, from: none, to: none } }
+// Holds all of a container's pictures, under its number as the id.
+fn State.hold(edit self, container: Str) {
+  _ = @place_hold("C-1", Lookup { container, from: none, to: none }, container, Moment.epoch())
 }
 
 test "a held picture can't be removed, however old it is" {
   var before = state_with(1, limit: 4)
-  _ = before.place_hold(hold_on("C0"), "first")
+  before.hold("C0")
   expect broken_by(before, now: Moment.epoch() + 24h * 900, change: state => {
-    state.pictures.remove(picture(0).id())
-    _ = state.update_trees(picture(0).id(), picture(0), :unfile)
+    _ = state.delete(picture(0).id(), picture(0))
   }) == "a held picture is never deleted"
 }
 
-test "a hold can't be edited" {
-  var before = State {}
-  _ = before.place_hold(hold_on("C0"), "first")
-  rule = "a hold stays as it was placed"
-  expect broken_by(before, state => { _ = state.place_hold(hold_on("C1"), "first") }) == rule
+test "a hold can't be edited, or end less than seven days after its release" {
+  rule = "a hold stays as it was placed until seven days after its release"
+  var before = State {}, now = Moment.epoch()
+  before.hold("C0")
+  expect broken_by(before, state => state.holds = Holds()) == rule
+  expect broken_by(before, state => state.release_hold("C0", now - 1ms), now) == rule
+  expect broken_by(before, state => {
+    state.holds = Holds()
+    _ = state.place_hold("C-1", Lookup { container: "C0", from: now, to: none }, "C0", now)
+  }) == rule
+
+  change(edit before, state => state.release_hold("C0", now), now)
+  ends = now + 24h * 7
+  expect broken_by(before, state => state.end_holds_batch(ends), ends) is none
+  expect broken_by(before, state => state.end_holds_batch(ends), ends - 1ms) == rule
 }
 
 test "expiry passes over a held picture just once, and still finds one from a clock that's behind" {
   var state = state_with(20, limit: 4)
-  for container in ["C0", "C9"] { _ = state.place_hold(hold_on(container), container) }
+  for container in ["C0", "C9"] { state.hold(container) }
   now = Moment.epoch() + 24h * 100
   change(edit state, it => it.expire_batch(now), now)
   expect state.pictures.size() == 4 and not state.chores.has("expire")
