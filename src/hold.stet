@@ -87,6 +87,25 @@ pub fn Holds.remove_one_ended(edit self, now: Moment) -> Hold? {
   hold
 }
 
+// Returns the first `most` holds in force, of one claim or of all, in order of claim and then id.
+pub fn Holds.list(
+  self,
+  claim_number: Text?,
+  after: (Text, Text),
+  most: Size,
+  now: Moment,
+) -> List<(Text, Hold)> {
+  var rows = @by_id.all_by(it => it.listed).after(after), found = List<(Text, Hold)>()
+  if claim_number is some(number) { rows = rows.under(number) }
+  for row in take rows {
+    if found.size == most { break }
+    hold = row.value()
+    if hold.is_in_force(now) { found.push((row.key(), hold)) }
+  }
+
+  found
+}
+
 pub spec fn Holds.cover(self, sighting: Sighting, now: Moment) -> Bool {
   any id: Text {
     @by_id.row(id) is some(hold) and hold.is_in_force(now) and hold.lookup.matches(sighting)

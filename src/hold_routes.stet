@@ -6,11 +6,13 @@ import server/verbs { Verbs }
 import ./callers { Reader }
 import ./hold { ClaimNumber, Hold }
 import ./lookup { Lookup }
+import ./paging { PageSize, page_size, size_query }
 import ./picture { Container }
 import ./state { State, database }
 
 pub fn add_routes(edit router: http.Router<Text>) {
   router.write("POST /holds", place)
+  router.read("GET /holds", list)
   router.read("GET /holds/:id", show)
   router.write("DELETE /holds/:id", release)
 }
@@ -73,4 +75,44 @@ fn release(clerk: Reader, request: Request, id: Str) -> Response {
 
 fn view(state: State, id: Str, now: Moment) -> HoldView {
   HoldView.of(state, id, error.found(state.holds.get(id, now)))
+}
+
+data Filter { claim_number: ClaimNumber?, size: PageSize?, cursor: Text? }
+Filter is http.Query { claim_number as "claim" }
+
+data ListView { holds: List<HoldView>, next: Text? }
+ListView is Json { writes_null = true }
+
+fn list(_: Reader, request: Request, wanted: Filter) -> ListView {
+  claim_number = wanted.claim_number.map(it => it.upper_ascii())
+  cursor: (Text, Text) = if wanted.cursor is some(text) {
+    error.check_field("cursor", parse_cursor(text, claim_number), "isn't a place in this list")
+  } else {
+    ("", "")
+  }
+
+  now = Clock.now()
+  database.read(request, state => {
+    most = page_size(wanted.size, state.layout.limit)
+    found = state.holds.list(claim_number, cursor, most + 1, now)
+    next: Text? = if found.size > most {
+      (id, last) = found[most - 1]
+      claim_query = if claim_number is some(number) { "&claim={number}" } else { "" }
+      "/holds?cursor={last.claim_number}~{id}{claim_query}{size_query(wanted.size)}"
+    } else {
+      none
+    }
+
+    ListView {
+      holds: found.first_items(most).map(((id, hold)) => HoldView.of(state, id, hold)),
+      next,
+    }
+  })
+}
+
+// A cursor is the claim and the id of the last hold on the page before.
+fn parse_cursor(text: Str, claim_number: Text?) -> (Text, Text)? {
+  [number, id] = text.split('~').list() else return none
+  if number != (claim_number else number) { return none }
+  (try ClaimNumber.of(number), copy id)
 }

@@ -911,6 +911,7 @@ test "only staff and administrators may use holds" {
     ] {
       expect caller.post("/holds", `{"claim":"C-1","container":"MSCU1234565"}`).status() == status
       expect caller.get(url).status() == status and caller.delete(url).status() == status
+      expect caller.get("/holds").status() == status
     }
   })
 }
@@ -1012,6 +1013,7 @@ test "a released hold covers its pictures for seven days, and then those that no
     expect letters_at(ends - 10s) == "idcb" and open(url_of(released)).body == released.body
     go_to(ends)
     expect open(url_of(released)).status() == 404 and release(released).status() == 404
+    expect column(open("/holds?size=1"), "holds", "claim") == ["C-2"]
     expect letters_at(ends) == "d"
   })
 }
@@ -1073,6 +1075,32 @@ test "whatever fails as a hold ends, just the pictures that it alone covered go"
     go_to(time_at(release_the_seventh(), "ends") - 1m)
     simulate(() => pass(1m))
     expect becomes_true(5m, () => letters_on(open("/folders")) == "d")
+  })
+}
+
+test "holds are listed by claim and then id, in pages, or for one claim alone" {
+  with_eight(() => {
+    placed = [hold("C-2"), hold("C-1", "TGHU7654321"), hold("C-1", "MSCU1234566")]
+    expect placed.all(it => it.status() == 201)
+    expect placed.map(it => it.int_at("picture_count")) == [5, 0, 1]
+    ids = placed.map(it => it.text_at("id"))
+    first = open("/holds?size=2")
+    expect column(first, "holds", "id") == ids[1..].sorted()
+    second = open(first.text_at("next"))
+    expect second.json_at("holds") == "[{placed[0].body}]" and second.json_at("next") == "null"
+
+    // A page keeps to the limit, and a claim isn't taken for a longer one that starts with it.
+    longer = ["A", "B"].map(container => hold("C-10", container).text_at("id"))
+    expect open("/holds?size=5").int_at("holds.size") == 4
+    expect listed_from("/holds", "holds") == ids[1..].sorted() + longer.sorted() + ids[..1]
+    for query in ["claim=c-1", "claim=c-1&size=1"] {
+      expect listed_from("/holds?{query}", "holds") == ids[1..].sorted()
+    }
+
+    expect open("/holds?claim=C-3").body == `{"holds":[],"next":null}`
+    for query in ["claim=C_1", "size=0", "cursor=nonsense", "claim=C-2&cursor=C-1~{ids[1]}"] {
+      expect open("/holds?{query}").status() == 400
+    }
   })
 }
 
