@@ -41,8 +41,9 @@ data FolderView {
 FolderView is Json { writes_null = true }
 
 fn open_root(_: Reader, request: Request, wanted: FirstPage) -> FolderView {
+  now = Clock.now()
   database.read(request, state => {
-    view(state, Bookmark { order: state.layout.order, range: everything }, none, wanted.size)
+    view(state, Bookmark { order: state.layout.order, range: everything }, none, wanted.size, now)
   })
 }
 
@@ -54,17 +55,25 @@ fn open(_: Reader, request: Request, name: Str, wanted: AnyPage) -> FolderView {
     none
   }
 
-  database.read(request, state => view(state, folder, cursor, wanted.size))
+  now = Clock.now()
+  database.read(request, state => view(state, folder, cursor, wanted.size, now))
 }
 
 // Lists the pictures of a folder and all its subfolders.
 fn open_flat(_: Reader, request: Request, name: Str, wanted: FirstPage) -> FolderView {
   folder = error.found(Bookmark.parse(name))
   cursor = Cursor { kind: :pictures, start: folder.range.start }
-  database.read(request, state => view(state, folder, cursor, wanted.size))
+  now = Clock.now()
+  database.read(request, state => view(state, folder, cursor, wanted.size, now))
 }
 
-fn view(state: State, folder: Bookmark, cursor: Cursor?, size: PageSize?) -> FolderView {
+fn view(
+  state: State,
+  folder: Bookmark,
+  cursor: Cursor?,
+  size: PageSize?,
+  now: Moment,
+) -> FolderView {
   claim fails == not state.orders.has(folder.order)
   claim if succeeds {
     result.pictures.size + result.folders.size <= state.layout.limit
@@ -112,10 +121,7 @@ fn view(state: State, folder: Bookmark, cursor: Cursor?, size: PageSize?) -> Fol
       .filter(parent => parent.whole != own.whole)
       .map(parent => link(tree, order, parent, Spine {})),
     folders: links,
-    pictures: page.keys.map(key => {
-      id = id_in(key)
-      PictureView.of(id, state.pictures.get(id) else panic("a filed picture is stored"))
-    }),
+    pictures: PictureView.of_all(state, page.keys.map(key => copy id_in(key)), now),
     next: page.next.map(next => "{folder.page_url(next)}{size_query(size)}"),
   }
 }

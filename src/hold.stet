@@ -4,7 +4,7 @@
 // it covers, and it covers those that come later.
 import server/store
 import ./lookup { Lookup }
-import ./picture { Sighting }
+import ./picture { KeepDays, Picture, Sighting }
 
 pub type ClaimNumber = Text where is_claim_number(it), "must be 1 to 40 letters, digits and hyphens"
 
@@ -20,6 +20,16 @@ const grace = 24h * 7
 
 pub fn Hold.is_in_force(self, now: Moment) -> Bool {
   if @ends is some(ends) { now < ends } else { true }
+}
+
+// Returns when a picture expires, or none while one of the holds covers it and isn't released.
+pub fn expiry_under(holds: [Hold], picture: Picture, keep_days: KeepDays) -> Moment? {
+  var expiry = picture.expiry(keep_days)
+  for hold in holds {
+    if hold.lookup.matches(picture.sighting) { expiry = max(expiry, try hold.ends) }
+  }
+
+  expiry
 }
 
 pub data HoldIndexes {
@@ -124,6 +134,13 @@ pub fn Holds.covering(self, sighting: Sighting, now: Moment?) -> Hold? {
   }
 
   none
+}
+
+// Returns the holds in force on a container, but for those that stop before `since`.
+pub fn Holds.reaching(self, container: Str, since: Moment, now: Moment) -> List<Hold> {
+  var holds = @by_id.all_by(it => it.reach).under(container).from((container, since)).values()
+  holds.retain(hold => hold.is_in_force(now))
+  holds
 }
 
 // Returns lookups that between them find each covered picture just once.

@@ -37,12 +37,15 @@ fn parse_bound(field: Str, text: Text?, time_of_day: Duration) -> Taken? {
   error.check_field(field, moment.map(it => Moment.from_ms(it.ms())), "must be a time or a day")
 }
 
-// An open end stands for a time that no picture is taken before, or after.
-pub fn Lookup.earliest(self) -> Moment { @from else Moment.from_ms(time.min_millis) }
-pub fn Lookup.latest(self) -> Moment { @to else Moment.from_ms(time.max_millis + 1) }
+// An open end stands for one of these, since no picture is taken outside them.
+pub const first_moment = Moment.from_ms(time.min_millis)
+const last_moment = Moment.from_ms(time.max_millis + 1)
+
+pub fn Lookup.earliest(self) -> Moment { @from else first_moment }
+pub fn Lookup.latest(self) -> Moment { @to else last_moment }
 
 pub fn Lookup.matches(self, sighting: Sighting) -> Bool {
-  sighting.container == @container and @earliest() <= sighting.taken <= @latest()
+  @earliest() <= sighting.taken <= @latest() and sighting.container == @container
 }
 
 pub fn Lookup.url(self) -> Text {

@@ -1104,6 +1104,52 @@ test "holds are listed by claim and then id, in pages, or for one claim alone" {
   })
 }
 
+// Returns a picture's details, which have to be the same wherever they're shown.
+fn details_of(letter: Str) -> Reply {
+  id = ids_from("/folders").first_where(it => letters_of([it]) == letter) else panic("it's there")
+  details = open("/pictures/{id}")
+  query = "container={details.text_at("container")}&from={details.text_at("taken")}"
+  expect open("/pictures?{query}").json_at("pictures.0") == details.body
+  expect upload("{query.replace("from", "taken")}&lane={details.int_at("lane")}", letter).body
+    == details.body
+  expect open(
+    "/folders/dlc~{details.text_at("taken")[..10]}_000{details.int_at("lane")}~/pictures"
+  ).body.contains(details.body)
+  details
+}
+
+test "a picture says when it expires, or that an unreleased hold covers it" {
+  with_eight(() => {
+    _ = hold("c-1", from: "2027-01-07", to: "2027-01-07")
+    expect details_of("b").json_at("expires") == "null"
+    for letter in ["a", "e", "f"] {
+      expect is_noon_on(details_of(letter), "expires", "2027-04-09")
+    }
+
+    late = upload("taken=2027-01-07T12:00:00Z&lane=1&container=MSCU1234565", "i")
+    expect late.status() == 201 and late.json_at("expires") == "null"
+    _ = configure(4, keep_days: 91)
+    expect is_noon_on(details_of("a"), "expires", "2027-04-10")
+  })
+}
+
+test "a picture expires at the latest of its own time and the ends of its holds" {
+  with_eight(() => {
+    go_to(noon("2027-01-10"))
+    _ = release(hold("C-0"))
+    expect is_noon_on(details_of("a"), "expires", "2027-04-09")
+
+    first = release_the_seventh()
+    expect details_of("b").text_at("expires") == first.text_at("ends")
+    expect details_of("d").json_at("expires") == "null"
+
+    go_to(noon("2027-05-02"))
+    second = release(hold("C-2", from: "2027-01-07T23:00:00Z"))
+    expect details_of("b").text_at("expires") == first.text_at("ends")
+    expect details_of("d").text_at("expires") == second.text_at("ends")
+  })
+}
+
 // The rest of this file compares the server with a plain list of pictures. The list shares no code
 // with the server, so it spells out keys and folders' names for itself.
 

@@ -7,9 +7,10 @@ import server/http { Request }
 import server/rules
 import server/verbs { Verbs }
 import ./callers { Camera, Reader }
-import ./lookup { Lookup, Place }
+import ./hold { Hold, expiry_under }
+import ./lookup { Lookup, Place, first_moment }
 import ./paging { PageSize, page_size, size_query }
-import ./picture { Container, Lane, Picture, Sighting, Taken }
+import ./picture { Container, KeepDays, Lane, Picture, Sighting, Taken }
 import ./state { State, database }
 
 const max_picture_bytes = 32 << 20
@@ -24,17 +25,39 @@ pub fn add_routes(edit router: http.Router<Text>) {
   router.stream("GET /pictures/:id/image", send_image)
 }
 
-pub data PictureView is Json {
+pub data PictureView {
   id: Text,
   taken: Moment,
   lane: Lane,
   container: Container,
   received: Moment,
+  expires: Moment?,
   bytes: Int,
   image: Text,
 }
 
-pub fn PictureView.of(id: Str, picture: Picture) -> PictureView {
+pub PictureView is Json { writes_null = true }
+
+fn PictureView.of(state: State, id: Str, picture: Picture, now: Moment) -> PictureView {
+  holds = state.holds.reaching(picture.sighting.container, picture.sighting.taken, now)
+  PictureView.under(holds, id, picture, state.keep_days)
+}
+
+// A page may have thousands of one container's pictures, so this reads its holds just once.
+pub fn PictureView.of_all(state: State, ids: [Text], now: Moment) -> List<PictureView> {
+  var holds_on = Map<Text, List<Hold>>(), views = List<PictureView>()
+  for id in ids {
+    picture = state.pictures.get(id) else panic("a listed picture is stored")
+    container = picture.sighting.container
+    holds =
+      holds_on.get_or_insert_by(container, () => state.holds.reaching(container, first_moment, now))
+    views.push(PictureView.under(holds, id, picture, state.keep_days))
+  }
+
+  views
+}
+
+fn PictureView.under(holds: [Hold], id: Str, picture: Picture, keep_days: KeepDays) -> PictureView {
   Sighting { taken, lane, container } = picture.sighting
   PictureView {
     id,
@@ -42,6 +65,7 @@ pub fn PictureView.of(id: Str, picture: Picture) -> PictureView {
     lane,
     container,
     received: picture.received,
+    expires: expiry_under(holds, picture, keep_days),
     bytes: picture.file.blob.size,
     image: "/pictures/{id}/image",
   }
@@ -72,13 +96,17 @@ fn upload(camera: Camera, edit out: http.Stream, request: Request, sent: Upload)
       status: u16 = if state.add(picture) { 201 } else { 200 }
       id = picture.id()
       stored = state.pictures.get(id) else panic("it was added, now or earlier")
-      http.json_of(status, PictureView.of(id, stored))
+      http.json_of(status, PictureView.of(state, id, stored, tx.now))
     },
   )
 }
 
 fn show(_: Reader, request: Request, id: Str) -> PictureView {
-  database.read(request, state => PictureView.of(id, error.found(state.pictures.get(id))))
+  now = Clock.now()
+  database.read(
+    request,
+    state => PictureView.of(state, id, error.found(state.pictures.get(id)), now),
+  )
 }
 
 fn send_image(_: Reader, edit out: http.Stream, request: Request, id: Str) {
@@ -105,10 +133,17 @@ fn look_up(_: Reader, request: Request, wanted: Search) -> LookupView {
     lookup.start()
   }
 
-  database.read(request, state => LookupView.of(state, lookup, cursor, wanted.size))
+  now = Clock.now()
+  database.read(request, state => LookupView.of(state, lookup, cursor, wanted.size, now))
 }
 
-fn LookupView.of(state: State, lookup: Lookup, cursor: Place, size: PageSize?) -> LookupView {
+fn LookupView.of(
+  state: State,
+  lookup: Lookup,
+  cursor: Place,
+  size: PageSize?,
+  now: Moment,
+) -> LookupView {
   most = page_size(size, state.layout.limit)
   found = lookup.find(state.pictures, cursor, most + 1)
   next: Text? = if found.size > most {
@@ -120,7 +155,7 @@ fn LookupView.of(state: State, lookup: Lookup, cursor: Place, size: PageSize?) -
 
   LookupView {
     picture_count: lookup.count(state.pictures),
-    pictures: found.first_items(most).map(((id, picture)) => PictureView.of(id, picture)),
+    pictures: PictureView.of_all(state, found.first_items(most).map(((id, _)) => copy id), now),
     next,
   }
 }
