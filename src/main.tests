@@ -823,6 +823,23 @@ test "pictures that were taken together come in order of id, even if a page's la
   })
 }
 
+test "a lookup misses nothing while cameras upload and the limit changes" {
+  with_server(() => {
+    stay = upload_lanes(4, 9)
+    (seen, _, other, _) = simulate(
+      only: [],
+      () => tasks.all(
+        () => listed_from("/pictures?container=MSCU1234565&size=1", "pictures"),
+        () => upload_lanes(10, 12),
+        () => upload(at_the_gate.replace("MSCU", "MAEU")).text_at("id"),
+        () => configure(4),
+      ),
+    )
+
+    expect stay.all(id => seen.has(id)) and Set.of(seen).size == seen.size and not seen.has(other)
+  })
+}
+
 fn hold(
   claim_number: Str,
   container: Str = "MSCU1234565",
@@ -1165,7 +1182,45 @@ fn Shot.key(self, order: Str) -> Text {
   (fields + [@time, @id]).join("_")
 }
 
-type Model { shots: List<Shot> = [], limit: Int = 4, order: Text = "dlc", keep_days: Int = 2 }
+// A hold on one container's pictures, from a day on. `days_left` is none until it's released.
+data Kept { url: Text, container: Text, from: Text, days_left: Int? = none }
+
+fn Kept.covers(self, shot: Shot) -> Bool { shot.container == @container and shot.date >= @from }
+
+type Model {
+  shots: List<Shot> = [],
+  holds: List<Kept> = [],
+  limit: Int = 4,
+  order: Text = "dlc",
+  keep_days: Int = 2,
+}
+
+fn Model.is_due(self, shot: Shot, keep_days: Int) -> Bool {
+  shot.age_in_days >= keep_days and not @holds.any(kept => kept.covers(shot))
+}
+
+// Checks each hold, with its lookup and when each of its pictures expires.
+fn Model.expect_holds(self) {
+  expect listed_from("/holds", "holds").map(id => "/holds/{id}")
+    == @holds.map(it => copy it.url).sorted()
+  for kept in @holds {
+    shots = @shots.filter(shot => kept.covers(shot)).sorted_by(shot => shot.key("d"))
+    shown = open(kept.url)
+    expect shown.int_at("picture_count") == shots.size
+    expect listed_from(shown.text_at("lookup"), "pictures") == shots.map(shot => copy shot.id)
+    for shot in shots {
+      details = open("/pictures/{shot.id}")
+      ends = @holds.filter(it => it.covers(shot)).map(it => it.days_left)
+      if ends.has(none) {
+        expect details.json_at("expires") == "null"
+      } else {
+        days_left = ends.filter_map(it => it) + [@keep_days - shot.age_in_days]
+        expect (time_at(details, "expires") + 1h - Clock.now()).seconds() / 86_400
+          == days_left.max()
+      }
+    }
+  }
+}
 
 // Returns the pictures that a folder's URL stands for, in order.
 fn Model.shots_in(self, url: Str) -> List<Shot> {
@@ -1244,24 +1299,50 @@ table Preference | ways: List<Str>               | order: Str {
 
 type SmallLimit = Int where 4 <= it <= 7
 type FewDays = Int where 1 <= it <= 3
-type Action = uploads | next_day | set(SmallLimit, Preference, FewDays) | power_failure
+
+type Action =
+  | uploads
+  | next_day
+  | next_week
+  | set(SmallLimit, Preference, FewDays)
+  | hold
+  | release
+  | power_failure
+
 type Actions = List<Action> where it.size <= 6
 
 fn Model.act(edit self, action: Action, edit rng: random.Rng) {
   match action {
     :uploads => for _ in 0..6 { @upload_any(edit rng) }
-    :next_day => {
-      pass(day)
-      for edit shot in @shots { shot.age_in_days += 1 }
+    :next_day | :next_week => {
+      days = if action is :next_day { 1 } else { 7 }
+      pass(day * days)
+      for edit shot in @shots { shot.age_in_days += days }
+      for edit kept in @holds { kept.days_left = kept.days_left.map(left => left - days) }
+      @holds.retain(kept => (kept.days_left else 1) > 0)
+    }
+    :hold => {
+      container = ["MSCU", "TGHU7654321"][rng.below(2)]
+      from = ["2026-12-31", "2027-01-02"][rng.below(2)]
+      reply = hold("C-1", container, from)
+      is_known = @holds.any(it => it.container == container and it.from == from)
+      expect reply.status() == if is_known { 200 } else { 201 }
+      @holds.retain(it => it.url != url_of(reply))
+      @holds.push(Kept { url: url_of(reply), container, from })
+    }
+    :release => if not @holds.is_empty() {
+      edit kept = @holds[rng.below(@holds.size)]
+      expect client("clerk").delete(kept.url).status() == 200
+      kept.days_left = kept.days_left else 7
     }
     :set(limit, preference, keep_days) => {
-      too_old = @shots.count(shot => shot.age_in_days >= keep_days)
+      too_old = @shots.count(shot => @is_due(shot, keep_days))
       if too_old > 0 {
         expect_refused(configure(limit, preference.ways, keep_days), too_old)
       }
 
       expect configure(limit, preference.ways, keep_days, expire_now: too_old > 0).status() == 200
-      self = Model { shots: @shots, limit, order: preference.order, keep_days }
+      self = Model { ..self, limit, order: preference.order, keep_days }
       wait(5s)
     }
     :power_failure => {
@@ -1270,8 +1351,7 @@ fn Model.act(edit self, action: Action, edit rng: random.Rng) {
     }
   }
 
-  keep_days = @keep_days
-  @shots.retain(shot => shot.age_in_days < keep_days)
+  @shots = @shots.filter(shot => not @is_due(shot, @keep_days))
 }
 
 test "folders, bookmarks and a long listing agree with a plain list" (seed: u64, actions: Actions) {
@@ -1279,12 +1359,16 @@ test "folders, bookmarks and a long listing agree with a plain list" (seed: u64,
   with_server(() => {
     var rng = random.new(seed), model = Model {}, clerk = Clerk {}, bookmarks = List<Text>()
     _ = configure(model.limit, keep_days: model.keep_days)
-    for action in [Action.uploads, :uploads, :next_day, :uploads] { model.act(action, edit rng) }
+    for action in [Action.uploads, :hold, :release, :uploads, :next_day, :hold, :uploads] {
+      model.act(action, edit rng)
+    }
+
     at_first = model.shots.map(shot => copy shot.id)
 
     for action in actions {
       for _ in 0..2 { clerk.read_a_page() }
       model.act(action, edit rng)
+      model.expect_holds()
 
       root = "/folders/{model.order}~~"
       expect open("/folders").body == open(root).body

@@ -1,6 +1,7 @@
 import random
 import server/attachments
 import ./listing
+import ./picture { Sighting }
 import ./range { Range }
 import ./samples
 
@@ -473,4 +474,115 @@ test "expiry passes over a held picture just once, and still finds one from a cl
   expect state.chores.get("expire") is some(due) and due <= behind.expiry(90)
   change(edit state, it => it.expire_batch(now), now)
   expect state.pictures.size() == 4
+}
+
+// The rest of this file compares expiry with plain lists, which know nothing of batches or sweeps.
+
+data PlainHold { id: Text, container: Text, from: Moment?, to: Moment?, ends: Moment? = none }
+
+type Plain {
+  pictures: List<Picture> = [],
+  holds: List<PlainHold> = [],
+  keep_days: KeepDays = 90,
+  now: Moment = Moment.epoch(),
+}
+
+fn Plain.is_due(self, it: Picture, keep_days: Int) -> Bool {
+  Sighting { container, taken, lane: _ } = it.sighting
+  @now >= it.received + 24h * keep_days and not @holds.any(hold => {
+    hold.container == container
+      and (hold.from else taken) <= taken <= (hold.to else taken)
+      and (hold.ends is none or hold.ends is some(ends) and @now < ends)
+  })
+}
+
+// Runs a very small batch of each chore that's due. Returns false if none was, or is about to be.
+fn Plain.run_chores(edit self, edit state: State) -> Bool {
+  for (name, due) in state.chores.all().to_list() {
+    now = @now
+    if state.chores.get(name) != due or due > now { continue }
+    change(edit state, now: now, f: it => {
+      if name == "expire" { it.expire_batch(now, 2) } else { it.end_holds_batch(now, 2) }
+    })
+
+    expect state.chores.get(name) != due
+  }
+
+  expect @pictures.all(it => state.pictures.has(it.id()) or @is_due(it, @keep_days))
+  @pictures.retain(it => state.pictures.has(it.id()))
+  @now += 1ms
+  state.chores.all().values().any(due => due <= @now)
+}
+
+fn Plain.settle(edit self, edit state: State) {
+  while @run_chores(edit state) {}
+  expect not @pictures.any(it => @is_due(it, @keep_days))
+  expect state.holds.by_id.all().keys()
+    == @holds.filter(hold => (hold.ends else (@now + 1ms)) > @now).map(hold => copy hold.id)
+}
+
+// Times and containers have few values, so that pictures tie and holds overlap.
+fn Plain.take_any_step(edit self, edit state: State, edit rng: random.Rng, number: Int) {
+  now = @now
+  container = ["A", "AB"][rng.below(2)]
+  times = [0, 0].map(_ => Moment.from_ms(rng.below(4))).sorted()
+  match rng.below(12) {
+    0..=2 => {
+      sighting = Sighting { taken: times[rng.below(2)], lane: 1, container }
+      new = Picture { ..picture(number), sighting, received: now }
+      change(edit state, it => { _ = it.add(new) }, now)
+      @pictures.push(new)
+    }
+    3 | 4 => {
+      from: Moment? = if rng.below(3) == 0 { none } else { times[0] }
+      to: Moment? = if rng.below(3) == 0 { none } else { times[1] }
+      id = number.zero_pad(3)
+      change(edit state, it => {
+        _ = it.place_hold("C", Lookup { container, from, to }, id, now)
+      }, now)
+
+      if edit @holds.first_where(it => {
+        it.container == container
+          and it.from == from
+          and it.to == to
+          and (it.ends else (now + 1ms)) > now
+      }) is some(same) {
+        same.ends = none
+      } else {
+        @holds.push(PlainHold { id, container, from, to })
+      }
+    }
+    5 | 6 => for edit hold in @holds {
+      if rng.below(2) == 0 { continue }
+      change(edit state, it => it.release_hold(hold.id, now), now)
+      hold.ends = hold.ends else (now + 24h * 7)
+    }
+    7 => {
+      keep_days: KeepDays = [1, 7, 10, 20][rng.below(4)]
+      change(edit state, it => it.set_keep_days(keep_days), now, admin_role)
+      @keep_days = keep_days
+    }
+    8 | 9 => @now += [24h, 24h * 7 - 1ms, 24h * 7][rng.below(3)]
+    10 => @settle(edit state)
+    else => if rng.below(3) == 0 {
+      // The clock is set back, which doesn't bring back a hold that has gone.
+      @settle(edit state)
+      @holds.retain(hold => state.holds.by_id.has(hold.id))
+      @now -= 24h * 8
+    }
+  }
+}
+
+test "a picture goes just when it's due and uncovered, whatever comes between batches" (seed: u64) {
+  set_time_limit(120s)
+  var rng = random.new(seed), state = State { keep_days: 1 }, plain = Plain { keep_days: 1 }
+  for number in 0..80 {
+    plain.take_any_step(edit state, edit rng, number)
+    if rng.below(2) == 0 { _ = plain.run_chores(edit state) }
+
+    due = plain.pictures.count(it => plain.is_due(it, 1))
+    expect state.count_expired(1, plain.now) == due and state.has_expired(1, plain.now) == (due > 0)
+  }
+
+  plain.settle(edit state)
 }
