@@ -22,13 +22,19 @@ pub fn Hold.is_in_force(self, now: Moment) -> Bool {
   if @ends is some(ends) { now < ends } else { true }
 }
 
-// Returns when a picture expires, or none while one of the holds covers it and isn't released.
-pub fn expiry_under(holds: [Hold], picture: Picture, keep_days: KeepDays) -> Moment? {
-  var expiry = picture.expiry(keep_days)
-  for hold in holds {
-    if hold.lookup.matches(picture.sighting) { expiry = max(expiry, try hold.ends) }
-  }
+pub fn Hold.covers(self, sighting: Sighting, now: Moment) -> Bool {
+  @lookup.matches(sighting) and @is_in_force(now)
+}
 
+// Returns a picture's expiry once this hold is counted. It's none if the hold keeps it for good.
+fn Hold.put_off(self, expiry: Moment, sighting: Sighting, now: Moment) -> Moment? {
+  if @covers(sighting, now) { max(expiry, try @ends) } else { expiry }
+}
+
+// Does as `Holds.expiry_of`, given a list of the holds on the picture's container.
+pub fn expiry_under(holds: [Hold], picture: Picture, keep_days: KeepDays, now: Moment) -> Moment? {
+  var expiry = picture.expiry(keep_days)
+  for hold in holds { expiry = try hold.put_off(expiry, picture.sighting, now) }
   expiry
 }
 
@@ -117,9 +123,7 @@ pub fn Holds.list(
 }
 
 pub spec fn Holds.cover(self, sighting: Sighting, now: Moment) -> Bool {
-  any id: Text {
-    @by_id.row(id) is some(hold) and hold.is_in_force(now) and hold.lookup.matches(sighting)
-  }
+  any id: Text { @by_id.row(id) is some(hold) and hold.covers(sighting, now) }
 }
 
 // Returns one of the holds that cover a picture. With no time, one that has ended will do too.
@@ -136,11 +140,19 @@ pub fn Holds.covering(self, sighting: Sighting, now: Moment?) -> Hold? {
   none
 }
 
-// Returns the holds in force on a container, but for those that stop before `since`.
-pub fn Holds.reaching(self, container: Str, since: Moment, now: Moment) -> List<Hold> {
-  var holds = @by_id.all_by(it => it.reach).under(container).from((container, since)).values()
-  holds.retain(hold => hold.is_in_force(now))
-  holds
+// Returns when a picture expires, or none while an unreleased hold covers it.
+pub fn Holds.expiry_of(self, picture: Picture, keep_days: KeepDays, now: Moment) -> Moment? {
+  Sighting { container, taken, lane: _ } = picture.sighting
+  var expiry = picture.expiry(keep_days)
+  for row in @by_id.all_by(it => it.reach).under(container).from((container, taken)) {
+    expiry = try row.read(hold => hold.put_off(expiry, picture.sighting, now))
+  }
+
+  expiry
+}
+
+pub fn Holds.on(self, container: Str) -> List<Hold> {
+  @by_id.all_by(it => it.reach).under(container).values()
 }
 
 // Returns lookups that between them find each covered picture just once.

@@ -38,7 +38,7 @@ fn parse_bound(field: Str, text: Text?, time_of_day: Duration) -> Taken? {
 }
 
 // An open end stands for one of these, since no picture is taken outside them.
-pub const first_moment = Moment.from_ms(time.min_millis)
+const first_moment = Moment.from_ms(time.min_millis)
 const last_moment = Moment.from_ms(time.max_millis + 1)
 
 pub fn Lookup.earliest(self) -> Moment { @from else first_moment }

@@ -8,9 +8,9 @@ import server/rules
 import server/verbs { Verbs }
 import ./callers { Camera, Reader }
 import ./hold { Hold, expiry_under }
-import ./lookup { Lookup, Place, first_moment }
+import ./lookup { Lookup, Place }
 import ./paging { PageSize, page_size, size_query }
-import ./picture { Container, KeepDays, Lane, Picture, Sighting, Taken }
+import ./picture { Container, Lane, Picture, Sighting, Taken }
 import ./state { State, database }
 
 const max_picture_bytes = 32 << 20
@@ -39,8 +39,7 @@ pub data PictureView {
 pub PictureView is Json { writes_null = true }
 
 fn PictureView.of(state: State, id: Str, picture: Picture, now: Moment) -> PictureView {
-  holds = state.holds.reaching(picture.sighting.container, picture.sighting.taken, now)
-  PictureView.under(holds, id, picture, state.keep_days)
+  PictureView(id, picture, state.holds.expiry_of(picture, state.keep_days, now))
 }
 
 // A page may have thousands of one container's pictures, so this reads its holds just once.
@@ -49,15 +48,14 @@ pub fn PictureView.of_all(state: State, ids: [Text], now: Moment) -> List<Pictur
   for id in ids {
     picture = state.pictures.get(id) else panic("a listed picture is stored")
     container = picture.sighting.container
-    holds =
-      holds_on.get_or_insert_by(container, () => state.holds.reaching(container, first_moment, now))
-    views.push(PictureView.under(holds, id, picture, state.keep_days))
+    holds = holds_on.get_or_insert_by(container, () => state.holds.on(container))
+    views.push(PictureView(id, picture, expiry_under(holds, picture, state.keep_days, now)))
   }
 
   views
 }
 
-fn PictureView.under(holds: [Hold], id: Str, picture: Picture, keep_days: KeepDays) -> PictureView {
+fn PictureView.new(id: Str, picture: Picture, expires: Moment?) -> PictureView {
   Sighting { taken, lane, container } = picture.sighting
   PictureView {
     id,
@@ -65,7 +63,7 @@ fn PictureView.under(holds: [Hold], id: Str, picture: Picture, keep_days: KeepDa
     lane,
     container,
     received: picture.received,
-    expires: expiry_under(holds, picture, keep_days),
+    expires,
     bytes: picture.file.blob.size,
     image: "/pictures/{id}/image",
   }
