@@ -1,9 +1,10 @@
 #!/usr/bin/env python3
-"""Fills the built server's memory, and takes back ways that stay pending for lack of it.
+"""Fills the built server's memory, uses holds, and takes back ways that stay pending for lack of it.
 
 It takes a minute or two. After `stet build`, run it from the project's top.
 """
 import itertools
+import json
 import os
 import sys
 import tempfile
@@ -12,7 +13,7 @@ from concurrent.futures import ThreadPoolExecutor
 
 sys.dont_write_bytecode = True
 sys.path.insert(0, os.path.abspath("test"))
-from terminal import browse, call, local, send, start, upload
+from terminal import browse, call, listed, local, send, start, upload
 
 numbers = itertools.count()
 
@@ -26,6 +27,17 @@ def upload_until_full(_camera):
             _, _, status, _ = refusal.args[0]
             assert status == 507, refusal
             return ids
+
+
+def use_holds(id):
+    container = call("STAFF", "GET", f"/pictures/{id}")["container"]
+    assert id in listed(f"/pictures?container={container}", "pictures")
+    for number in range(100):
+        hold = {"claim": f"C-{number}", "container": container}
+        status, reply = send("STAFF", "POST", "/holds", hold)
+        assert status == 201, (status, reply)
+        assert send("STAFF", "DELETE", f"/holds/{json.loads(reply)['id']}")[0] == 200
+    print("held and released", flush=True)
 
 
 def ask_for(ways):
@@ -61,6 +73,7 @@ with tempfile.TemporaryDirectory() as folder:
         with ThreadPoolExecutor(32) as cameras:
             ids = sorted(itertools.chain(*cameras.map(upload_until_full, range(32))))
         vars(local).clear()  # The server may have closed a connection that was idle so long.
+        use_holds(ids[0])
         stuck = leave_ways_pending()
         print(f"{len(ids)} pictures, and {stuck['pending']['ways']} stayed pending", flush=True)
 

@@ -88,6 +88,16 @@ def browse(url, limit):
     return ids
 
 
+def listed(url, field):
+    """Returns the ids in one of a reply's lists, through all its pages."""
+    ids = []
+    while url:
+        page = call("STAFF", "GET", url)
+        ids += [item["id"] for item in page[field]]
+        url = page["next"]
+    return ids
+
+
 def configure(limit, ways):
     began = time.time()
     settings = call("ADMIN", "PUT", "/settings", {"limit": limit, "ways": ways, "keep_days": 90})
