@@ -126,18 +126,23 @@ pub spec fn Holds.cover(self, sighting: Sighting, now: Moment) -> Bool {
   any id: Text { @by_id.row(id) is some(hold) and hold.covers(sighting, now) }
 }
 
-// Returns one of the holds that cover a picture. With no time, one that has ended will do too.
-pub fn Holds.covering(self, sighting: Sighting, now: Moment?) -> Hold? {
+// One of the holds that cover a picture, and how many were read in looking for it.
+pub data Search { found: Hold?, holds_read: Size }
+
+// With no time, a hold that has ended will do too.
+pub fn Holds.search(self, sighting: Sighting, now: Moment?) -> Search {
   Sighting { container, taken, lane: _ } = sighting
+  var holds_read = 0
   for row in @by_id.all_by(it => it.reach).under(container).from((container, taken)) {
-    if row.read(
-      hold => hold.lookup.matches(sighting) and (now.map(it => hold.is_in_force(it)) else true)
-    ) {
-      return row.value()
-    }
+    holds_read += 1
+    covers = row.read(hold => {
+      if now is some(time) { hold.covers(sighting, time) } else { hold.lookup.matches(sighting) }
+    })
+
+    if covers { return Search { found: row.value(), holds_read } }
   }
 
-  none
+  Search { found: none, holds_read }
 }
 
 // Returns when a picture expires, or none while an unreleased hold covers it.

@@ -12,7 +12,9 @@ import ./state { Layout, State, database }
 
 pub fn add_routes(edit router: http.Router<Text>) {
   router.read("GET /settings", show)
-  router.write("PUT /settings", replace_all)
+
+  // Judging a lower keep_days takes up to a second for 300,000 held pictures.
+  router.with(http.Options { cpu: 10s }, group => group.write("PUT /settings", replace_all))
 }
 
 data NewSettings is Json {

@@ -94,6 +94,9 @@ pub const database = saved_state.Database<State>.new()
 // looked at and left.
 const batch_work = 500
 
+// Reading this many holds counts as 1 too, since one container may have thousands.
+const holds_per_work = 100
+
 // Returns false if the picture is already here.
 pub fn State.add(edit self, picture: Picture) -> Bool {
   claim result == ((old @pictures).row(picture.id()) is none)
@@ -235,7 +238,7 @@ pub fn State.has_expired(self, keep_days: KeepDays, now: ChangeTime) -> Bool {
   for row in @pictures.all_by(it => it.received).through(now - 24h * keep_days) {
     sighting = row.read(picture => copy picture.sighting)
     if last_used.get(sighting.container) is some(lookup) and lookup.matches(sighting) { continue }
-    hold = @holds.covering(sighting, now) else return true
+    hold = @holds.search(sighting, now).found else return true
     last_used[sighting.container] = hold.lookup
   }
 
@@ -289,7 +292,9 @@ fn State.expire_batch(edit self, now: Moment, most_work: Int = batch_work) {
   var work = 0
   while @next_to_expire() is some((id, picture)) and picture.expiry(@keep_days) <= now {
     if work >= most_work { return @chores.put(Chore.expire.name, now + 1ms) }
-    if @holds.covering(picture.sighting, now) is none {
+    search = @holds.search(picture.sighting, now)
+    work += search.holds_read / holds_per_work
+    if search.found is none {
       work += @delete(id, picture)
     } else {
       @passed = Place { time: picture.received, id }
@@ -336,22 +341,24 @@ fn State.end_holds_batch(edit self, now: Moment, most_work: Int = batch_work) {
 }
 
 // Deals with a sweep's next picture, and saves the sweep again unless it's over. Returns how much
-// work the trees took.
+// more work that was than looking at the picture.
 fn State.sweep_next(edit self, sweep: Sweep, now: Moment) -> Int {
   lookup = sweep.lookup
   (id, picture) = lookup.find(@pictures, sweep.place, 1).pop() else return 0
+  search = @holds.search(picture.sighting, none)
+  work = search.holds_read / holds_per_work
 
   // All that another hold has can be left to that one's sweep, even if it has ended too.
-  if @holds.covering(picture.sighting, none) is some(other) {
+  if search.found is some(other) {
     place = Place { time: other.lookup.latest() + 1ms }
     if place.time <= lookup.latest() { @sweep = Sweep { lookup, place } }
-    return 0
+    return work
   }
 
   @sweep = Sweep { lookup, place: Place { time: picture.sighting.taken, id } }
-  if picture.expiry(@keep_days) <= now { return @delete(id, picture) }
+  if picture.expiry(@keep_days) <= now { return work + @delete(id, picture) }
   @await_expiry(id, picture)  // It may have been passed over before keep_days was raised.
-  0
+  work
 }
 
 pub fn do_chore(edit state: State, edit tx: Tx, name: Str) {
@@ -449,7 +456,7 @@ pub State is saved_state.Stored {
 
     none_held = pictures.all_old_rows(
       before.pictures,
-      picture => holds.covering(picture.sighting, tx.now) is none,
+      picture => holds.search(picture.sighting, tx.now).found is none,
     )
     tx.guard_rule("a held picture is never deleted", none_held)
 

@@ -476,6 +476,27 @@ test "expiry passes over a held picture just once, and still finds one from a cl
   expect state.pictures.size() == 4
 }
 
+test "a batch takes fewer pictures when each has many holds to be checked against" {
+  var state = State {}
+  seen = picture(0).sighting
+  for number in 0..100 { _ = state.add(Picture { ..picture(number), sighting: seen }) }
+  for number in 0..1000 {
+    later = Lookup { container: seen.container, from: seen.taken + 1s, to: none }
+    _ = state.place_hold("C-{number}", later, "{number}", Moment.epoch())
+  }
+
+  now = Moment.epoch() + 24h * 100
+  if each(false, true) {
+    state.expire_batch(now)
+  } else {
+    state.hold(seen.container)
+    state.release_hold(seen.container, Moment.epoch())
+    state.end_holds_batch(now)
+  }
+
+  expect 0 < 100 - state.pictures.size() <= batch_work * holds_per_work / 1000
+}
+
 // The rest of this file compares expiry with plain lists, which know nothing of batches or sweeps.
 
 data PlainHold { id: Text, container: Text, from: Moment?, to: Moment?, ends: Moment? = none }
