@@ -23,6 +23,8 @@ pub fn Hold.is_in_force(self, now: Moment) -> Bool {
 }
 
 pub fn Hold.covers(self, sighting: Sighting, now: Moment) -> Bool {
+  claim result == (@lookup.matches(sighting) and not (@ends is some(ends) and now >= ends))
+
   @lookup.matches(sighting) and @is_in_force(now)
 }
 
@@ -126,14 +128,44 @@ pub spec fn Holds.cover(self, sighting: Sighting, now: Moment) -> Bool {
   any id: Text { @by_id.row(id) is some(hold) and hold.covers(sighting, now) }
 }
 
+// Walks the holds on a picture's container, but for those that stop before it was taken.
+fn Holds.reaching(
+  self,
+  sighting: Sighting,
+) -> store.Iter<Text, Hold, store.InMemory, store.ByIndex<(Text, Moment)>> {
+  claim every id: Text {
+    if @by_id.row(id) is some(hold) and hold.lookup.matches(sighting) {
+      result.plan.rows.get(id) == hold
+    }
+  }
+
+  @by_id
+    .all_by(it => it.reach)
+    .from((sighting.container, sighting.taken))
+    .through(sighting.container)
+}
+
 // One of the holds that cover a picture, and how many were read in looking for it.
 pub data Search { found: Hold?, holds_read: Size }
 
 // With no time, a hold that has ended will do too.
 pub fn Holds.search(self, sighting: Sighting, now: Moment?) -> Search {
-  Sighting { container, taken, lane: _ } = sighting
+  claim if result.found is some(hold) {
+    hold.lookup.matches(sighting)
+      and (if now is some(time) { hold.is_in_force(time) } else { true })
+      and any id: Text { @by_id.row(id) == hold }
+  }
+
+  claim if result.found is none {
+    every id: Text {
+      if @by_id.row(id) is some(hold) and hold.lookup.matches(sighting) {
+        now is some(time) and not hold.is_in_force(time)
+      }
+    }
+  }
+
   var holds_read = 0
-  for row in @by_id.all_by(it => it.reach).under(container).from((container, taken)) {
+  for row in @reaching(sighting) {
     holds_read += 1
     covers = row.read(hold => {
       if now is some(time) { hold.covers(sighting, time) } else { hold.lookup.matches(sighting) }
@@ -147,9 +179,8 @@ pub fn Holds.search(self, sighting: Sighting, now: Moment?) -> Search {
 
 // Returns when a picture expires, or none while an unreleased hold covers it.
 pub fn Holds.expiry_of(self, picture: Picture, keep_days: KeepDays, now: Moment) -> Moment? {
-  Sighting { container, taken, lane: _ } = picture.sighting
   var expiry = picture.expiry(keep_days)
-  for row in @by_id.all_by(it => it.reach).under(container).from((container, taken)) {
+  for row in @reaching(picture.sighting) {
     expiry = try row.read(hold => hold.put_off(expiry, picture.sighting, now))
   }
 

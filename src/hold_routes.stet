@@ -2,6 +2,7 @@
 import error
 import json { Json }
 import server/http { Request, Response }
+import server/saved_state { Tx }
 import server/verbs { Verbs }
 import ./callers { Reader }
 import ./hold { ClaimNumber, Hold }
@@ -51,6 +52,8 @@ data NewHold { claim_number: ClaimNumber, container: Text, from: Text?, to: Text
 NewHold is Json { claim_number as "claim" }
 
 fn place(clerk: Reader, request: Request, new: NewHold) -> Response {
+  claim before State.place_hold(_, _, _, _, _) { Tx.allow_when_full called }
+
   lookup = Lookup.parse(new.container, new.from, new.to)
   database.write(request, clerk.caller, (state, tx) => {
     tx.allow_when_full()
@@ -66,6 +69,8 @@ fn show(_: Reader, request: Request, id: Str) -> HoldView {
 }
 
 fn release(clerk: Reader, request: Request, id: Str) -> Response {
+  claim before State.release_hold(_, _, _) { Tx.allow_when_full called }
+
   database.write(request, clerk.caller, (state, tx) => {
     tx.allow_when_full()
     state.release_hold(id, tx.now)

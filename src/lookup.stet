@@ -45,6 +45,11 @@ pub fn Lookup.earliest(self) -> Moment { @from else first_moment }
 pub fn Lookup.latest(self) -> Moment { @to else last_moment }
 
 pub fn Lookup.matches(self, sighting: Sighting) -> Bool {
+  claim result
+    == (sighting.container == @container
+      and not (@from is some(from) and sighting.taken < from)
+      and not (@to is some(to) and sighting.taken > to))
+
   @earliest() <= sighting.taken <= @latest() and sighting.container == @container
 }
 
@@ -87,9 +92,19 @@ pub fn Lookup.count(self, pictures: Pictures) -> Size { @walk(pictures).count() 
 // Returns the first `most` pictures that come after a place, with their ids.
 pub fn Lookup.find(self, pictures: Pictures, after: Place, most: Size) -> List<(Text, Picture)> {
   require @earliest() <= after.time <= @latest()
+  claim result.size <= most
+  claim every (id, picture) in result { pictures.row(id) == picture and @matches(picture.sighting) }
 
   key = (copy @container, after.time)
   tied = pictures.all_with_key(it => it.sighted, key).after(after.id).limit(most).to_list()
-  later = pictures.all_by(it => it.sighted).after(key).through((@container, @latest()))
-  tied + later.limit(most - tied.size).to_list()
+  found = tied + @walk(pictures).after(key).limit(most - tied.size).to_list()
+
+  // The prover can't follow this index's bounds or its order, so they're checked.
+  places = [copy after] + found.map(((id, picture)) => Place { time: picture.sighting.taken, id })
+  is_in_order = every at in 1..places.size { places[at - 1] < places[at] }
+  if not (is_in_order and found.all(((_, picture)) => @matches(picture.sighting))) {
+    panic("the index has a lookup's pictures, in order")
+  }
+
+  found
 }

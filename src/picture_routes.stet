@@ -44,6 +44,8 @@ fn PictureView.of(state: State, id: Str, picture: Picture, now: Moment) -> Pictu
 
 // A page may have thousands of one container's pictures, so this reads its holds just once.
 pub fn PictureView.of_all(state: State, ids: [Text], now: Moment) -> List<PictureView> {
+  claim result.size == ids.size and every at, id in ids { result[at].id == id }
+
   var holds_on = Map<Text, List<Hold>>(), views = List<PictureView>()
   for id in ids {
     picture = state.pictures.get(id) else panic("a listed picture is stored")
@@ -142,6 +144,11 @@ fn LookupView.of(
   size: PageSize?,
   now: Moment,
 ) -> LookupView {
+  claim result.pictures.size <= min(state.layout.limit, size else state.layout.limit)
+  claim every shown in result.pictures {
+    state.pictures.row(shown.id) is some(picture) and lookup.matches(picture.sighting)
+  }
+
   most = page_size(size, state.layout.limit)
   found = lookup.find(state.pictures, cursor, most + 1)
   next: Text? = if found.size > most {

@@ -6,7 +6,7 @@ import ./division { Limit }
 import ./hold { ClaimNumber, Holds }
 import ./lookup { Lookup, Place }
 import ./order { Order, id_in }
-import ./picture { KeepDays, Picture }
+import ./picture { KeepDays, Picture, Sighting }
 import ./range { everything }
 import ./tree { Tree, picture_level }
 
@@ -235,7 +235,27 @@ pub fn State.has_expired(self, keep_days: KeepDays, now: ChangeTime) -> Bool {
   // Every picture may be held, and this has to end within one change. So it first tries the hold
   // that covered the container's last picture, which is much quicker than a search.
   var last_used = Map<Text, Lookup>()
-  for row in @pictures.all_by(it => it.received).through(now - 24h * keep_days) {
+  old_enough = @pictures.all_by(it => it.received).through(now - 24h * keep_days)
+  spec rows = old_enough.plan.rows
+  prove every id: Text {
+    if @pictures.row(id) is some(picture) and picture.is_as_old_as(keep_days, now) {
+      rows.get(id) == picture
+    }
+  }
+
+  for row in take old_enough {
+    invariant every _, lookup in last_used {
+      every seen: Sighting {
+        if lookup.matches(seen) { @holds.cover(seen, now) }
+      }
+    }
+
+    invariant every id: Text {
+      if rows.get(id) is some(picture) and _rest.rows_left().get(id) is none {
+        @holds.cover(picture.sighting, now)
+      }
+    }
+
     sighting = row.read(picture => copy picture.sighting)
     if last_used.get(sighting.container) is some(lookup) and lookup.matches(sighting) { continue }
     hold = @holds.search(sighting, now).found else return true
@@ -291,6 +311,13 @@ fn State.delete(edit self, id: Str, picture: Picture) -> Int {
 fn State.expire_batch(edit self, now: Moment, most_work: Int = batch_work) {
   var work = 0
   while @next_to_expire() is some((id, picture)) and picture.expiry(@keep_days) <= now {
+    invariant identical(@holds, old @holds)
+    invariant every other: Text {
+      if (old @pictures).row(other) is some(kept) and @holds.cover(kept.sighting, now) {
+        @pictures.row(other) == kept
+      }
+    }
+
     if work >= most_work { return @chores.put(Chore.expire.name, now + 1ms) }
     search = @holds.search(picture.sighting, now)
     work += search.holds_read / holds_per_work
@@ -325,6 +352,12 @@ pub fn State.release_hold(edit self, id: Str, now: Moment) {
 fn State.end_holds_batch(edit self, now: Moment, most_work: Int = batch_work) {
   var work = 0
   while work < most_work {
+    invariant every other: Text {
+      if (old @pictures).row(other) is some(kept) and @holds.cover(kept.sighting, now) {
+        @pictures.row(other) == kept
+      }
+    }
+
     if @sweep.take() is some(sweep) {
       work += @sweep_next(sweep, now)
     } else {
@@ -458,7 +491,8 @@ pub State is saved_state.Stored {
       before.pictures,
       picture => holds.search(picture.sighting, tx.now).found is none,
     )
-    tx.guard_rule("a held picture is never deleted", none_held)
+    kept_held = tx.keeps_rule("a held picture is never deleted", none_held)
+    proved require kept_held
 
     holds_last = holds.by_id.all_changes(before.holds.by_id, (_, old_hold, new_hold) => {
       was = old_hold else return new_hold?.ends is none
@@ -470,7 +504,9 @@ pub State is saved_state.Stored {
         and (is_released or hold.ends is none)
     })
 
-    tx.guard_rule("a hold stays as it was placed until seven days after its release", holds_last)
+    kept_holds =
+      tx.keeps_rule("a hold stays as it was placed until seven days after its release", holds_last)
+    proved require kept_holds
 
     all_filed = orders.all(order => {
       tree.count(order, picture_level, everything) == pictures.size()

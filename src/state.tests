@@ -1,7 +1,6 @@
 import random
 import server/attachments
 import ./listing
-import ./picture { Sighting }
 import ./range { Range }
 import ./samples
 
