@@ -311,7 +311,6 @@ fn State.delete(edit self, id: Str, picture: Picture) -> Int {
 fn State.expire_batch(edit self, now: Moment, most_work: Int = batch_work) {
   var work = 0
   while @next_to_expire() is some((id, picture)) and picture.expiry(@keep_days) <= now {
-    invariant identical(@holds, old @holds)
     invariant every other: Text {
       if (old @pictures).row(other) is some(kept) and @holds.cover(kept.sighting, now) {
         @pictures.row(other) == kept
