@@ -2,7 +2,9 @@
 
 ## Open questions
 
-None.
+- **Is the reserve enough for holds when memory is full?** Rule 16 rests on the store's reserve, which
+  had room for about 4,000 more holds at `STET_MEMORY=64M`. Past that, placing or releasing one gets
+  507 until there's room. No limit on holds was added, since the ticket gives none.
 
 ## Rules that must always hold
 
@@ -24,7 +26,7 @@ None.
 14. A lookup that I follow to its end has each matching picture that was there throughout just once,
     and none that doesn't match.
 15. A hold that I release goes on covering its pictures for seven days.
-16. I can place and release a hold even when full memory refuses uploads.
+16. I can place and release a hold even when full memory refuses uploads, while the reserve lasts.
 
 ## Other rules
 

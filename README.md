@@ -3,7 +3,8 @@
 An HTTP photo store for a container terminal's gate cameras, written in Stet. A folder that gets
 crowded divides at a natural boundary, into ranges with labels such as `2027-01-03 lanes 1–4` or
 `MAEU–MSCU`, and sparse folders rejoin as old pictures expire. A folder's URL spells out its range,
-so a bookmark keeps working after the folder is gone.
+so a bookmark keeps working after the folder is gone. Claims staff can also look up a container, and
+hold its pictures so that they don't expire.
 
 ## Running it
 
@@ -28,6 +29,10 @@ curl -H 'authorization: Bearer [REDACTED]' --data-binary @truck.jpg \
 
 curl -H 'authorization: Bearer [REDACTED]' 127.0.0.1:8080/folders
 curl -H 'authorization: Bearer [REDACTED]' 127.0.0.1:8080/folders/dlc~2027-01~2027-02
+
+curl -H 'authorization: Bearer [REDACTED]' '127.0.0.1:8080/pictures?container=MSCU1234565'
+curl -H 'authorization: Bearer [REDACTED]' 127.0.0.1:8080/holds \
+  --json '{"claim": "C-1", "container": "MSCU1234565", "from": "2027-01-09", "to": "2027-01-09"}'
 ```
 
 ## Routes
@@ -36,6 +41,10 @@ curl -H 'authorization: Bearer [REDACTED]' 127.0.0.1:8080/folders/dl
 |-|-|-|
 | `POST /pictures?taken=&lane=&container=` | cameras | Stores a JPEG, PNG or WebP of up to 32 MiB. The container is optional. It answers 201, or 200 if the same upload is already there, so a retry is safe |
 | `GET /pictures/ID`, `GET /pictures/ID/image` | staff, admins | A picture's details, or the picture |
+| `GET /pictures?container=&from=&to=` | staff, admins | A container's `pictures` in order of `taken` and then id, with their `picture_count` |
+| `POST /holds` | staff, admins | Holds a `container`'s pictures for a `claim`, with the same `from` and `to`. It answers 201, or 200 if that hold is already there |
+| `GET /holds?claim=`, `GET /holds/ID` | staff, admins | The holds in order of claim and then id, or one claim's, or one hold |
+| `DELETE /holds/ID` | staff, admins | Releases a hold, which `ends` seven days later |
 | `GET /folders` | staff, admins | The root folder |
 | `GET /folders/NAME` | staff, admins | A folder, or the range that one used to have |
 | `GET /folders/NAME/pictures` | staff, admins | All the pictures under a folder, without its subfolders |
@@ -53,14 +62,24 @@ days, and the oldest folder has no start.
 A new limit or new ways take a while in a large store. The `PUT` then answers 202, and the settings
 show them as `pending` while the old folders go on being served.
 
-A lower `keep_days` that some pictures have already reached gets 409, with their number, and changes
-nothing. To delete them, send it again with `"expire_now": true`, which holds for that request alone.
+A lookup matches a whole container number, whatever its case, spaces and hyphens. `from` and `to` are
+optional, and both included. Each is a time, or a UTC day such as `2027-01-09`, which is taken whole.
+Lookups and the list of holds come in pages of the limit, or of `?size=` if that's smaller.
+
+A hold covers every picture that its `lookup` finds, now or later, and a covered picture doesn't
+expire. A claim is 1 to 40 letters, digits and hyphens, and may have several holds. A hold can't be
+edited. To take back a release, post the hold again before it `ends`. From then on it's gone, and its
+pictures expire as usual, which is at once if they're overdue and no other hold covers them. A
+picture's `expires` says when it will go, and is null while an unreleased hold covers it.
+
+A lower `keep_days` that some uncovered pictures have already reached gets 409, with their number, and
+changes nothing. To delete them, send it again with `"expire_now": true`, for that request alone.
 
 A picture is kept for `keep_days` from its upload, by the server's clock, so keep that right. If it
 jumps ahead, the pictures that then seem old enough go at once, and putting it right brings none
 back. If it jumps back, pictures stay that much longer. One that's uploaded while the clock is wrong
 keeps the wrong time, so once that's put right, it goes early if the clock was behind, and late if
-it was ahead.
+it was ahead. A released hold's seven days go by the same clock.
 
 ## What's proved, checked and tested
 
@@ -96,17 +115,26 @@ tested, and so is giving each picture the right key.
 
 - None edits a picture, or removes one until `keep_days` after its upload. A change that sets
   `keep_days` is held to the longer of the old time and the new.
-- Without `expire_now`, `PUT /settings` makes no picture due to expire that wasn't already. It's
-  refused for that only if it lowers `keep_days` and a picture is that old, and then changes nothing.
-  The status and the number in the message are only tested.
+- None removes a picture that a hold covers, whatever the settings and the other holds are.
+- None edits a hold's claim, container or bounds, or removes it before its `ends`. That's only ever
+  set to seven days after a release, or cleared before then. That a hold is saved with the container
+  and bounds that were sent is only tested.
+- Without `expire_now`, `PUT /settings` makes no uncovered picture due to expire that wasn't already.
+  It's refused for that only if it lowers `keep_days` and an uncovered picture is that old, and then
+  changes nothing. The status and the number in the message are only tested.
 - Only an administrator's request changes `keep_days`, or asks for another limit or other ways.
   `PUT /settings` never saves a time or a limit other than the one that was sent, and the ways that
   were sent come first. That it accepts valid settings is only tested.
 - None drops an order of ways that bookmarks may use, or keeps one that has never been in force.
 - Each route but `/healthz` needs a token. Which role may use which is only tested.
 - Expiry asks for the store's reserve, so that it can go on when the disk or the memory is full, and
-  so does the job that takes down the tree of withdrawn ways. No test shows the reserve being used,
-  since the simulated disk has none. Expiry was tried by hand with memory full.
+  so do placing, releasing and ending a hold, and the job that takes down the tree of withdrawn ways.
+  The simulated disk has no reserve, so slow/full_memory.py places and releases holds with memory
+  full, and expiry was tried that way by hand.
+
+**Of lookups** (src/lookup.stet), it's proved that a page keeps to the limit and to its `size`. It's
+checked on every call that each picture on it matches, and that they're in order and come after the
+cursor, so none is repeated. That none is skipped is only tested, as is writing a cursor in a URL.
 
 **Checked at every change,** which is refused if it breaks one
 
@@ -123,10 +151,11 @@ Folders are stored only as the cuts between them, so there's no way to store a g
 
 **Only tested:** opening folder after folder from the root ends, and finds each picture once;
 bookmarks keep their ranges; `parents` and `is_current`; different uploads get different ids; a
-picture is served with its own bytes and type; a refiling ends, and old pictures do go; rejoining;
-labels; that no change has too much to do; and crashes, power failures and a full disk. One test
-compares the whole server with a plain list of pictures, through uploads, expiries, new settings and
-power failures.
+picture is served with its own bytes and type; a refiling ends, and old pictures do go, once their
+last hold has ended; `expires`; the list of holds and their counts; rejoining; labels; that no change
+has too much to do; and crashes, power failures and a full disk. One test compares the whole server
+with a plain list of pictures, through uploads, holds, expiries, new settings and power failures.
+Another does so for expiry alone, with holds, settings and the clock changing between its batches.
 
 ## Size
 
@@ -135,7 +164,16 @@ Pictures are files, and their details are kept in memory. On four cores, 300,000
 takes a minute or two at that size. Each order of ways that's kept up adds about 7% to the memory,
 and slows such a change: with all 11, going from 10,000 to 4 took four minutes for 79,000 pictures.
 
+The index for lookups adds about 5% to that memory, and a second to a restart. With 300,000 pictures
+and 5,000 holds, a lookup or a new hold took a millisecond, and uploads were as quick with 270,000
+held pictures overdue as with none. Judging a lower `keep_days` looks at each held picture, so with
+nearly all of them held, uploads waited up to a second for it. Thousands of holds on a single
+container slow the deletion of its other pictures: with 5,000, about 130 went each second.
+
 Memory grows with the pictures that are kept. Once three quarters of `STET_MEMORY` is in use, uploads
 get 507, and a new layout may stay `pending`. To take one back, send the old settings again, as
 slow/full_memory.py does. Expiry makes room too, but in one trial half of the pictures had to go
 before every upload was accepted. A restart packs the rest more tightly.
+
+While uploads are refused, holds are placed and released out of the store's reserve. At 64M that had
+room for about 4,000 more holds, and then placing and releasing got 507 too, though expiry went on.
