@@ -2,9 +2,10 @@
 
 ## Open questions
 
-- **Is the reserve enough for holds when memory is full?** Rule 16 rests on the store's reserve, which
-  had room for about 4,000 more holds at `STET_MEMORY=64M`. Past that, placing or releasing one gets
-  507 until there's room. No limit on holds was added, since the ticket gives none.
+- **Should a corrected picture move to its new number's folder?** It stays where the camera's number
+  filed it, so a folder labeled "unread" can show a picture that has a number. The ticket names
+  details, lookups and holds, and not folders. Moving it would break rule 4, since it could jump over
+  the place that a listing has reached, and it would leave the bookmarks that had it.
 
 ## Rules that must always hold
 
@@ -14,7 +15,8 @@
 4. A listing that I continue never repeats or skips a picture that was there throughout, whatever
    was divided or rejoined between its pages.
 5. My bookmark always leads to the same range of pictures, even once its folder is gone.
-6. A picture that was accepted stays, unchanged, until it expires.
+6. A picture that was accepted stays until it expires. A correction never changes its id, bytes,
+   times or lane, or what the camera read, and nothing else changes it at all.
 7. Two different uploads never become one picture.
 8. Only an administrator changes the settings, and they're saved as they were sent.
 9. A bookmark that I take from a folder whose label ends at a date never runs on past that date.
@@ -27,6 +29,7 @@
     and none that doesn't match.
 15. A hold that I release goes on covering its pictures for seven days.
 16. I can place and release a hold even when full memory refuses uploads, while the reserve lasts.
+17. A correction never takes a picture out of a hold.
 
 ## Other rules
 
@@ -46,8 +49,8 @@
 - A folder shows the smallest entries that fit in the limit. So it shows its pictures as soon as they
   all fit, and never a lone subfolder with the same range.
 - A label tells what the folder has now, so it can change. Unless the folder divides or rejoins, its
-  URL only changes with the last date in its label, or in a parent's. A picture with no container
-  number is labeled "unread".
+  URL only changes with the last date in its label, or in a parent's. Folders and labels go by the
+  number that the camera read, and a picture that it read none for is labeled "unread".
 - A subfolder's bookmark never outruns its parent's. A folder labeled `2027-02` inside one labeled
   `2027-01-07 – 2027-02-10` stops on 10 February.
 - A URL that was given out with an open end keeps it. Its `is_current` is false if the root now leads
@@ -63,8 +66,8 @@
 - A change to `keep_days` applies at once to the pictures that are already stored.
 - The 409 for a lower `keep_days` has the code `would_expire`. Its count leaves out covered pictures,
   and includes those that were due under the old time too, and haven't gone yet.
-- An upload with the same time, lane, container and bytes as a stored picture is that picture, and
-  doesn't put off its expiry.
+- An upload with the same time, lane, container and bytes as a stored picture was sent with is that
+  picture. It doesn't put off its expiry, or undo a correction.
 - A time is kept to the millisecond, and a container number in capitals. The number may be partial,
   and its check digit isn't tested.
 - A lookup's or a hold's bounds are cut to the millisecond, as `taken` is. A bound that's left out
@@ -72,3 +75,7 @@
 - In a query, a blank `from`, `to` or `claim` counts as left out. In a hold's JSON, a bound may be
   left out or null, and a blank one gets 400. So does a `cursor` that isn't a place in its list.
 - Posting a hold again from its `ends` on makes a new hold, with a new id.
+- A correction of only spaces or hyphens gets 400, and doesn't make the picture unread. A bad number
+  gets 400 even if the picture is unknown or held.
+- A correction that puts a picture in a hold can't be taken back until that hold has ended.
+- The number of holds has no limit.
