@@ -4,7 +4,7 @@
 // it covers, and it covers those that come later.
 import server/store
 import ./lookup { Lookup }
-import ./picture { KeepDays, Picture, Sighting }
+import ./picture { KeepDays, Picture }
 
 pub type ClaimNumber = Text where is_claim_number(it), "must be 1 to 40 letters, digits and hyphens"
 
@@ -22,21 +22,21 @@ pub fn Hold.is_in_force(self, now: Moment) -> Bool {
   if @ends is some(ends) { now < ends } else { true }
 }
 
-pub fn Hold.covers(self, sighting: Sighting, now: Moment) -> Bool {
-  claim result == (@lookup.matches(sighting) and not (@ends is some(ends) and now >= ends))
+pub fn Hold.covers(self, picture: Picture, now: Moment) -> Bool {
+  claim result == (@lookup.matches(picture) and not (@ends is some(ends) and now >= ends))
 
-  @lookup.matches(sighting) and @is_in_force(now)
+  @lookup.matches(picture) and @is_in_force(now)
 }
 
 // Returns a picture's expiry once this hold is counted. It's none if the hold keeps it for good.
-fn Hold.put_off(self, expiry: Moment, sighting: Sighting, now: Moment) -> Moment? {
-  if @covers(sighting, now) { max(expiry, try @ends) } else { expiry }
+fn Hold.put_off(self, expiry: Moment, picture: Picture, now: Moment) -> Moment? {
+  if @covers(picture, now) { max(expiry, try @ends) } else { expiry }
 }
 
 // Does as `Holds.expiry_of`, given a list of the holds on the picture's container.
 pub fn expiry_under(holds: [Hold], picture: Picture, keep_days: KeepDays, now: Moment) -> Moment? {
   var expiry = picture.expiry(keep_days)
-  for hold in holds { expiry = try hold.put_off(expiry, picture.sighting, now) }
+  for hold in holds { expiry = try hold.put_off(expiry, picture, now) }
   expiry
 }
 
@@ -124,51 +124,51 @@ pub fn Holds.list(
   found
 }
 
-pub spec fn Holds.cover(self, sighting: Sighting, now: Moment) -> Bool {
-  any id: Text { @by_id.row(id) is some(hold) and hold.covers(sighting, now) }
+pub spec fn Holds.cover(self, picture: Picture, now: Moment) -> Bool {
+  any id: Text { @by_id.row(id) is some(hold) and hold.covers(picture, now) }
 }
 
 // Walks the holds on a picture's container, but for those that stop before it was taken.
 fn Holds.reaching(
   self,
-  sighting: Sighting,
+  picture: Picture,
 ) -> store.Iter<Text, Hold, store.InMemory, store.ByIndex<(Text, Moment)>> {
   claim every id: Text {
-    if @by_id.row(id) is some(hold) and hold.lookup.matches(sighting) {
+    if @by_id.row(id) is some(hold) and hold.lookup.matches(picture) {
       result.plan.rows.get(id) == hold
     }
   }
 
   @by_id
     .all_by(it => it.reach)
-    .from((sighting.container, sighting.taken))
-    .through(sighting.container)
+    .from((picture.container(), picture.sighting.taken))
+    .through(picture.container())
 }
 
 // One of the holds that cover a picture, and how many were read in looking for it.
 pub data Search { found: Hold?, holds_read: Size }
 
 // With no time, a hold that has ended will do too.
-pub fn Holds.search(self, sighting: Sighting, now: Moment?) -> Search {
+pub fn Holds.search(self, picture: Picture, now: Moment?) -> Search {
   claim if result.found is some(hold) {
-    hold.lookup.matches(sighting)
+    hold.lookup.matches(picture)
       and (if now is some(time) { hold.is_in_force(time) } else { true })
       and any id: Text { @by_id.row(id) == hold }
   }
 
   claim if result.found is none {
     every id: Text {
-      if @by_id.row(id) is some(hold) and hold.lookup.matches(sighting) {
+      if @by_id.row(id) is some(hold) and hold.lookup.matches(picture) {
         now is some(time) and not hold.is_in_force(time)
       }
     }
   }
 
   var holds_read = 0
-  for row in @reaching(sighting) {
+  for row in @reaching(picture) {
     holds_read += 1
     covers = row.read(hold => {
-      if now is some(time) { hold.covers(sighting, time) } else { hold.lookup.matches(sighting) }
+      if now is some(time) { hold.covers(picture, time) } else { hold.lookup.matches(picture) }
     })
 
     if covers { return Search { found: row.value(), holds_read } }
@@ -180,8 +180,8 @@ pub fn Holds.search(self, sighting: Sighting, now: Moment?) -> Search {
 // Returns when a picture expires, or none while an unreleased hold covers it.
 pub fn Holds.expiry_of(self, picture: Picture, keep_days: KeepDays, now: Moment) -> Moment? {
   var expiry = picture.expiry(keep_days)
-  for row in @reaching(picture.sighting) {
-    expiry = try row.read(hold => hold.put_off(expiry, picture.sighting, now))
+  for row in @reaching(picture) {
+    expiry = try row.read(hold => hold.put_off(expiry, picture, now))
   }
 
   expiry

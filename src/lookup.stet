@@ -2,7 +2,7 @@
 import error
 import time
 import server/store
-import ./picture { Container, Picture, Sighting, Taken, id_size }
+import ./picture { Container, Picture, Taken, id_size }
 import ./state { Pictures }
 
 // One container's pictures that were taken between two times, which are both included.
@@ -44,13 +44,13 @@ const last_moment = Moment.from_ms(time.max_millis + 1)
 pub fn Lookup.earliest(self) -> Moment { @from else first_moment }
 pub fn Lookup.latest(self) -> Moment { @to else last_moment }
 
-pub fn Lookup.matches(self, sighting: Sighting) -> Bool {
+pub fn Lookup.matches(self, picture: Picture) -> Bool {
   claim result
-    == (sighting.container == @container
-      and not (@from is some(from) and sighting.taken < from)
-      and not (@to is some(to) and sighting.taken > to))
+    == (picture.container() == @container
+      and not (@from is some(from) and picture.sighting.taken < from)
+      and not (@to is some(to) and picture.sighting.taken > to))
 
-  @earliest() <= sighting.taken <= @latest() and sighting.container == @container
+  @earliest() <= picture.sighting.taken <= @latest() and picture.container() == @container
 }
 
 pub fn Lookup.url(self) -> Text {
@@ -93,7 +93,7 @@ pub fn Lookup.count(self, pictures: Pictures) -> Size { @walk(pictures).count() 
 pub fn Lookup.find(self, pictures: Pictures, after: Place, most: Size) -> List<(Text, Picture)> {
   require @earliest() <= after.time <= @latest()
   claim result.size <= most
-  claim every (id, picture) in result { pictures.row(id) == picture and @matches(picture.sighting) }
+  claim every (id, picture) in result { pictures.row(id) == picture and @matches(picture) }
 
   key = (copy @container, after.time)
   tied = pictures.all_with_key(it => it.sighted, key).after(after.id).limit(most).to_list()
@@ -102,7 +102,7 @@ pub fn Lookup.find(self, pictures: Pictures, after: Place, most: Size) -> List<(
   // The prover can't follow this index's bounds or its order, so they're checked.
   places = [copy after] + found.map(((id, picture)) => Place { time: picture.sighting.taken, id })
   is_in_order = every at in 1..places.size { places[at - 1] < places[at] }
-  if not (is_in_order and found.all(((_, picture)) => @matches(picture.sighting))) {
+  if not (is_in_order and found.all(((_, picture)) => @matches(picture))) {
     panic("the index has a lookup's pictures, in order")
   }
 

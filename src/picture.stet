@@ -21,6 +21,9 @@ pub data Sighting { taken: Taken, lane: Lane, container: Container }
 
 pub data Picture { sighting: Sighting, received: Moment, media_type: Text, file: attachments.File }
 
+// The number that it goes by in its details, in lookups and in holds.
+pub fn Picture.container(self) -> Str { @sighting.container }
+
 pub const id_size = 20
 
 // An id is a hash of all that the camera sent, so an upload that's sent again is the same picture.

@@ -49,7 +49,7 @@ pub fn PictureView.of_all(state: State, ids: [Text], now: Moment) -> List<Pictur
   var holds_on = Map<Text, List<Hold>>(), views = List<PictureView>()
   for id in ids {
     picture = state.pictures.get(id) else panic("a listed picture is stored")
-    container = picture.sighting.container
+    container = picture.container()
     holds = holds_on.get_or_insert_by(container, () => state.holds.on(container))
     views.push(PictureView(id, picture, expiry_under(holds, picture, state.keep_days, now)))
   }
@@ -58,12 +58,12 @@ pub fn PictureView.of_all(state: State, ids: [Text], now: Moment) -> List<Pictur
 }
 
 fn PictureView.new(id: Str, picture: Picture, expires: Moment?) -> PictureView {
-  Sighting { taken, lane, container } = picture.sighting
+  Sighting { taken, lane, container: _ } = picture.sighting
   PictureView {
     id,
     taken,
     lane,
-    container,
+    container: picture.container(),
     received: picture.received,
     expires,
     bytes: picture.file.blob.size,
@@ -146,7 +146,7 @@ fn LookupView.of(
 ) -> LookupView {
   claim result.pictures.size <= min(state.layout.limit, size else state.layout.limit)
   claim every shown in result.pictures {
-    state.pictures.row(shown.id) is some(picture) and lookup.matches(picture.sighting)
+    state.pictures.row(shown.id) is some(picture) and lookup.matches(picture)
   }
 
   most = page_size(size, state.layout.limit)

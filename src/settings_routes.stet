@@ -74,7 +74,7 @@ fn apply(edit state: State, new: NewSettings, now: ChangeTime) {
   claim new.expire_now or every id: Text {
     if (old state).pictures.row(id) is some(picture)
         and picture.is_as_old_as(state.keep_days, now)
-        and not state.holds.cover(picture.sighting, now) {
+        and not state.holds.cover(picture, now) {
       picture.is_as_old_as(old state.keep_days, now)
     }
   }

@@ -6,7 +6,7 @@ import ./division { Limit }
 import ./hold { ClaimNumber, Holds }
 import ./lookup { Lookup, Place }
 import ./order { Order, id_in }
-import ./picture { KeepDays, Picture, Sighting }
+import ./picture { KeepDays, Picture }
 import ./range { everything }
 import ./tree { Tree, picture_level }
 
@@ -57,7 +57,7 @@ pub data PictureIndexes {
 pub PictureIndexes is store.Indexes<Text, Picture> {
   fn add_keys(edit self, _id: Text, picture: Picture) {
     @received.add(picture.received)
-    @sighted.add((picture.sighting.container, picture.sighting.taken))
+    @sighted.add((picture.container(), picture.sighting.taken))
   }
 }
 
@@ -224,7 +224,7 @@ pub spec fn State.has_uncovered_as_old_as(self, days: KeepDays, now: Moment) -> 
   any id: Text {
     @pictures.row(id) is some(picture)
       and picture.is_as_old_as(days, now)
-      and not @holds.cover(picture.sighting, now)
+      and not @holds.cover(picture, now)
   }
 }
 
@@ -245,21 +245,24 @@ pub fn State.has_expired(self, keep_days: KeepDays, now: ChangeTime) -> Bool {
 
   for row in take old_enough {
     invariant every _, lookup in last_used {
-      every seen: Sighting {
+      every seen: Picture {
         if lookup.matches(seen) { @holds.cover(seen, now) }
       }
     }
 
     invariant every id: Text {
       if rows.get(id) is some(picture) and _rest.rows_left().get(id) is none {
-        @holds.cover(picture.sighting, now)
+        @holds.cover(picture, now)
       }
     }
 
-    sighting = row.read(picture => copy picture.sighting)
-    if last_used.get(sighting.container) is some(lookup) and lookup.matches(sighting) { continue }
-    hold = @holds.search(sighting, now).found else return true
-    last_used[sighting.container] = hold.lookup
+    is_covered = row.read(picture => {
+      last_used.get(picture.container()) is some(lookup) and lookup.matches(picture)
+    })
+
+    if is_covered { continue }
+    hold = row.read(picture => @holds.search(picture, now).found) else return true
+    last_used[hold.lookup.container] = hold.lookup
   }
 
   false
@@ -312,13 +315,13 @@ fn State.expire_batch(edit self, now: Moment, most_work: Int = batch_work) {
   var work = 0
   while @next_to_expire() is some((id, picture)) and picture.expiry(@keep_days) <= now {
     invariant every other: Text {
-      if (old @pictures).row(other) is some(kept) and @holds.cover(kept.sighting, now) {
+      if (old @pictures).row(other) is some(kept) and @holds.cover(kept, now) {
         @pictures.row(other) == kept
       }
     }
 
     if work >= most_work { return @chores.put(Chore.expire.name, now + 1ms) }
-    search = @holds.search(picture.sighting, now)
+    search = @holds.search(picture, now)
     work += search.holds_read / holds_per_work
     if search.found is none {
       work += @delete(id, picture)
@@ -352,7 +355,7 @@ fn State.end_holds_batch(edit self, now: Moment, most_work: Int = batch_work) {
   var work = 0
   while work < most_work {
     invariant every other: Text {
-      if (old @pictures).row(other) is some(kept) and @holds.cover(kept.sighting, now) {
+      if (old @pictures).row(other) is some(kept) and @holds.cover(kept, now) {
         @pictures.row(other) == kept
       }
     }
@@ -377,7 +380,7 @@ fn State.end_holds_batch(edit self, now: Moment, most_work: Int = batch_work) {
 fn State.sweep_next(edit self, sweep: Sweep, now: Moment) -> Int {
   lookup = sweep.lookup
   (id, picture) = lookup.find(@pictures, sweep.place, 1).pop() else return 0
-  search = @holds.search(picture.sighting, none)
+  search = @holds.search(picture, none)
   work = search.holds_read / holds_per_work
 
   // All that another hold has can be left to that one's sweep, even if it has ended too.
@@ -486,10 +489,8 @@ pub State is saved_state.Stored {
     kept_stays = tx.keeps_rule("a picture stays as it was sent until it expires", stays)
     proved require kept_stays
 
-    none_held = pictures.all_old_rows(
-      before.pictures,
-      picture => holds.search(picture.sighting, tx.now).found is none,
-    )
+    none_held =
+      pictures.all_old_rows(before.pictures, picture => holds.search(picture, tx.now).found is none)
     kept_held = tx.keeps_rule("a held picture is never deleted", none_held)
     proved require kept_held
 

@@ -1,6 +1,7 @@
 import random
 import server/attachments
 import ./listing
+import ./picture { Sighting }
 import ./range { Range }
 import ./samples
 
