@@ -1,5 +1,5 @@
-// Who may call. Cameras only upload, claims staff browse and hold pictures, and an administrator
-// also changes the settings.
+// Who may call. Cameras only upload, claims staff browse, hold and correct pictures, and an
+// administrator also changes the settings.
 import error
 import settings
 import server/auth
@@ -8,7 +8,7 @@ import server/http
 import server/verbs
 
 const camera_role = 0
-const staff_role = 1
+pub const staff_role = 1
 pub const admin_role = 2
 
 pub type Reader = verbs.HasRole<Text, staff_role>

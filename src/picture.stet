@@ -19,10 +19,19 @@ fn is_container(text: Str) -> Bool {
 // What a camera says about its picture.
 pub data Sighting { taken: Taken, lane: Lane, container: Container }
 
-pub data Picture { sighting: Sighting, received: Moment, media_type: Text, file: attachments.File }
+pub data Picture {
+  // Its id and its place in the folders go by this, so a correction can't move it past a listing.
+  sighting: Sighting,
+  received: Moment,
+  media_type: Text,
+  file: attachments.File,
+
+  // The number that staff last gave it, which is empty if they made it unread.
+  corrected: Container? = none,
+}
 
 // The number that it goes by in its details, in lookups and in holds.
-pub fn Picture.container(self) -> Str { @sighting.container }
+pub fn Picture.container(self) -> Str { @corrected else @sighting.container }
 
 pub const id_size = 20
 

@@ -1,12 +1,12 @@
 // The stored data, and the rules that every change to it has to pass.
 import server/saved_state { ChangeTime, Tx }
 import server/store
-import ./callers { admin_role }
+import ./callers { admin_role, staff_role }
 import ./division { Limit }
 import ./hold { ClaimNumber, Holds }
 import ./lookup { Lookup, Place }
 import ./order { Order, id_in }
-import ./picture { KeepDays, Picture }
+import ./picture { Container, KeepDays, Picture }
 import ./range { everything }
 import ./tree { Tree, picture_level }
 
@@ -116,6 +116,20 @@ pub fn State.add(edit self, picture: Picture) -> Bool {
   @pictures.insert(id, picture)
   _ = @update_trees(id, picture, :file)
   @await_expiry(id, picture)  // The clock may have been set back.
+  @plan_expiry()
+  true
+}
+
+// Gives a picture another number. Returns false if a hold covers it.
+pub fn State.correct(edit self, id: Str, container: Container, now: Moment) -> Bool {
+  picture = @pictures.get(id) else panic("the caller has found it")
+  if picture.container() == container { return true }
+  if @holds.search(picture, now).found is not none { return false }
+
+  @pictures.put(id, Picture { ..picture, corrected: container })
+
+  // Expiry may have left it to the sweep of a hold that has just ended, which won't find it now.
+  @await_expiry(id, picture)
   @plan_expiry()
   true
 }
@@ -441,8 +455,8 @@ fn is_refiled_so_far(before: State, after: State, limit: Limit) -> Bool {
   if after.refiling is some(refiling) { passed = passed.through(refiling.last_id else "") }
 
   var ids = passed.keys()
-  _ = after.pictures.all_changes(before.pictures, (id, _, new_picture) => {
-    if new_picture is not none { ids.push(id) }
+  _ = after.pictures.all_changes(before.pictures, (id, old_picture, _) => {
+    if old_picture is none { ids.push(id) }
     true
   })
 
@@ -483,15 +497,24 @@ pub State is saved_state.Stored {
     longest_keep = max(keep_days, before.keep_days)
     stays = pictures.all_changes(before.pictures, (_, old_picture, new_picture) => {
       picture = old_picture else return new_picture?.received == tx.now
-      new_picture is none and tx.now - picture.received >= 24h * longest_keep
+      edited = new_picture else return tx.now - picture.received >= 24h * longest_keep
+      edited == Picture { ..picture, corrected: edited.corrected }
     })
 
     kept_stays = tx.keeps_rule("a picture stays as it was sent until it expires", stays)
     proved require kept_stays
 
+    by_staff = tx.role >= staff_role
+      or pictures.all_changes(before.pictures, (_, old_picture, new_picture) => {
+        new_picture is none or new_picture?.corrected == old_picture?.corrected
+      })
+
+    kept_by_staff = tx.keeps_rule("only staff correct a picture", by_staff)
+    proved require kept_by_staff
+
     none_held =
       pictures.all_old_rows(before.pictures, picture => holds.search(picture, tx.now).found is none)
-    kept_held = tx.keeps_rule("a held picture is never deleted", none_held)
+    kept_held = tx.keeps_rule("a held picture is never deleted or corrected", none_held)
     proved require kept_held
 
     holds_last = holds.by_id.all_changes(before.holds.by_id, (_, old_hold, new_hold) => {

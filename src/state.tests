@@ -80,6 +80,39 @@ test "a picture can't be edited" {
   }) == "a picture stays as it was sent until it expires"
 }
 
+test "a correction can't change anything but the number that a picture goes by" {
+  broken = broken_by(state_with(1, limit: 4), role: staff_role, change: state => {
+    _ = state.pictures.update(picture(0).id(), stored => {
+      stored.corrected = "NEW"
+      match each(0..5) {
+        0 => stored.sighting.container = "NEW"
+        1 => stored.sighting.taken += 1ms
+        2 => stored.sighting.lane += 1
+        3 => stored.received += 1ms
+        else => stored.file = picture(1).file
+      }
+    })
+  })
+
+  expect broken == "a picture stays as it was sent until it expires"
+}
+
+test "only a change by staff may correct a picture, or undo a correction" {
+  role = each(0, staff_role, admin_role)
+  var before = state_with(1, limit: 4)
+  id = picture(0).id()
+  expect before.correct(id, "NEW", Moment.epoch())
+  broken = broken_by(before, role: role, change: state => {
+    if each(false, true) {
+      state.pictures.put(id, picture(0))
+    } else {
+      expect state.correct(id, "NEWER", Moment.epoch())
+    }
+  })
+
+  expect broken == if role == 0 { "only staff correct a picture" } else { none }
+}
+
 test "a picture can't be removed before it expires" {
   before = state_with(1, limit: 4)
   expiry = Moment.epoch() + 24h * 90
@@ -200,6 +233,13 @@ test "an upload during a refiling has to go by the new layout" {
   }
 }
 
+test "a picture can be corrected before a refiling has reached it" {
+  before = refiling_to(each(lower_limit, other_ways))
+  expect broken_by(before, role: staff_role, change: state => {
+    expect state.correct(picture(0).id(), "NEW", Moment.epoch())
+  }) is none
+}
+
 test "an order that has had bookmarks can't be dropped" {
   expect broken_by(State {}, state => state.orders.clear()) == "no bookmark stops working"
 }
@@ -250,7 +290,7 @@ fn expect_all_shown(state: State) {
 }
 
 type OrderIndex = Int where 0 <= it < 4
-type Step = upload | batch | expire(u8) | set(Limit, OrderIndex)
+type Step = upload | batch | expire(u8) | correct(u8) | set(Limit, OrderIndex)
 type Steps = List<Step> where it.size <= 8
 
 test "every picture is shown within the limit all through changes of layout" (steps: Steps) {
@@ -268,6 +308,12 @@ test "every picture is shown within the limit all through changes of layout" (st
       :expire(seconds) => {
         now = Moment.from_seconds(seconds) + 24h * 90
         change(edit state, it => it.expire_batch(now), now)
+      }
+      :correct(number) => {
+        id = picture(number).id()
+        if state.pictures.has(id) {
+          change(edit state, it => { _ = it.correct(id, "", Moment.epoch()) }, role: staff_role)
+        }
       }
       :set(limit, order) => {
         wanted = Layout { limit, order: samples.some_orders[order] }
@@ -442,7 +488,18 @@ test "a held picture can't be removed, however old it is" {
   before.hold("C0")
   expect broken_by(before, now: Moment.epoch() + 24h * 900, change: state => {
     _ = state.delete(picture(0).id(), picture(0))
-  }) == "a held picture is never deleted"
+  }) == "a held picture is never deleted or corrected"
+}
+
+test "a held picture can't be given another number, whichever number it's held by" {
+  var before = state_with(1, limit: 4)
+  id = picture(0).id()
+  number = each("C0", "NEW")
+  expect before.correct(id, number, Moment.epoch())
+  before.hold(number)
+  expect broken_by(before, role: staff_role, change: state => {
+    state.pictures.put(id, Picture { ..picture(0), corrected: "" })
+  }) == "a held picture is never deleted or corrected"
 }
 
 test "a hold can't be edited, or end less than seven days after its release" {
@@ -476,6 +533,21 @@ test "expiry passes over a held picture just once, and still finds one from a cl
   expect state.pictures.size() == 4
 }
 
+test "an overdue picture still goes if it's corrected between its hold's end and the sweep" {
+  var state = state_with(1, limit: 4)
+  state.hold("C0")
+  released = Moment.epoch() + 24h * 100
+  state.expire_batch(released)
+  state.release_hold("C0", released)
+
+  ends = released + 24h * 7
+  id = picture(0).id()
+  expect not state.correct(id, "NEW", ends - 1ms) and state.correct(id, "NEW", ends)
+  expect state.chores.get("expire") is some(due) and due <= ends
+  state.expire_batch(ends)
+  expect state.pictures.size() == 0
+}
+
 test "a batch takes fewer pictures when each has many holds to be checked against" {
   var state = State {}
   seen = picture(0).sighting
@@ -503,15 +575,21 @@ data PlainHold { id: Text, container: Text, from: Moment?, to: Moment?, ends: Mo
 
 type Plain {
   pictures: List<Picture> = [],
+  numbers: Map<Text, Text> = Map(),  // the number that each picture goes by, under its id
   holds: List<PlainHold> = [],
   keep_days: KeepDays = 90,
   now: Moment = Moment.epoch(),
 }
 
 fn Plain.is_due(self, it: Picture, keep_days: Int) -> Bool {
-  Sighting { container, taken, lane: _ } = it.sighting
-  @now >= it.received + 24h * keep_days and not @holds.any(hold => {
-    hold.container == container
+  @now >= it.received + 24h * keep_days and not @is_held(it)
+}
+
+fn Plain.is_held(self, it: Picture) -> Bool {
+  taken = it.sighting.taken
+  container = @numbers.get(it.id())
+  @holds.any(hold => {
+    container == hold.container
       and (hold.from else taken) <= taken <= (hold.to else taken)
       and (hold.ends is none or hold.ends is some(ends) and @now < ends)
   })
@@ -547,11 +625,12 @@ fn Plain.take_any_step(edit self, edit state: State, edit rng: random.Rng, numbe
   now = @now
   container = ["A", "AB"][rng.below(2)]
   times = [0, 0].map(_ => Moment.from_ms(rng.below(4))).sorted()
-  match rng.below(12) {
+  match rng.below(14) {
     0..=2 => {
       sighting = Sighting { taken: times[rng.below(2)], lane: 1, container }
       new = Picture { ..picture(number), sighting, received: now }
       change(edit state, it => { _ = it.add(new) }, now)
+      @numbers[new.id()] = container
       @pictures.push(new)
     }
     3 | 4 => {
@@ -585,6 +664,17 @@ fn Plain.take_any_step(edit self, edit state: State, edit rng: random.Rng, numbe
     }
     8 | 9 => @now += [24h, 24h * 7 - 1ms, 24h * 7][rng.below(3)]
     10 => @settle(edit state)
+    11 | 12 => for it in @pictures {
+      if rng.below(2) == 0 { continue }
+      id = it.id()
+      corrected = ["", "A", "AB"][rng.below(3)]
+      is_allowed = @numbers.get(id) == corrected or not @is_held(it)
+      change(edit state, now: now, role: staff_role, f: current => {
+        expect current.correct(id, corrected, now) == is_allowed
+      })
+
+      if is_allowed { @numbers[id] = corrected }
+    }
     else => if rng.below(3) == 0 {
       // The clock is set back, which doesn't bring back a hold that has gone.
       @settle(edit state)
