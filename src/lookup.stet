@@ -24,7 +24,7 @@ pub fn Lookup.parse(container: Str, from: Text?, to: Text?) -> Lookup {
   lookup
 }
 
-fn parse_container(text: Str) -> Container? {
+pub fn parse_container(text: Str) -> Container? {
   number = text.replace(" ", "").replace("-", "").upper_ascii()
   if number.is_empty() { none } else { Container.of(number) }
 }

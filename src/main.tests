@@ -1167,6 +1167,128 @@ test "a picture expires at the latest of its own time and the ends of its holds"
   })
 }
 
+// The pictures a to d, which the tests of corrections begin with. The camera misread b and c.
+const four: List<Text> = [
+  "taken=2027-01-07T10:00:00Z&lane=2&container=MSCU1234565",
+  "taken=2027-01-07T10:00:01Z&lane=2",
+  "taken=2027-01-07T10:00:02Z&lane=2&container=MSCU1284565",
+  "taken=2027-01-08T15:00:00Z&lane=5&container=MSCU1234565",
+]
+
+// Runs a scene after they've been uploaded at noon on 2027-01-09, and gives it the answers.
+fn with_four(scene: fn(Reply, Reply, Reply, Reply)) {
+  with_server(() => {
+    go_to(noon("2027-01-09"))
+    sent = List.filled_by(four.size, at => upload(four[at], "abcd"[at..at + 1]))
+    scene(sent[0], sent[1], sent[2], sent[3])
+  })
+}
+
+fn details_url(sent: Reply) -> Text { "/pictures/{sent.text_at("id")}" }
+
+fn correct(sent: Reply, container: Str) -> Reply {
+  body = json.object().put("container", container).finish()
+  client("clerk").put("{details_url(sent)}/container", body)
+}
+
+fn letters_for(container: Str) -> Text { letters_on(open("/pictures?container={container}")) }
+
+test "a corrected picture goes by its new number, across a restart, and is otherwise the same" {
+  with_four((a, b, c, _) => {
+    go_to(noon("2027-01-10"))
+    reply = correct(b, "mscu 123456-5")
+    expect reply.status() == 200 and reply.text_at("read_as") == ""
+    expect reply.body == b.body.replace(`"container":""`, `"container":"MSCU1234565"`)
+    expect is_noon_on(reply, "expires", "2027-04-09")
+    expect correct(c, "MSCU1234565").status() == 200
+    power_loss()
+    start([])
+
+    found = open("/pictures?container=MSCU1234565")
+    expect letters_on(found) == "abcd" and found.int_at("picture_count") == 4
+    expect found.json_at("pictures.1") == reply.body and open(details_url(b)).body == reply.body
+    expect letters_for("MSCU1284565") == ""
+    expect open(details_url(c)).text_at("read_as") == "MSCU1284565"
+    expect open(details_url(a)).text_at("read_as") == "MSCU1234565"
+    expect column(open("/folders"), "pictures", "container") == List.filled(4, "MSCU1234565")
+  })
+}
+
+fn hold_just_the_seventh() -> Reply { hold("C-1", from: "2027-01-07", to: "2027-01-07") }
+
+test "a hold that's already placed keeps a corrected picture, whose number then can't change" {
+  with_four((_, b, c, d) => {
+    held = hold_just_the_seventh()
+    expect held.int_at("picture_count") == 1
+    corrected = correct(b, "MSCU1234565")
+    expect corrected.json_at("expires") == "null"
+    expect open(url_of(held)).int_at("picture_count") == 2
+    expect open("/folders").json_at("pictures.0") == corrected.body
+    expect letters_at(noon("2027-05-01") - 1m) == "ba"
+    expect open(details_url(c)).status() == 404 and open(details_url(d)).status() == 404
+
+    go_to(noon("2027-05-01"))
+    for other in ["TGHU7654321", ""] {
+      refused = correct(b, other)
+      expect refused.status() == 409 and refused.text_at("error") == "held"
+    }
+
+    same = correct(b, "mscu1234565")
+    expect same.status() == 200 and same.body == corrected.body
+    expect release(held).status() == 200
+    expect letters_at(noon("2027-05-07")) == "ba" and correct(b, "TGHU7654321").status() == 409
+    expect letters_at(noon("2027-05-08")) == ""
+  })
+}
+
+test "a picture that a hold doesn't reach can be corrected, made unread and put back" {
+  with_four((_, _, _, d) => {
+    _ = hold_just_the_seventh()
+    for (container, found) in [("TGHU7654321", "a d"), ("", "a "), ("MSCU1234565", "ad ")] {
+      reply = correct(d, container)
+      expect reply.status() == 200 and reply.text_at("container") == container
+      expect reply.text_at("read_as") == "MSCU1234565"
+      expect "{letters_for("MSCU1234565")} {letters_for("TGHU7654321")}" == found
+    }
+
+    expect open(details_url(d)).body == d.body
+  })
+}
+
+test "an upload is recognized by what the camera sent, and doesn't undo a correction" {
+  with_four((_, _, c, _) => {
+    corrected = correct(c, "MSCU1234565")
+    retry = upload(four[2], "c")
+    expect retry.status() == 200 and retry.body == corrected.body
+    expect details_url(retry) == details_url(c) and retry.text_at("container") == "MSCU1234565"
+    expect ids_from("/folders").size == 4
+
+    other = upload(four[2].replace("1284565", "1234565"), "c")
+    expect other.status() == 201 and details_url(other) != details_url(c)
+    expect ids_from("/folders").size == 5
+  })
+}
+
+test "a bad correction is refused, and only staff and administrators may make one" {
+  with_four((_, b, _, _) => {
+    url = "{details_url(b)}/container"
+    for body in [`{}`, `{"container":null}`, `{"container":7}`, ""] {
+      expect client("clerk").put(url, body).status() == 400
+    }
+
+    for container in ["---", " ", "MSCU12345650", "MSCU_1", "MSCÜ"] {
+      expect correct(b, container).status() == 400
+    }
+
+    good = `{"container":"MSCU1234565"}`
+    expect client("clerk").put("/pictures/{"0".repeat(20)}/container", good).status() == 404
+    expect client("gate").put(url, good).status() == 403
+    expect anonymous().put(url, good).status() == 401
+    expect open(details_url(b)).body == b.body
+    expect client("admin").put(url, good).status() == 200
+  })
+}
+
 // The rest of this file compares the server with a plain list of pictures. The list shares no code
 // with the server, so it spells out keys and folders' names for itself.
 

@@ -3,12 +3,12 @@ import error
 import json { Json }
 import time
 import server/attachments
-import server/http { Request }
+import server/http { Request, Response }
 import server/rules
 import server/verbs { Verbs }
-import ./callers { Camera, Reader }
+import ./callers { Camera, Reader, staff_role }
 import ./hold { Hold, expiry_under }
-import ./lookup { Lookup, Place }
+import ./lookup { Lookup, Place, parse_container }
 import ./paging { PageSize, page_size, size_query }
 import ./picture { Container, Lane, Picture, Sighting, Taken }
 import ./state { State, database }
@@ -23,6 +23,7 @@ pub fn add_routes(edit router: http.Router<Text>) {
   router.read("GET /pictures", look_up)
   router.read("GET /pictures/:id", show)
   router.stream("GET /pictures/:id/image", send_image)
+  router.write("PUT /pictures/:id/container", correct)
 }
 
 pub data PictureView {
@@ -30,6 +31,7 @@ pub data PictureView {
   taken: Moment,
   lane: Lane,
   container: Container,
+  read_as: Container,
   received: Moment,
   expires: Moment?,
   bytes: Int,
@@ -58,12 +60,13 @@ pub fn PictureView.of_all(state: State, ids: [Text], now: Moment) -> List<Pictur
 }
 
 fn PictureView.new(id: Str, picture: Picture, expires: Moment?) -> PictureView {
-  Sighting { taken, lane, container: _ } = picture.sighting
+  Sighting { taken, lane, container: read_as } = picture.sighting
   PictureView {
     id,
     taken,
     lane,
     container: picture.container(),
+    read_as,
     received: picture.received,
     expires,
     bytes: picture.file.blob.size,
@@ -112,6 +115,28 @@ fn show(_: Reader, request: Request, id: Str) -> PictureView {
 fn send_image(_: Reader, edit out: http.Stream, request: Request, id: Str) {
   picture = error.found(database.read(request, state => state.pictures.get(id)))
   attachments.show(request, database.upload_folder(), picture.file, picture.media_type, edit out)
+}
+
+data Correction is Json { container: Text }
+
+fn correct(clerk: Reader, request: Request, id: Str, sent: Correction) -> Response {
+  container = error.check_field(
+    "container",
+    if sent.container.is_empty() { Container.of("") } else { parse_container(sent.container) },
+    "must be empty, or have 1 to 11 letters and digits",
+  )
+
+  database.write(request, clerk.caller, (state, tx) => {
+    // The router has checked this, but only the change's own test can be used in a proof.
+    if tx.role < staff_role { fail error.forbidden() }
+    if not state.pictures.has(id) { fail error.not_found() }
+    if not state.correct(id, container, tx.now) {
+      fail error.conflict("a hold covers that picture, so its number can't change", code: "held")
+    }
+
+    stored = state.pictures.get(id) else panic("a correction leaves it there")
+    http.json_of(200, PictureView.of(state, id, stored, tx.now))
+  })
 }
 
 data Search is http.Query {
