@@ -1289,10 +1289,101 @@ test "a bad correction is refused, and only staff and administrators may make on
   })
 }
 
+test "a listing by container has each picture once, though numbers are corrected across its place" {
+  with_four((_, b, c, _) => {
+    _ = configure(4, ["container"])
+    first = open("/folders?size=2")
+    expect letters_on(first) == "ba"
+    expect correct(b, "ZZZZ").status() == 200 and correct(c, "AAAA").status() == 200
+    expect pages_from(first.text_at("next")) == ["dc"]
+  })
+}
+
+test "a lookup goes on from its place when pictures are corrected into it and out of it" {
+  with_four((a, _, c, _) => {
+    first = open("/pictures?container=MSCU1234565&size=1")
+    expect correct(a, "").status() == 200 and correct(c, "MSCU1234565").status() == 200
+    expect pages_from(first.text_at("next")) == ["c", "d"]
+  })
+}
+
+test "a hold on the number that was misread neither keeps a corrected picture nor locks it" {
+  with_four((_, b, c, _) => {
+    _ = correct(c, "TGHU7654321")
+    expect hold("C-1", "MSCU1284565").int_at("picture_count") == 0
+    expect correct(c, "MAEU").status() == 200
+
+    _ = hold("C-2", "TGHU7654321")
+    _ = correct(b, "TGHU7654321")
+    go_to(noon("2027-02-08"))
+    expect_refused(configure(100, keep_days: 9), pictures: 3)
+    expect letters_at(noon("2027-05-01")) == "b"
+    expect becomes_true(1m, () => count_files_containing("a picture of c") == 0)
+  })
+}
+
+test "of a hold and two corrections that arrive together, none takes a picture out of the hold" {
+  with_four((a, _, _, _) => {
+    (held, moved, unread) = simulate(
+      only: [],
+      () => tasks.all(hold_just_the_seventh, () => correct(a, "TGHU7654321"), () => correct(a, "")),
+    )
+
+    is_held = held.int_at("picture_count") == 1
+    expect [moved, unread].all(it => it.status() == if is_held { 409 } else { 200 })
+    expect (letters_for("MSCU1234565") == "ad") == is_held
+    expect letters_at(noon("2027-05-01")) == if is_held { "a" } else { "" }
+  })
+}
+
+test "a correction that races with expiry saves the picture just if it's answered with 200" {
+  with_four((_, b, _, _) => {
+    _ = hold_just_the_seventh()
+    go_to(noon("2027-05-01"))
+    status = simulate(only: [], () => {
+      wait(each(0ms, 990ms, 1s, 2s))
+      correct(b, "MSCU1234565").status()
+    })
+
+    expect (status, letters_at(noon("2027-05-02"))) is (200, "ba") | (404, "a")
+  })
+}
+
+test "whatever fails during a correction, it's kept if it was answered, and lookups agree with it" {
+  with_four((_, _, c, _) => {
+    reply = simulate(() => correct(c, "TGHU7654321"))
+    power_loss()
+    start([])
+    container = open(details_url(c)).text_at("container")
+    if reply.end is :status(200) { expect container == "TGHU7654321" }
+    expect letters_for(container) == "c"
+    expect letters_for("TGHU7654321") + letters_for("MSCU1284565") == "c"
+  })
+}
+
+test "a full disk refuses another number, but not the one that a picture has" {
+  with_four((a, _, _, _) => {
+    set_disk_fault(:full)
+    expect correct(a, "MSCU1234565").status() == 200
+    expect correct(a, "TGHU7654321").status() == 507
+    expect correct(a, "MSCU1234565").body == a.body
+  })
+}
+
 // The rest of this file compares the server with a plain list of pictures. The list shares no code
 // with the server, so it spells out keys and folders' names for itself.
 
-data Shot { id: Text, date: Text, time: Text, lane: Int, container: Text, age_in_days: Int = 0 }
+data Shot {
+  id: Text,
+  date: Text,
+  time: Text,
+  lane: Int,
+  container: Text,
+  corrections: List<Text> = [],
+  age_in_days: Int = 0,
+}
+
+fn Shot.number(self) -> Text { @corrections.last() else @container }
 
 fn Shot.key(self, order: Str) -> Text {
   fields: List<Text> = order.char_list().map(letter => match letter {
@@ -1307,7 +1398,7 @@ fn Shot.key(self, order: Str) -> Text {
 // A hold on one container's pictures, from a day on. `days_left` is none until it's released.
 data Kept { url: Text, container: Text, from: Text, days_left: Int? = none }
 
-fn Kept.covers(self, shot: Shot) -> Bool { shot.container == @container and shot.date >= @from }
+fn Kept.covers(self, shot: Shot) -> Bool { shot.number() == @container and shot.date >= @from }
 
 type Model {
   shots: List<Shot> = [],
@@ -1367,7 +1458,8 @@ fn Model.expect_folder(self, url: Str) -> List<Text> {
     expect column(folder, "pictures", "taken").map(taken => time.parse(taken))
       == shots.map(shot => time.parse("{shot.date}T{shot.time}Z"))
     expect column(folder, "pictures", "lane") == shots.map(shot => "{shot.lane}")
-    expect column(folder, "pictures", "container") == shots.map(shot => copy shot.container)
+    expect column(folder, "pictures", "container") == shots.map(shot => shot.number())
+    expect column(folder, "pictures", "read_as") == shots.map(shot => copy shot.container)
   } else {
     expect folder.int_at("pictures.size") == 0
     expect subfolders.flat_map(inner => @shots_in(inner)) == shots
@@ -1429,6 +1521,7 @@ type Action =
   | set(SmallLimit, Preference, FewDays)
   | hold
   | release
+  | corrections
   | power_failure
 
 type Actions = List<Action> where it.size <= 6
@@ -1456,6 +1549,14 @@ fn Model.act(edit self, action: Action, edit rng: random.Rng) {
       edit kept = @holds[rng.below(@holds.size)]
       expect client("clerk").delete(kept.url).status() == 200
       kept.days_left = kept.days_left else 7
+    }
+    :corrections => for edit shot in @shots {
+      if rng.below(3) != 0 { continue }
+      number = ["", "MSCU", "TGHU7654321"][rng.below(3)]
+      is_refused = number != shot.number() and @holds.any(kept => kept.covers(shot))
+      expect correct(open("/pictures/{shot.id}"), number).status()
+        == if is_refused { 409 } else { 200 }
+      if not is_refused { shot.corrections.push(number) }
     }
     :set(limit, preference, keep_days) => {
       too_old = @shots.count(shot => @is_due(shot, keep_days))
