@@ -1,5 +1,5 @@
 #!/usr/bin/env python3
-"""Fills the built server's memory, uses holds, and takes back ways that stay pending for lack of it.
+"""Fills the built server's memory, uses corrections and holds, and takes back pending ways.
 
 It takes a minute or two. After `stet build`, run it from the project's top.
 """
@@ -40,6 +40,19 @@ def use_holds(id):
     print("held and released", flush=True)
 
 
+def use_corrections(ids):
+    """Another number may be refused for lack of room, but the one that a picture has never is."""
+    statuses = []
+    for id in ids:
+        url = f"/pictures/{id}"
+        before = call("STAFF", "GET", url)
+        assert call("STAFF", "PUT", f"{url}/container", {"container": before["container"]}) == before
+        statuses.append(send("STAFF", "PUT", f"{url}/container", {"container": "NEW"})[0])
+        after = {200: {**before, "container": "NEW"}, 507: before}[statuses[-1]]
+        assert call("STAFF", "GET", url) == after
+    print(f"{statuses.count(507)} of {len(ids)} corrections got 507", flush=True)
+
+
 def ask_for(ways):
     return send("ADMIN", "PUT", "/settings", {"limit": 100, "ways": ways, "keep_days": 90})[0]
 
@@ -73,6 +86,7 @@ with tempfile.TemporaryDirectory() as folder:
         with ThreadPoolExecutor(32) as cameras:
             ids = sorted(itertools.chain(*cameras.map(upload_until_full, range(32))))
         vars(local).clear()  # The server may have closed a connection that was idle so long.
+        use_corrections(ids[:200])
         use_holds(ids[0])
         stuck = leave_ways_pending()
         print(f"{len(ids)} pictures, and {stuck['pending']['ways']} stayed pending", flush=True)

@@ -1,5 +1,5 @@
 #!/usr/bin/env python3
-"""Runs the built server with 5,000 holds, and a lookup that needs the largest page.
+"""Runs the built server with 5,000 holds, corrections under them, and a lookup that needs the largest page.
 
 Everything is on one container, which is the most work. PICTURES sets how many are uploaded.
 """
@@ -9,7 +9,7 @@ from concurrent.futures import ThreadPoolExecutor
 from datetime import datetime, timedelta
 
 sys.dont_write_bytecode = True
-from terminal import JPEG, PICTURES, call, configure, listed, local, start
+from terminal import JPEG, PICTURES, call, configure, listed, local, send, start
 
 CONTAINER = "MSCU1234565"
 HOLDS = 5_000
@@ -28,6 +28,10 @@ def place(number):
     """Each hold starts a picture later than the last, and has no end."""
     hold = {"claim": f"C-{number:04}", "container": CONTAINER, "from": taken(number + 1)}
     return call("STAFF", "POST", "/holds", hold)["id"]
+
+
+def correct(id, container):
+    return send("STAFF", "PUT", f"/pictures/{id}/container", {"container": container})[0]
 
 
 def timed(name, work):
@@ -50,6 +54,11 @@ try:
     holds = timed(f"{HOLDS} holds", lambda: together(place, range(HOLDS)))
     ids += timed("500 held uploads", lambda: together(upload, range(PICTURES, PICTURES + 500)))
     assert timed("list", lambda: listed("/holds", "holds")) == holds
+
+    # Only the first picture is uncovered, and it takes reading every hold to find that out.
+    numbers = ["", CONTAINER] * 100
+    assert timed("200 corrections", lambda: {correct(ids[0], it) for it in numbers}) == {200}
+    assert set(together(lambda id: correct(id, ""), ids[1::100])) == {409}
 
     released = together(lambda id: call("STAFF", "DELETE", f"/holds/{id}"), holds[:-1])
     assert all(hold["ends"] for hold in released)
