@@ -102,6 +102,9 @@ pub fn State.add(edit self, picture: Picture) -> Bool {
   claim result == ((old @pictures).row(picture.id()) is none)
   claim if result { @pictures.row(picture.id()) == picture }
 
+  // A retry changes nothing, so it can't undo a correction.
+  claim result or identical(self, old self)
+
   // An upload is never passed over for one that only has the same id.
   claim @pictures.row(picture.id()) is some(stored)
     and stored.sighting == picture.sighting
@@ -122,6 +125,30 @@ pub fn State.add(edit self, picture: Picture) -> Bool {
 
 // Gives a picture another number. Returns false if a hold covers it.
 pub fn State.correct(edit self, id: Str, container: Container, now: Moment) -> Bool {
+  spec was = (old @pictures).row(id)
+  spec has_it_already = was is some(it) and it.container() == container
+  claim result == (has_it_already or was is some(it) and not @holds.cover(it, now))
+  claim if result {
+    @pictures.row(id) is some(it) and it.container() == container
+  }
+
+  claim if has_it_already or not result { identical(self, old self) }
+
+  // No other picture changes, and nor does any folder, so a listing can't lose its place.
+  claim every other: Text {
+    if other != id { @pictures.row(other) == (old @pictures).row(other) }
+  }
+
+  claim identical(@tree, old @tree)
+
+  // Each hold keeps all the evidence that it had.
+  claim identical(@holds, old @holds)
+  claim every hold_id: Text {
+    if @holds.by_id.row(hold_id) is some(hold) and was is some(it) and hold.covers(it, now) {
+      @pictures.row(id) is some(kept) and hold.covers(kept, now)
+    }
+  }
+
   picture = @pictures.get(id) else panic("the caller has found it")
   if picture.container() == container { return true }
   if @holds.search(picture, now).found is not none { return false }
