@@ -66,8 +66,8 @@
 - A change to `keep_days` applies at once to the pictures that are already stored.
 - The 409 for a lower `keep_days` has the code `would_expire`. Its count leaves out covered pictures,
   and includes those that were due under the old time too, and haven't gone yet.
-- An upload with the same time, lane, container and bytes as a stored picture was sent with is that
-  picture. It doesn't put off its expiry, or undo a correction.
+- An upload with the same time, lane and bytes as a stored picture, and with its `read_as` as the
+  container, is that picture. It doesn't put off its expiry, or undo a correction.
 - A time is kept to the millisecond, and a container number in capitals. The number may be partial,
   and its check digit isn't tested.
 - A lookup's or a hold's bounds are cut to the millisecond, as `taken` is. A bound that's left out

@@ -3,8 +3,8 @@
 An HTTP photo store for a container terminal's gate cameras, written in Stet. A folder that gets
 crowded divides at a natural boundary, into ranges with labels such as `2027-01-03 lanes 1–4` or
 `MAEU–MSCU`, and sparse folders rejoin as old pictures expire. A folder's URL spells out its range,
-so a bookmark keeps working after the folder is gone. Claims staff can also look up a container, and
-hold its pictures so that they don't expire.
+so a bookmark keeps working after the folder is gone. Claims staff can also look up a container, hold
+its pictures so that they don't expire, and correct a number that a camera misread.
 
 ## Running it
 
@@ -33,6 +33,8 @@ curl -H 'authorization: Bearer [REDACTED]' 127.0.0.1:8080/folders/dl
 curl -H 'authorization: Bearer [REDACTED]' '127.0.0.1:8080/pictures?container=MSCU1234565'
 curl -H 'authorization: Bearer [REDACTED]' 127.0.0.1:8080/holds \
   --json '{"claim": "C-1", "container": "MSCU1234565", "from": "2027-01-09", "to": "2027-01-09"}'
+curl -H 'authorization: Bearer [REDACTED]' -X PUT 127.0.0.1:8080/pictures/ID/container \
+  --json '{"container": "MSCU1234565"}'
 ```
 
 ## Routes
@@ -41,6 +43,7 @@ curl -H 'authorization: Bearer [REDACTED]' 127.0.0.1:8080/holds \
 |-|-|-|
 | `POST /pictures?taken=&lane=&container=` | cameras | Stores a JPEG, PNG or WebP of up to 32 MiB. The container is optional. It answers 201, or 200 if the same upload is already there, so a retry is safe |
 | `GET /pictures/ID`, `GET /pictures/ID/image` | staff, admins | A picture's details, or the picture |
+| `PUT /pictures/ID/container` | staff, admins | Corrects a picture's `container`, and answers with its details |
 | `GET /pictures?container=&from=&to=` | staff, admins | A container's `pictures` in order of `taken` and then id, with their `picture_count` |
 | `POST /holds` | staff, admins | Holds a `container`'s pictures for a `claim`, with the same `from` and `to`. It answers 201, or 200 if that hold is already there |
 | `GET /holds?claim=`, `GET /holds/ID` | staff, admins | The holds in order of claim and then id, or one claim's, or one hold |
@@ -71,6 +74,11 @@ expire. A claim is 1 to 40 letters, digits and hyphens, and may have several hol
 edited. To take back a release, post the hold again before it `ends`. From then on it's gone, and its
 pictures expire as usual, which is at once if they're overdue and no other hold covers them. A
 picture's `expires` says when it will go, and is null while an unreleased hold covers it.
+
+A correction's number is written as for a lookup, and an empty one makes the picture unread. The
+picture then goes by that number in its details, in lookups and in holds. `read_as` is what the camera
+sent, which still decides the picture's folder, and whether an upload is a retry. While a hold covers
+a picture, another number gets 409 with the code `held`. The number that it has always gets 200.
 
 A lower `keep_days` that some uncovered pictures have already reached gets 409, with their number, and
 changes nothing. To delete them, send it again with `"expire_now": true`, for that request alone.
@@ -113,9 +121,11 @@ tested, and so is giving each picture the right key.
 
 **Proved of every route and job** (src/state.stet, src/settings_routes.stet and src/main.stet)
 
-- None edits a picture, or removes one until `keep_days` after its upload. A change that sets
-  `keep_days` is held to the longer of the old time and the new.
-- None removes a picture that a hold covers, whatever the settings and the other holds are.
+- None removes a picture until `keep_days` after its upload. A change that sets `keep_days` is held to
+  the longer of the old time and the new.
+- None changes a picture's id, bytes, times or lane, or what the camera read. Only its corrected number
+  can change, and only at the request of staff or an administrator.
+- None removes or corrects a picture that a hold covers, whatever the settings and the other holds are.
 - None edits a hold's claim, container or bounds, or removes it before its `ends`. That's only ever
   set to seven days after a release, or cleared before then. That a hold is saved with the container
   and bounds that were sent is only tested.
@@ -136,6 +146,11 @@ tested, and so is giving each picture the right key.
 checked on every call that each picture on it matches, and that they're in order and come after the
 cursor, so none is repeated. That none is skipped is only tested, as is writing a cursor in a URL.
 
+**Of corrections** (src/state.stet), it's proved that one is refused just when it's another number for
+a covered picture, and that otherwise the picture then goes by that number. It changes no other picture,
+no hold and no folder. A refusal changes nothing, and nor does the number that the picture has, or a
+camera's retry. Reading the number from the request, the statuses and the details shown are only tested.
+
 **Checked at every change,** which is refused if it breaks one
 
 - Each order's tree has one key for each picture, and that's the picture's own.
@@ -144,7 +159,7 @@ cursor, so none is repeated. That none is skipped is only tested, as is writing 
   being divided to. A limit that falls more than a hundredfold takes two passes, by way of 100.
 - A lower limit only takes hold once each folder that has a picture has been found within it, and
   new ways once their tree has every picture. Each batch of a refiling checks its own share.
-- An upload is only taken for a stored picture if it has the same time, lane, container and bytes.
+- An upload is only taken for a stored picture if it has the same time, lane, `read_as` and bytes.
 
 Folders are stored only as the cuts between them, so there's no way to store a gap or an overlap
 (src/tree.stet).
@@ -154,8 +169,9 @@ bookmarks keep their ranges; `parents` and `is_current`; different uploads get d
 picture is served with its own bytes and type; a refiling ends, and old pictures do go, once their
 last hold has ended; `expires`; the list of holds and their counts; rejoining; labels; that no change
 has too much to do; and crashes, power failures and a full disk. One test compares the whole server
-with a plain list of pictures, through uploads, holds, expiries, new settings and power failures.
-Another does so for expiry alone, with holds, settings and the clock changing between its batches.
+with a plain list of pictures, through uploads, corrections, holds, expiries, new settings and power
+failures. Another does so for expiry alone, with numbers, holds, settings and the clock changing
+between its batches.
 
 ## Size
 
@@ -170,6 +186,9 @@ held pictures overdue as with none. Judging a lower `keep_days` looks at each he
 nearly all of them held, uploads waited up to a second for it. Thousands of holds on a single
 container slow the deletion of its other pictures: with 5,000, about 130 went each second.
 
+With 300,000 pictures, a correction took a millisecond. With 5,000 holds on its container, it took
+under 4 ms.
+
 Memory grows with the pictures that are kept. Once three quarters of `STET_MEMORY` is in use, uploads
 get 507, and a new layout may stay `pending`. To take one back, send the old settings again, as
 slow/full_memory.py does. Expiry makes room too, but in one trial half of the pictures had to go
@@ -177,3 +196,5 @@ before every upload was accepted. A restart packs the rest more tightly.
 
 While uploads are refused, holds are placed and released out of the store's reserve. At 64M that had
 room for about 4,000 more holds, and then placing and releasing got 507 too, though expiry went on.
+Corrections don't ask for the reserve, so staff may then get 507 for one. Those that still fit take up
+room: after 25,000 of them, it had enough for about 1,600 holds.
