@@ -197,4 +197,4 @@ before every upload was accepted. A restart packs the rest more tightly.
 While uploads are refused, holds are placed and released out of the store's reserve. At 64M that had
 room for about 4,000 more holds, and then placing and releasing got 507 too, though expiry went on.
 Corrections don't ask for the reserve, so staff may then get 507 for one. Those that still fit take up
-room: after 25,000 of them, it had enough for about 1,600 holds.
+room: after 25,000 of them, there was enough left for about 1,600 holds.
