@@ -91,74 +91,82 @@ it was ahead. A released hold's seven days go by the same clock.
 
 ## What's proved, checked and tested
 
-The proofs are about calls that return, and take the store's word for how its tables work.
+The proofs are about calls that return, and take the store's word for how its tables work. They share
+three gaps, which are only tested:
+
+- Reading a request and writing its reply. That includes the range and cursor in a URL, a number or a
+  hold's bounds as they were typed, the statuses, and the details shown for a picture.
+- Telling a caller's role from their token.
+- Recognizing a camera's retry, by giving the same upload the same id.
+
+Times go by the server's clock, so no proof protects a picture from a clock that's wrong.
 
 **Proved of listings** (src/listing.stet, src/folder.stet and src/folder_routes.stet)
 
-- A listing that's followed to its end has each picture that was in its range throughout just once,
-  by itself or in one subfolder, however the folders, the limit and the page size change meanwhile.
-- No reply has more entries than the limit, and a folder that's opened at that size has no next page.
+- Follow a listing to its end, and each picture that was in its range throughout comes just once,
+  by itself or in one subfolder. That's so however the folders, the limit and the page size change.
+- No reply has more entries than the limit, and a folder fits on one page unless you ask for smaller.
 - A page's subfolders never overlap, and stay inside its range.
-- A reply has its page's pictures and a link to each of its subfolders, and the `picture_count` of
-  the folder and of each subfolder is the number of pictures filed in its range.
-- A subfolder's link may stop before the subfolder does, but it leaves out none of the pictures that
-  are there. That it stops at its label's last date is only tested, in all 11 orders of ways.
+- A reply has its page's pictures and a link to each of its subfolders. The `picture_count` of the
+  folder and of each subfolder is the number of pictures filed in its range.
+- A subfolder's link leaves out none of the pictures that the subfolder has now. That the link stops
+  at its label's last date is only tested, in all 11 orders of ways.
 
-These suppose that the store compares a walk's bounds with its keys as tuples. The prover can't
-derive that for keys like ours, so it's tested. That the keys which the store returns are in order
-and in range is checked on every call, and so is that a label's last date takes in its last picture.
-The proofs start from a range and a cursor, so writing those in a URL and reading them back is only
-tested, and so is giving each picture the right key.
+These proofs assume that the store finds the right keys for a range, which is tested. Each call also
+checks that the keys it got are in order and in range, and that a label's last date takes in its last
+picture. Making a picture's key from its date, lane and container is only tested.
 
 **Proved of dividing** (src/division.stet and src/order.stet)
 
 - The cuts that are chosen for a crowded folder leave no part over the limit, and a folder that fits
   isn't cut. That the stored folders then fit is checked at every change, as below.
 - A boundary that's made between two pictures separates them.
-- The best cut uses the most preferred way that the folder can be divided by. If that way can leave
-  a quarter of the entries on each side, it's the roundest cut that does, and otherwise the most
-  even. Working out a boundary's way and roundness is only tested, as is that each cut is the best.
+- The best cut uses the most preferred way that can divide the folder. It's the roundest cut that
+  leaves a quarter of the entries on each side, or the most even if none does. Telling a boundary's
+  way and roundness is only tested, and so is that the best cut is the one that's made.
 
 **Proved of every route and job** (src/state.stet, src/settings_routes.stet and src/main.stet)
 
-- None removes a picture until `keep_days` after its upload. A change that sets `keep_days` is held to
-  the longer of the old time and the new.
-- None changes a picture's id, bytes, times or lane, or what the camera read. Only its corrected number
-  can change, and only at the request of staff or an administrator.
-- None removes or corrects a picture that a hold covers, whatever the settings and the other holds are.
-- None edits a hold's claim, container or bounds, or removes it before its `ends`. That's only ever
-  set to seven days after a release, or cleared before then. That a hold is saved with the container
-  and bounds that were sent is only tested.
+- A picture isn't removed until `keep_days` after its upload. That's the latest `keep_days`, so once
+  a lower one is saved, it applies to the pictures that are already stored.
+- A picture's id, bytes, times, lane and `read_as` never change. Only its corrected number can, and
+  only at the request of staff or an administrator.
+- A picture that a hold covers is never removed or corrected, whatever the settings and other holds.
+- A hold's claim, container and bounds never change, and it stays until seven days after its release.
+  That a hold is saved as it was sent, and only released when someone asks, is only tested.
 - Without `expire_now`, `PUT /settings` makes no uncovered picture due to expire that wasn't already.
-  It's refused for that only if it lowers `keep_days` and an uncovered picture is that old, and then
-  changes nothing. The status and the number in the message are only tested.
-- Only an administrator's request changes `keep_days`, or asks for another limit or other ways.
-  `PUT /settings` never saves a time or a limit other than the one that was sent, and the ways that
-  were sent come first. That it accepts valid settings is only tested.
-- None drops an order of ways that bookmarks may use, or keeps one that has never been in force.
-- Each route but `/healthz` needs a token. Which role may use which is only tested.
-- Expiry asks for the store's reserve, so that it can go on when the disk or the memory is full, and
-  so do placing, releasing and ending a hold, and the job that takes down the tree of withdrawn ways.
-  The simulated disk has no reserve, so slow/full_memory.py places and releases holds with memory
-  full, and expiry was tried that way by hand.
+  It's refused as `would_expire` only if it lowers `keep_days` and an uncovered picture is that old,
+  and then it changes nothing. The number in the message is only tested.
+- Only an administrator changes the settings. `PUT /settings` saves the `keep_days` and the limit that
+  were sent, and puts the ways that were sent first. That it accepts valid settings is only tested.
+- Ways that have been in force are never dropped, since bookmarks may use them. No others are kept
+  for good.
+- Each route but `/healthz` needs a token. Which role may use which route is only tested, apart from
+  the two rules above on corrections and settings.
+- Expiry asks for the room that the store reserves for a full disk or full memory. So do placing,
+  releasing and ending a hold, and clearing away pending ways that were taken back. That they then
+  succeed isn't proved. With memory full, slow/full_memory.py places and releases holds, and expiry
+  was tried by hand. The reserve has never been tried on a full disk.
 
 **Of lookups** (src/lookup.stet), it's proved that a page keeps to the limit and to its `size`. It's
 checked on every call that each picture on it matches, and that they're in order and come after the
-cursor, so none is repeated. That none is skipped is only tested, as is writing a cursor in a URL.
+cursor, so none is repeated. That none is skipped is only tested, and so is the `picture_count`.
 
-**Of corrections** (src/state.stet), it's proved that one is refused just when it's another number for
-a covered picture, and that otherwise the picture then goes by that number. It changes no other picture,
-no hold and no folder. A refusal changes nothing, and nor does the number that the picture has, or a
-camera's retry. Reading the number from the request, the statuses and the details shown are only tested.
+**Proved of corrections** (src/state.stet)
+
+- A correction is refused as `held` just when it gives a covered picture another number.
+- Once it's accepted, the picture goes by that number. No other picture changes, and no hold or folder.
+- Nothing changes if it's refused, if the picture already has that number, or when a camera's retry
+  is recognized.
 
 **Checked at every change,** which is refused if it breaks one
 
-- Each order's tree has one key for each picture, and that's the picture's own.
-- Ways that were withdrawn while they were pending are only forgotten once their tree is gone.
-- No folder that was added to or widened is over the limit, or over the lower one that folders are
-  being divided to. A limit that falls more than a hundredfold takes two passes, by way of 100.
+- Each picture is filed just once, under its own key, in each order of ways that has been in force.
+- Pending ways that were taken back are only forgotten once their folders are gone.
+- No folder that was added to or widened is over the limit, or over a lower one that's pending. A
+  limit that falls more than a hundredfold takes two passes, and the first only holds folders to 100.
 - A lower limit only takes hold once each folder that has a picture has been found within it, and
-  new ways once their tree has every picture. Each batch of a refiling checks its own share.
+  new ways once they have every picture.
 - An upload is only taken for a stored picture if it has the same time, lane, `read_as` and bytes.
 
 Folders are stored only as the cuts between them, so there's no way to store a gap or an overlap
@@ -166,12 +174,12 @@ Folders are stored only as the cuts between them, so there's no way to store a g
 
 **Only tested:** opening folder after folder from the root ends, and finds each picture once;
 bookmarks keep their ranges; `parents` and `is_current`; different uploads get different ids; a
-picture is served with its own bytes and type; a refiling ends, and old pictures do go, once their
-last hold has ended; `expires`; the list of holds and their counts; rejoining; labels; that no change
-has too much to do; and crashes, power failures and a full disk. One test compares the whole server
-with a plain list of pictures, through uploads, corrections, holds, expiries, new settings and power
-failures. Another does so for expiry alone, with numbers, holds, settings and the clock changing
-between its batches.
+picture is served with its own bytes and type; pending settings do take hold, and old pictures do go,
+once their last hold has ended; `expires`; the list of holds and their counts; rejoining; labels; that
+no change has too much to do; and simulated crashes, power failures and a full disk. One test compares
+the whole server with a plain list of pictures, through uploads, corrections, holds, expiries, new
+settings and power failures. Another does so for expiry alone, with numbers, holds, settings and the
+clock changing between its batches.
 
 ## Size
 
