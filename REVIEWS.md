@@ -55,3 +55,55 @@ hurt a user.
   While 100,000 pictures with one `taken` date expired together, an upload with that same date waited
   20 seconds and got 503. The next went through.
 - **Not tried:** a disk that's really full.
+
+## 2027-01-09, a second review, of c11665f
+
+One more bug, which needs full memory and can lose pictures. The code hasn't changed, so the bug and
+the questions above still stand. All of this was seen on the built server. Pictures that were nearly
+90 days old were first put in its data by a copy that backdates uploads, which wasn't kept.
+
+### Bug: new ways that fill the memory leave no room to place or release a hold
+
+- **Input.** With `STET_MEMORY=64M`, upload until uploads keep getting 507, at about 69,000 pictures.
+  `PUT /settings` with `{"limit": 100, "ways": ["container", "date"], "keep_days": 90}`, which gets 202
+  and stays `pending`. Let a camera go on trying an upload each second. After a minute, post the
+  store's first hold, such as `{"claim": "C-1", "container": "MSCU1234565"}`.
+- **Right answer.** 201. Rule 16 says that holds work while full memory refuses uploads, and README.md
+  says that the reserve has room for about 4,000 of them at 64M. It names only corrections as taking
+  from that. With the ways left alone, about 5,000 fitted.
+- **What it did.** 507. In each of seven runs, a hold was posted every second for a minute, and at
+  most one was accepted. Expiry went on, so 29 or all of the 30 pictures that the holds were for were
+  deleted when they fell due. With the ways left alone, all 30 were kept.
+- **Other runs.** Releasing a hold got 507 too. At 256M it was the same with 288,000 pictures, though
+  uploads were still being accepted when the ways were sent. With no uploads being tried, most holds
+  got through. Taking the ways back let holds in again, and so did a restart.
+
+### For the owner to decide
+
+1. **A change of ways can stop the cameras until a restart.** At 64M with 67,000 pictures, uploads
+   were accepted. New ways got 202, with no warning, and took hold, and then every upload got 507.
+   A minute after the old ways were back, they still did. A restart let them in again. Should ways be
+   refused if there's no room for them?
+2. **README.md doesn't mention backups, or `DATA_THERE=1`.** With the store's `state` files missing or
+   emptied, the server started with no pictures and no holds. With its journal cut short at the end,
+   it started without the last nine pictures and the last hold. Only the log says so. That's the
+   library's way of starting, but a claim's evidence depends on it.
+3. **With memory full, a large folder can't be opened.** At 64M with a limit of 10,000, a page of
+   10,000 pictures got 503 every time. README.md names only writes as being refused.
+
+### Also tried, with no bug found
+
+- **Upgrades:** data from f60f83c, 1831b9e and ece0f52, each stopped or killed with 6,000 pictures and
+  ways pending. Bookmarks, a cursor, holds, retries, lookups and corrections all worked afterward.
+  Each older build then refused to start, and harmed nothing.
+- **Folders against a separate model:** about 200,000 pages, with limits of 4 to 600 and random ways,
+  while pictures came and expired. They had ties, leap days, partial numbers and the number `UNREAD`.
+  No page was over the limit, no listing or old bookmark repeated or skipped a picture, and no two
+  labels on a page were the same.
+- **Uploads:** 600 stalled at once, 4,000 retries of 1 MiB, chunked, gzipped and empty bodies, and one
+  `idempotency-key` for different bytes, which gets 409. None left a file behind.
+- **The data folder:** a second server on it, a journal that's damaged in the middle, and the folder
+  or its pictures reached through a link.
+- **With memory full:** a retry still gets 200, and 68,000 pictures expired on time, leaving the held
+  ones. Ways that were stuck didn't hold up expiry, and could be taken back even when holds got 507.
+- **Not tried:** a disk that's really full, and making or restoring a backup.
