@@ -97,6 +97,45 @@ test "two copies of an upload that arrive together are stored once" {
   })
 }
 
+fn upload_as(container: Str) -> Reply {
+  upload("taken=2027-03-01T08:30:00Z&lane=3&container={container.percent_encode()}")
+}
+
+test "an upload's number is read whatever its case, spaces and hyphens" {
+  with_server(() => {
+    first = upload_as("mscu 123456-5")
+    expect first.status() == 201
+    expect first.text_at("container") == "MSCU1234565" and first.text_at("read_as") == "MSCU1234565"
+    again = upload_as("MSCU1234565")
+    expect again.status() == 200 and again.body == first.body
+    expect listed_from("/pictures?container=MSCU1234565", "pictures") == [first.text_at("id")]
+  })
+}
+
+test "an upload whose number can't be read is stored as unread" {
+  with_server(() => {
+    unread = upload("taken=2027-03-01T08:30:00Z&lane=3&container=MSCU12?4565")
+    expect unread.status() == 201
+    expect unread.text_at("container") == "" and unread.text_at("read_as") == ""
+    for again in [
+      upload_as("MSCU123456522G1"),
+      upload_as("---"),
+      upload_as("MSCÜ1234565"),
+      upload_as("MSCU12345678"),
+      upload_as("MSCU~1"),
+      upload_as("MSCU_1"),
+      upload("taken=2027-03-01T08:30:00Z&lane=3"),
+    ] {
+      expect again.status() == 200 and again.body == unread.body
+    }
+
+    other = upload_as("MSCU1234565")
+    expect other.status() == 201 and other.text_at("id") != unread.text_at("id")
+    expect open("/pictures?container=MSCU12?4565").status() == 400
+    expect upload("taken=2027-03-01T08:30:00Z&lane=10000&container=MSCU12?4565").status() == 400
+  })
+}
+
 test "a bad upload is refused" {
   with_server(() => {
     for query in [
