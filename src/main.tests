@@ -136,6 +136,39 @@ test "an upload whose number can't be read is stored as unread" {
   })
 }
 
+// Text that's drawn freely is seldom a number, so most of it comes from these.
+table Piece | text: Str {
+  owner     | "mscU"
+  digits    | "123456"
+  digit     | "5"
+  space     | " "
+  hyphen    | "-"
+}
+
+type Pieces = List<Piece> where it.size <= 6
+type Noise = Text where it.size <= 40
+
+test "whatever a camera read, its picture is stored, and goes by what a lookup makes of that" (
+  pieces: Pieces,
+  noise: Noise,
+) {
+  number = pieces.map(piece => piece.text).join("")
+  with_server(() => {
+    for lane, text in [copy number, copy noise, number + noise] {
+      container = "container={text.percent_encode()}"
+      sent = upload("taken=2027-03-01T08:30:00Z&lane={lane}&{container}")
+      expect sent.status() == 201 and sent.text_at("read_as") == sent.text_at("container")
+
+      lookup = open("/pictures?{container}")
+      if lookup.status() == 400 {
+        expect sent.text_at("read_as") == ""
+      } else {
+        expect column(lookup, "pictures", "id").has(sent.text_at("id"))
+      }
+    }
+  })
+}
+
 test "a bad upload is refused" {
   with_server(() => {
     for query in [
