@@ -66,10 +66,12 @@
 - A change to `keep_days` applies at once to the pictures that are already stored.
 - The 409 for a lower `keep_days` has the code `would_expire`. Its count leaves out covered pictures,
   and includes those that were due under the old time too, and haven't gone yet.
-- An upload with the same time, lane and bytes as a stored picture, and with its `read_as` as the
-  container, is that picture. It doesn't put off its expiry, or undo a correction.
+- An upload with the same time, lane and bytes as a stored picture, and a number that's understood as
+  its `read_as`, is that picture. It doesn't put off its expiry, or undo a correction.
 - A time is kept to the millisecond, and a container number in capitals. The number may be partial,
   and its check digit isn't tested.
+- An upload whose `container` is sent twice, or isn't percent-encoded UTF-8, has a malformed URL, and
+  gets 400.
 - A lookup's or a hold's bounds are cut to the millisecond, as `taken` is. A bound that's left out
   never means the same as one that's given, however early or late that is.
 - In a query, a blank `from`, `to` or `claim` counts as left out. In a hold's JSON, a bound may be

@@ -65,6 +65,9 @@ days, and the oldest folder has no start.
 A new limit or new ways take a while in a large store. The `PUT` then answers 202, and the settings
 show them as `pending` while the old folders go on being served.
 
+An upload's number is read as a lookup's is. Text that a lookup would refuse, such as `MSCU12?4565`,
+counts as no number, so the picture is stored as unread, for staff to correct.
+
 A lookup matches a whole container number, whatever its case, spaces and hyphens. `from` and `to` are
 optional, and both included. Each is a time, or a UTC day such as `2027-01-09`, which is taken whole.
 Lookups and the list of holds come in pages of the limit, or of `?size=` if that's smaller.
@@ -76,9 +79,9 @@ pictures expire as usual, which is at once if they're overdue and no other hold 
 picture's `expires` says when it will go, and is null while an unreleased hold covers it.
 
 A correction's number is written as for a lookup, and an empty one makes the picture unread. The
-picture then goes by that number in its details, in lookups and in holds. `read_as` is what the camera
-sent, which still decides the picture's folder, and whether an upload is a retry. While a hold covers
-a picture, another number gets 409 with the code `held`. The number that it has always gets 200.
+picture then goes by that number in its details, in lookups and in holds. `read_as` is the camera's
+number as it was understood, which still decides the picture's folder, and whether an upload is a
+retry. While a hold covers a picture, another number gets 409 with the code `held`. The number that it has always gets 200.
 
 A lower `keep_days` that some uncovered pictures have already reached gets 409, with their number, and
 changes nothing. To delete them, send it again with `"expire_now": true`, for that request alone.

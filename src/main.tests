@@ -109,6 +109,7 @@ test "an upload's number is read whatever its case, spaces and hyphens" {
     again = upload_as("MSCU1234565")
     expect again.status() == 200 and again.body == first.body
     expect listed_from("/pictures?container=MSCU1234565", "pictures") == [first.text_at("id")]
+    expect upload_as("MSCU-").text_at("read_as") == "MSCU"
   })
 }
 
@@ -178,10 +179,9 @@ test "a bad upload is refused" {
       "taken=2027-03-01T08:30:00Z",
       "taken=2027-03-01T08:30:00Z&lane=-1",
       "taken=2027-03-01T08:30:00Z&lane=10000",
-      "taken=2027-03-01T08:30:00Z&lane=3&container=MSCU12345678",
-      "taken=2027-03-01T08:30:00Z&lane=3&container=MSCU~1",
-      "taken=2027-03-01T08:30:00Z&lane=3&container=MSCU-",
-      "taken=2027-03-01T08:30:00Z&lane=3&container=MSCU_1",
+      "taken=2027-03-01T08:30:00Z&lane=3&container=MSCU%zz",
+      "taken=2027-03-01T08:30:00Z&lane=3&container=MSC%DC",
+      "taken=2027-03-01T08:30:00Z&lane=3&container=MSCU&container=TGHU",
     ] {
       expect upload(query).status() == 400
     }

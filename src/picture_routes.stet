@@ -74,13 +74,13 @@ fn PictureView.new(id: Str, picture: Picture, expires: Moment?) -> PictureView {
   }
 }
 
-data Upload is http.Query { taken: Taken, lane: Lane, container: Container = "" }
+data Upload is http.Query { taken: Taken, lane: Lane, container: Text = "" }
 
 fn upload(camera: Camera, edit out: http.Stream, request: Request, sent: Upload) {
   sighting = Sighting {
     taken: Moment.from_ms(sent.taken.ms()),
     lane: sent.lane,
-    container: sent.container.upper_ascii(),
+    container: parse_container(sent.container) else "",  // The truck has gone, so never refuse it.
   }
 
   attachments.receive_only(
