@@ -1258,9 +1258,9 @@ fn with_four(scene: fn(Reply, Reply, Reply, Reply)) {
 
 fn details_url(sent: Reply) -> Text { "/pictures/{sent.text_at("id")}" }
 
-fn correct(sent: Reply, container: Str) -> Reply {
+fn correct(sent: Reply, container: Str, by: Str = "clerk") -> Reply {
   body = json.object().put("container", container).finish()
-  client("clerk").put("{details_url(sent)}/container", body)
+  client(by).put("{details_url(sent)}/container", body)
 }
 
 fn letters_for(container: Str) -> Text { letters_on(open("/pictures?container={container}")) }
@@ -1310,6 +1310,44 @@ test "a hold that's already placed keeps a corrected picture, whose number then 
     expect release(held).status() == 200
     expect letters_at(noon("2027-05-07")) == "ba" and correct(b, "TGHU7654321").status() == 409
     expect letters_at(noon("2027-05-08")) == ""
+  })
+}
+
+fn expect_held(reply: Reply) {
+  expect reply.status() == 409 and reply.text_at("error") == "held"
+}
+
+test "an administrator puts a slip right by moving the picture to an unreleased hold" {
+  with_server(() => {
+    go_to(noon("2027-01-09"))
+    _ = upload("taken=2027-01-07T10:00:00Z&lane=1&container=MSCU1234565", "a")
+    b = upload("taken=2027-01-07T10:00:00Z&lane=2&container=TGHU7654321", "b")
+    wrong = hold("C-1")
+    expect correct(b, "MSCU1234565").status() == 200
+    expect open(url_of(wrong)).int_at("picture_count") == 2
+
+    expect_held(correct(b, "TGHU7654321", by: "admin"))
+    other_day = hold("C-2", "TGHU7654321", from: "2027-01-08", to: "2027-01-08")
+    expect_held(correct(b, "TGHU7654321", by: "admin"))
+    right = hold("C-3", "TGHU7654321")
+    expect_held(correct(b, "TGHU7654321"))
+    expect_held(correct(b, "", by: "admin"))
+    moved = correct(b, "TGHU7654321", by: "admin")
+    expect moved.status() == 200 and moved.json_at("expires") == "null"
+    expect [wrong, other_day, right].map(it => open(url_of(it)).int_at("picture_count"))
+      == [1, 0, 1]
+
+    kill()
+    start([])
+    go_to(noon("2027-05-01"))
+    _ = release(wrong)
+    expect letters_at(noon("2027-05-07")) == "ab" and letters_at(noon("2027-05-08")) == "b"
+
+    go_to(noon("2027-05-10"))
+    _ = release(right)
+    _ = release(hold("C-4"))
+    expect_held(correct(b, "MSCU1234565", by: "admin"))
+    expect letters_at(noon("2027-05-16")) == "b" and letters_at(noon("2027-05-17")) == ""
   })
 }
 
