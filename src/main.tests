@@ -1351,6 +1351,31 @@ test "an administrator puts a slip right by moving the picture to an unreleased 
   })
 }
 
+// A picture of 7 January may be outside a hold's bounds, or the hold may have been released.
+type Cover = missing | other_day | released | unreleased
+
+fn place_cover(cover: Cover, container: Str) {
+  match cover {
+    :missing => {}
+    :other_day => _ = hold("C-1", container, from: "2027-01-08")
+    :released => _ = release(hold("C-2", container))
+    :unreleased => _ = hold("C-3", container)
+  }
+}
+
+test "whatever the holds, a picture only leaves one as an administrator moves it to a safe one" {
+  (old_cover, new_cover, by) = (each(Cover.all), each(Cover.all), each("clerk", "admin"))
+  with_four((a, _, _, _) => {
+    place_cover(old_cover, "MSCU1234565")
+    place_cover(new_cover, "TGHU7654321")
+    is_moved = old_cover is :missing | :other_day or (by == "admin" and new_cover is :unreleased)
+    expect correct(a, "TGHU7654321", by).status() == if is_moved { 200 } else { 409 }
+
+    last_cover = if is_moved { new_cover } else { old_cover }
+    expect letters_at(noon("2027-05-01")).contains("a") == (last_cover is :unreleased)
+  })
+}
+
 test "a picture that a hold doesn't reach can be corrected, made unread and put back" {
   with_four((_, _, _, d) => {
     _ = hold_just_the_seventh()
@@ -1663,8 +1688,12 @@ fn Model.act(edit self, action: Action, edit rng: random.Rng) {
     :corrections => for edit shot in @shots {
       if rng.below(3) != 0 { continue }
       number = ["", "MSCU", "TGHU7654321"][rng.below(3)]
-      is_refused = number != shot.number() and @holds.any(kept => kept.covers(shot))
-      expect correct(open("/pictures/{shot.id}"), number).status()
+      by = ["clerk", "admin"][rng.below(2)]
+      renumbered = Shot { ..shot, corrections: [number] }
+      may_move = by == "admin" and @holds.any(it => it.days_left is none and it.covers(renumbered))
+      is_refused =
+        number != shot.number() and @holds.any(kept => kept.covers(shot)) and not may_move
+      expect correct(open("/pictures/{shot.id}"), number, by).status()
         == if is_refused { 409 } else { 200 }
       if not is_refused { shot.corrections.push(number) }
     }
