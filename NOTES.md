@@ -2,10 +2,7 @@
 
 ## Open questions
 
-- **Should a corrected picture move to its new number's folder?** It stays where the camera's number
-  filed it, so a folder labeled "unread" can show a picture that has a number. The ticket names
-  details, lookups and holds, and not folders. Moving it would break rule 4, since it could jump over
-  the place that a listing has reached, and it would leave the bookmarks that had it.
+None.
 
 ## Rules that must always hold
 
@@ -29,7 +26,8 @@
     and none that doesn't match.
 15. A hold that I release goes on covering its pictures for seven days.
 16. I can place and release a hold even when full memory refuses uploads, while the reserve lasts.
-17. A correction never takes a picture out of a hold.
+17. A correction by staff never takes a picture out of a hold, and an administrator's only does so
+    by putting it under an unreleased one.
 
 ## Other rules
 
@@ -79,5 +77,6 @@
 - Posting a hold again from its `ends` on makes a new hold, with a new id.
 - A correction of only spaces or hyphens gets 400, and doesn't make the picture unread. A bad number
   gets 400 even if the picture is unknown or held.
-- A correction that puts a picture in a hold can't be taken back until that hold has ended.
+- A corrected picture stays in the folder that the camera's number gave it, since listings and
+  bookmarks come first. So a folder labeled "unread" can show a picture that has a number.
 - The number of holds has no limit.

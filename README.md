@@ -81,7 +81,9 @@ picture's `expires` says when it will go, and is null while an unreleased hold c
 A correction's number is written as for a lookup, and an empty one makes the picture unread. The
 picture then goes by that number in its details, in lookups and in holds. `read_as` is the camera's
 number as it was understood, which still decides the picture's folder, and whether an upload is a
-retry. While a hold covers a picture, another number gets 409 with the code `held`. The number that it has always gets 200.
+retry. The number that a picture has always gets 200. While a hold covers it, another number gets 409
+with the code `held`, unless an administrator gives one under which an unreleased hold would cover it.
+The picture then leaves its old holds. So to put a slip right, hold the right number first.
 
 A lower `keep_days` that some uncovered pictures have already reached gets 409, with their number, and
 changes nothing. To delete them, send it again with `"expire_now": true`, for that request alone.
@@ -134,7 +136,8 @@ picture. Making a picture's key from its date, lane and container is only tested
   a lower one is saved, it applies to the pictures that are already stored.
 - A picture's id, bytes, times, lane and `read_as` never change. Only its corrected number can, and
   only at the request of staff or an administrator.
-- A picture that a hold covers is never removed or corrected, whatever the settings and other holds.
+- A picture that a hold covers is never removed, whatever the settings and other holds. Its number
+  only changes at an administrator's request, and to one under which an unreleased hold covers it.
 - A hold's claim, container and bounds never change, and it stays until seven days after its release.
   That a hold is saved as it was sent, and only released when someone asks, is only tested.
 - Without `expire_now`, `PUT /settings` makes no uncovered picture due to expire that wasn't already.
@@ -157,7 +160,8 @@ cursor, so none is repeated. That none is skipped is only tested, and so is the 
 
 **Proved of corrections** (src/state.stet)
 
-- A correction is refused as `held` just when it gives a covered picture another number.
+- A correction is refused as `held` just when it gives a covered picture another number, and isn't
+  an administrator's that puts it under an unreleased hold.
 - Once it's accepted, the picture goes by that number. No other picture changes, and no hold or folder.
 - Nothing changes if it's refused, if the picture already has that number, or when a camera's retry
   is recognized.

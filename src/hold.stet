@@ -128,6 +128,12 @@ pub spec fn Holds.cover(self, picture: Picture, now: Moment) -> Bool {
   any id: Text { @by_id.row(id) is some(hold) and hold.covers(picture, now) }
 }
 
+pub spec fn Holds.cover_unreleased(self, picture: Picture) -> Bool {
+  any id: Text {
+    @by_id.row(id) is some(hold) and hold.ends is none and hold.lookup.matches(picture)
+  }
+}
+
 // Walks the holds on a picture's container, but for those that stop before it was taken.
 fn Holds.reaching(
   self,
@@ -175,6 +181,16 @@ pub fn Holds.search(self, picture: Picture, now: Moment?) -> Search {
   }
 
   Search { found: none, holds_read }
+}
+
+pub fn Holds.has_unreleased_on(self, picture: Picture) -> Bool {
+  claim result == @cover_unreleased(picture)
+
+  for row in @reaching(picture) {
+    if row.read(hold => hold.ends is none and hold.lookup.matches(picture)) { return true }
+  }
+
+  false
 }
 
 // Returns when a picture expires, or none while an unreleased hold covers it.

@@ -1471,6 +1471,21 @@ test "of a hold and two corrections that arrive together, none takes a picture o
   })
 }
 
+test "a move that races with its new hold's release never leaves the picture in neither hold" {
+  with_four((a, _, _, _) => {
+    _ = hold("C-1")
+    new_hold = hold("C-2", "TGHU7654321")
+    (moved, released) = simulate(
+      only: [],
+      () => tasks.all(() => correct(a, "TGHU7654321", by: "admin"), () => release(new_hold)),
+    )
+
+    was_in_time = released.int_at("picture_count") == 1
+    expect moved.status() == if was_in_time { 200 } else { 409 }
+    expect letters_for("MSCU1234565") == if was_in_time { "d" } else { "ad" }
+  })
+}
+
 test "a correction that races with expiry saves the picture just if it's answered with 200" {
   with_four((_, b, _, _) => {
     _ = hold_just_the_seventh()

@@ -130,8 +130,11 @@ fn correct(clerk: Reader, request: Request, id: Str, sent: Correction) -> Respon
     // The router has checked this, but only the change's own test can be used in a proof.
     if tx.role < staff_role { fail error.forbidden() }
     if not state.pictures.has(id) { fail error.not_found() }
-    if not state.correct(id, container, tx.now) {
-      fail error.conflict("a hold covers that picture, so its number can't change", code: "held")
+    if not state.correct(id, container, tx.now, tx.role) {
+      fail error.conflict(
+        "a hold covers that picture, and only an administrator can move it, to an unreleased hold",
+        code: "held",
+      )
     }
 
     stored = state.pictures.get(id) else panic("a correction leaves it there")

@@ -123,11 +123,21 @@ pub fn State.add(edit self, picture: Picture) -> Bool {
   true
 }
 
-// Gives a picture another number. Returns false if a hold covers it.
-pub fn State.correct(edit self, id: Str, container: Container, now: Moment) -> Bool {
+// Gives a picture another number. Returns false if a hold covers it, unless an administrator is
+// moving it to an unreleased hold.
+pub fn State.correct(
+  edit self,
+  id: Str,
+  container: Container,
+  now: Moment,
+  role: Int = staff_role,
+) -> Bool {
   spec was = (old @pictures).row(id)
   spec has_it_already = was is some(it) and it.container() == container
-  claim result == (has_it_already or was is some(it) and not @holds.cover(it, now))
+  spec may_move = role >= admin_role
+    and was is some(it)
+    and (old @holds).cover_unreleased(Picture { ..it, corrected: container })
+  claim result == (has_it_already or may_move or was is some(it) and not @holds.cover(it, now))
   claim if result {
     @pictures.row(id) is some(it) and it.container() == container
   }
@@ -141,19 +151,23 @@ pub fn State.correct(edit self, id: Str, container: Container, now: Moment) -> B
 
   claim identical(@tree, old @tree)
 
-  // Each hold keeps all the evidence that it had.
+  // Each hold keeps all the evidence that it had, but for what an administrator leaves in one that
+  // has no end.
   claim identical(@holds, old @holds)
   claim every hold_id: Text {
     if @holds.by_id.row(hold_id) is some(hold) and was is some(it) and hold.covers(it, now) {
-      @pictures.row(id) is some(kept) and hold.covers(kept, now)
+      @pictures.row(id) is some(kept)
+        and (hold.covers(kept, now) or (role >= admin_role and @holds.cover_unreleased(kept)))
     }
   }
 
   picture = @pictures.get(id) else panic("the caller has found it")
   if picture.container() == container { return true }
-  if @holds.search(picture, now).found is not none { return false }
+  corrected = Picture { ..picture, corrected: container }
+  is_safe = role >= admin_role and @holds.has_unreleased_on(corrected)
+  if not is_safe and @holds.search(picture, now).found is not none { return false }
 
-  @pictures.put(id, Picture { ..picture, corrected: container })
+  @pictures.put(id, corrected)
 
   // Expiry may have left it to the sweep of a hold that has just ended, which won't find it now.
   @await_expiry(id, picture)
@@ -539,9 +553,16 @@ pub State is saved_state.Stored {
     kept_by_staff = tx.keeps_rule("only staff correct a picture", by_staff)
     proved require kept_by_staff
 
-    none_held =
-      pictures.all_old_rows(before.pictures, picture => holds.search(picture, tx.now).found is none)
-    kept_held = tx.keeps_rule("a held picture is never deleted or corrected", none_held)
+    stays_held = pictures.all_changes(before.pictures, (_, old_picture, new_picture) => {
+      if holds.search(old_picture else return true, tx.now).found is none { return true }
+      edited = new_picture else return false
+      tx.role >= admin_role and holds.has_unreleased_on(edited)
+    })
+
+    kept_held = tx.keeps_rule(
+      "a held picture only leaves its holds for an unreleased one, by an administrator",
+      stays_held,
+    )
     proved require kept_held
 
     holds_last = holds.by_id.all_changes(before.holds.by_id, (_, old_hold, new_hold) => {

@@ -483,12 +483,15 @@ fn State.hold(edit self, container: Str) {
   _ = @place_hold("C-1", Lookup { container, from: none, to: none }, container, Moment.epoch())
 }
 
+const held_rule = "a held picture only leaves its holds for an unreleased one, by an administrator"
+
 test "a held picture can't be removed, however old it is" {
   var before = state_with(1, limit: 4)
   before.hold("C0")
-  expect broken_by(before, now: Moment.epoch() + 24h * 900, change: state => {
+  role = each(0, admin_role)
+  expect broken_by(before, now: Moment.epoch() + 24h * 900, role: role, change: state => {
     _ = state.delete(picture(0).id(), picture(0))
-  }) == "a held picture is never deleted or corrected"
+  }) == held_rule
 }
 
 test "a held picture can't be given another number, whichever number it's held by" {
@@ -499,7 +502,19 @@ test "a held picture can't be given another number, whichever number it's held b
   before.hold(number)
   expect broken_by(before, role: staff_role, change: state => {
     state.pictures.put(id, Picture { ..picture(0), corrected: "" })
-  }) == "a held picture is never deleted or corrected"
+  }) == held_rule
+}
+
+test "only an administrator's change may move a held picture, and only to an unreleased hold" {
+  var before = state_with(1, limit: 4)
+  for container in ["C0", "KEPT", "RELEASED"] { before.hold(container) }
+  before.release_hold("RELEASED", Moment.epoch())
+  (role, number) = (each(staff_role, admin_role), each("KEPT", "RELEASED", "OTHER", ""))
+  broken = broken_by(before, role: role, change: state => {
+    state.pictures.put(picture(0).id(), Picture { ..picture(0), corrected: number })
+  })
+
+  expect broken == if role == admin_role and number == "KEPT" { none } else { held_rule }
 }
 
 test "a hold can't be edited, or end less than seven days after its release" {
@@ -585,12 +600,13 @@ fn Plain.is_due(self, it: Picture, keep_days: Int) -> Bool {
   @now >= it.received + 24h * keep_days and not @is_held(it)
 }
 
+fn PlainHold.takes_in(self, container: Text?, taken: Moment) -> Bool {
+  container == @container and (@from else taken) <= taken <= (@to else taken)
+}
+
 fn Plain.is_held(self, it: Picture) -> Bool {
-  taken = it.sighting.taken
-  container = @numbers.get(it.id())
   @holds.any(hold => {
-    container == hold.container
-      and (hold.from else taken) <= taken <= (hold.to else taken)
+    hold.takes_in(@numbers.get(it.id()), it.sighting.taken)
       and (hold.ends is none or hold.ends is some(ends) and @now < ends)
   })
 }
@@ -668,9 +684,12 @@ fn Plain.take_any_step(edit self, edit state: State, edit rng: random.Rng, numbe
       if rng.below(2) == 0 { continue }
       id = it.id()
       corrected = ["", "A", "AB"][rng.below(3)]
-      is_allowed = @numbers.get(id) == corrected or not @is_held(it)
-      change(edit state, now: now, role: staff_role, f: current => {
-        expect current.correct(id, corrected, now) == is_allowed
+      role = [staff_role, admin_role][rng.below(2)]
+      may_move = role == admin_role
+        and @holds.any(hold => hold.ends is none and hold.takes_in(corrected, it.sighting.taken))
+      is_allowed = @numbers.get(id) == corrected or not @is_held(it) or may_move
+      change(edit state, now: now, role: role, f: current => {
+        expect current.correct(id, corrected, now, role) == is_allowed
       })
 
       if is_allowed { @numbers[id] = corrected }
