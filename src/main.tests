@@ -4,8 +4,9 @@ import random
 import tasks
 import time
 import server/scenarios {
-  Reply, TestClient, anonymous, as_user, becomes_true, count_files_containing, day, kill,
-  move_clock, power_loss, run_command, set_disk_fault, start, wait,
+  Reply, TestClient, anonymous, as_user, becomes_true, count_files_containing, day, kill, main_host,
+  move_clock, power_loss, read_file_bytes, remove_file, run_command, set_disk_fault, start, wait,
+  write_file,
 }
 
 with scenarios
@@ -1517,6 +1518,52 @@ test "a full disk refuses another number, but not the one that a picture has" {
     expect correct(a, "MSCU1234565").status() == 200
     expect correct(a, "TGHU7654321").status() == 507
     expect correct(a, "MSCU1234565").body == a.body
+  })
+}
+
+// Returns the paths of the files on the server's disk that have these bytes at their start.
+fn files_with(bytes: [u8]) -> List<Text> {
+  main_host().edit_disk(disk => disk.files.keys().filter(path => {
+    disk.files.get(path) is some(contents) and contents.starts_with(bytes)
+  }))
+}
+
+type Damage = cut_short | overwritten | removed
+
+fn damage(bytes: [u8], how: Damage, at: Size = 10) {
+  [path] = files_with(bytes) else panic("a picture has one file")
+  var contents = read_file_bytes(path) else panic("it was just found")
+  match how {
+    :cut_short => contents.truncate(at)
+    :overwritten => for edit byte in contents[at..min(at + 20, contents.size)] { byte = ~byte }
+    :removed => return remove_file(path)
+  }
+
+  write_file(path, contents)
+}
+
+test "sending a damaged picture again mends it, though it's corrected and held" {
+  how = each(Damage.all)
+  with_server(() => {
+    (query, contents) = (at_the_gate.replace("1234565", "1284565"), "x".repeat(4983))
+    sent = upload(query, contents)
+    _ = correct(sent, "MSCU1234565")
+    _ = hold("C-1")
+    details = open(details_url(sent))
+    expect details.int_at("bytes") == 5000 and details.json_at("expires") == "null"
+    damage(jpeg(contents), how)
+    expect open(sent.text_at("image")).status() == 503
+
+    pass(day)
+    again = upload(query, contents)
+    expect again.status() == 200 and again.body == details.body
+    for _ in 0..2 {
+      image = open(sent.text_at("image"))
+      expect image.status() == 200 and image.bytes() == jpeg(contents)
+      expect ids_from("/folders") == [sent.text_at("id")]
+      power_loss()
+      start([])
+    }
   })
 }
 
