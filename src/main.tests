@@ -1,6 +1,7 @@
 // These tests run the real server on a simulated network, disk and clock.
 import json
 import random
+import runtime
 import tasks
 import time
 import server/scenarios {
@@ -1563,6 +1564,53 @@ test "sending a damaged picture again mends it, though it's corrected and held" 
       expect ids_from("/folders") == [sent.text_at("id")]
       power_loss()
       start([])
+    }
+  })
+}
+
+type Mishap = damaged(Damage, u16) | held | expired | power_failure | memory_short | disk_full
+type Mishaps = List<Mishap> where it.size <= 4
+
+// `others` are more pictures with the same time, lane, number and size.
+test "whatever has happened, an upload that gets 200 or 201 can be opened" (
+  mishaps: Mishaps,
+  has_key: Bool,
+  others: Bool,
+) {
+  set_time_limit(120s)
+  with_server(() => {
+    for number in 0..if others { 20 } else { 0 } { _ = upload(at_the_gate, "{number}".pad_end(99)) }
+    bytes = jpeg("x".repeat(99))
+    var image = upload(at_the_gate, "x".repeat(99)).text_at("image"), camera = client("gate")
+    if has_key {
+      camera = camera.with_header("idempotency-key", "the-first-truck")
+    }
+
+    for mishap in mishaps {
+      match mishap {
+        :damaged(how, at) => if files_with(bytes).size == 1 { damage(bytes, how, at % bytes.size) }
+        :held => _ = hold("C-1")
+        :expired => {
+          pass(day * 90 - 1h)
+          _ = camera.call_with_bytes("POST", "/pictures?{at_the_gate}", bytes)
+          pass(1h)
+        }
+        :power_failure => {
+          power_loss()
+          start([])
+        }
+        :memory_short => runtime.simulate_memory_shortage(true)
+        :disk_full => set_disk_fault(:full, optional: true)
+      }
+
+      status = camera.call_with_bytes("POST", "/pictures?{at_the_gate}", bytes).status()
+      runtime.simulate_memory_shortage(false)
+      set_disk_fault(:ok)
+      if status is 200 | 201 {
+        expect open(image).bytes() == bytes
+      } else {
+        expect status == 507 and mishap is :memory_short | :disk_full
+      }
     }
   })
 }
