@@ -13,7 +13,8 @@ None.
    was divided or rejoined between its pages.
 5. My bookmark always leads to the same range of pictures, even once its folder is gone.
 6. A picture that was accepted stays until it expires. A correction never changes its id, bytes,
-   times or lane, or what the camera read, and nothing else changes it at all.
+   times or lane, or what the camera read, and nothing else changes it at all. Mending it only puts
+   its bytes back.
 7. Two different uploads never become one picture.
 8. Only an administrator changes the settings, and they're saved as they were sent.
 9. A bookmark that I take from a folder whose label ends at a date never runs on past that date.
@@ -28,6 +29,7 @@ None.
 16. I can place and release a hold even when full memory refuses uploads, while the reserve lasts.
 17. A correction by staff never takes a picture out of a hold, and an administrator's only does so
     by putting it under an unreleased one.
+18. When an upload gets 200 or 201, its picture can be opened, with the bytes that were sent.
 
 ## Other rules
 
@@ -66,6 +68,11 @@ None.
   and includes those that were due under the old time too, and haven't gone yet.
 - An upload with the same time, lane and bytes as a stored picture, and a number that's understood as
   its `read_as`, is that picture. It doesn't put off its expiry, or undo a correction.
+- A retry gets 503 if its picture is damaged while it's being sent, and the next one mends it.
+- Once more than 16 pictures have the same time, lane and `read_as`, a retry replaces the file of one
+  without checking it. That uses the reserve, so even a sound one's gets 507 once holds do.
+- An upload that repeats an `idempotency-key` gets its first 201 again, unless it may have a picture
+  to mend. The key is then ignored.
 - A time is kept to the millisecond, and a container number in capitals. The number may be partial,
   and its check digit isn't tested.
 - An upload whose `container` is sent twice, or isn't percent-encoded UTF-8, has a malformed URL, and

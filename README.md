@@ -68,6 +68,10 @@ show them as `pending` while the old folders go on being served.
 An upload's number is read as a lookup's is. Text that a lookup would refuse, such as `MSCU12?4565`,
 counts as no number, so the picture is stored as unread, for staff to correct.
 
+If a picture's file is cut short, changed or removed on the disk, its image gets 503. Sending the
+upload again mends it, even if it's held or corrected, and gets 200 with the same id and details. If
+there's no room to mend it, that gets 507.
+
 A lookup matches a whole container number, whatever its case, spaces and hyphens. `from` and `to` are
 optional, and both included. Each is a time, or a UTC day such as `2027-01-09`, which is taken whole.
 Lookups and the list of holds come in pages of the limit, or of `?size=` if that's smaller.
@@ -134,8 +138,8 @@ picture. Making a picture's key from its date, lane and container is only tested
 
 - A picture isn't removed until `keep_days` after its upload. That's the latest `keep_days`, so once
   a lower one is saved, it applies to the pictures that are already stored.
-- A picture's id, bytes, times, lane and `read_as` never change. Only its corrected number can, and
-  only at the request of staff or an administrator.
+- A picture's id, times, lane and `read_as` never change, and its file is only replaced by one with
+  the same SHA-256. Its number is only corrected at the request of staff or an administrator.
 - A picture that a hold covers is never removed, whatever the settings and other holds. Its number
   only changes at an administrator's request, and to one under which an unreleased hold covers it.
 - A hold's claim, container and bounds never change, and it stays until seven days after its release.
@@ -163,8 +167,8 @@ cursor, so none is repeated. That none is skipped is only tested, and so is the 
 - A correction is refused as `held` just when it gives a covered picture another number, and isn't
   an administrator's that puts it under an unreleased hold.
 - Once it's accepted, the picture goes by that number. No other picture changes, and no hold or folder.
-- Nothing changes if it's refused, if the picture already has that number, or when a camera's retry
-  is recognized.
+- Nothing changes if it's refused, or if the picture already has that number. A camera's retry never
+  undoes a correction.
 
 **Checked at every change,** which is refused if it breaks one
 
@@ -181,7 +185,8 @@ Folders are stored only as the cuts between them, so there's no way to store a g
 
 **Only tested:** opening folder after folder from the root ends, and finds each picture once;
 bookmarks keep their ranges; `parents` and `is_current`; different uploads get different ids; a
-picture is served with its own bytes and type; pending settings do take hold, and old pictures do go,
+picture is served with its own bytes and type; a retry finds a damaged file and mends it, and leaves
+a sound one alone; pending settings do take hold, and old pictures do go,
 once their last hold has ended; `expires`; the list of holds and their counts; rejoining; labels; that
 no change has too much to do; and simulated crashes, power failures and a full disk. One test compares
 the whole server with a plain list of pictures, through uploads, corrections, holds, expiries, new

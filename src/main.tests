@@ -1529,9 +1529,9 @@ fn files_with(bytes: [u8]) -> List<Text> {
   }))
 }
 
-type Damage = cut_short | overwritten | removed
+type Harm = cut_short | overwritten | removed
 
-fn damage(bytes: [u8], how: Damage, at: Size = 10) {
+fn damage(bytes: [u8], how: Harm, at: Size = 10) {
   [path] = files_with(bytes) else panic("a picture has one file")
   var contents = read_file_bytes(path) else panic("it was just found")
   match how {
@@ -1544,7 +1544,7 @@ fn damage(bytes: [u8], how: Damage, at: Size = 10) {
 }
 
 test "sending a damaged picture again mends it, though it's corrected and held" {
-  how = each(Damage.all)
+  how = each(Harm.all)
   with_server(() => {
     (query, contents) = (at_the_gate.replace("1234565", "1284565"), "x".repeat(4983))
     sent = upload(query, contents)
@@ -1568,7 +1568,76 @@ test "sending a damaged picture again mends it, though it's corrected and held" 
   })
 }
 
-type Mishap = damaged(Damage, u16) | held | expired | power_failure | memory_short | disk_full
+test "with no room, a sound picture's retry gets 200, and a damaged one's 507 until there is" {
+  with_server(() => {
+    sent = upload(at_the_gate)
+    runtime.simulate_memory_shortage(true)
+    expect upload(at_the_gate, "a new truck").status() == 507
+    again = upload(at_the_gate)
+    expect again.status() == 200 and again.body == sent.body
+
+    damage(jpeg("a truck"), :removed)
+    expect upload(at_the_gate).status() == 507
+    runtime.simulate_memory_shortage(false)
+    expect upload(at_the_gate).status() == 200
+    expect open(sent.text_at("image")).bytes() == jpeg("a truck")
+  })
+}
+
+test "a sound picture's retry leaves its file alone, and an idempotency key gets its first answer" {
+  with_server(() => {
+    camera = client("gate").with_header("idempotency-key", "the-first-truck")
+    image = camera.call_with_bytes("POST", "/pictures?{at_the_gate}", jpeg("a")).text_at("image")
+    etag = open(image).header("etag")
+    expect upload(at_the_gate, "a").status() == 200
+    expect camera.call_with_bytes("POST", "/pictures?{at_the_gate}", jpeg("a")).status() == 201
+    expect camera.call_with_bytes("POST", "/pictures?{at_the_gate}", jpeg("b")).status() == 409
+    expect open(image).header("etag") == etag
+  })
+}
+
+test "a retry isn't accepted if the picture is damaged while it's being sent" {
+  with_server(() => {
+    image = upload(at_the_gate).text_at("image")
+    camera = client("gate").with_slow_body(10s)
+    (slow, _) = tasks.all(
+      () => camera.call_with_bytes("POST", "/pictures?{at_the_gate}", jpeg("a truck")),
+      () => {
+        wait(5s)
+        damage(jpeg("a truck"), :cut_short)
+      },
+    )
+
+    expect slow.status() == 503 and upload(at_the_gate).status() == 200
+    expect open(image).bytes() == jpeg("a truck")
+  })
+}
+
+test "retries that arrive together each leave a picture that opens, and one file between them" {
+  with_server(() => {
+    image = upload(at_the_gate).text_at("image")
+    damage(jpeg("a truck"), :overwritten, at: 18)
+    _ = simulate(only: [], () => tasks.map_index(3, _ => {
+      expect upload(at_the_gate).status() == 200 and open(image).bytes() == jpeg("a truck")
+    }))
+
+    expect becomes_true(1m, () => files_with(jpeg("a")).size == 1)
+  })
+}
+
+test "whatever fails during a mend, it's kept if it was answered, and another try finishes it" {
+  with_server(() => {
+    sent = upload(at_the_gate)
+    damage(jpeg("a truck"), :cut_short)
+    reply = simulate(() => upload(at_the_gate))
+    power_loss()
+    start([])
+    if reply.end is not :status(200) { expect upload(at_the_gate).body == sent.body }
+    expect open(sent.text_at("image")).bytes() == jpeg("a truck")
+  })
+}
+
+type Mishap = damaged(Harm, u16) | held | expired | power_failure | memory_short | disk_full
 type Mishaps = List<Mishap> where it.size <= 4
 
 // `others` are more pictures with the same time, lane, number and size.

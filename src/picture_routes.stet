@@ -7,6 +7,7 @@ import server/http { Request, Response }
 import server/rules
 import server/verbs { Verbs }
 import ./callers { Camera, Reader, staff_role }
+import ./damage { Damage }
 import ./hold { Hold, expiry_under }
 import ./lookup { Lookup, Place, parse_container }
 import ./paging { PageSize, page_size, size_query }
@@ -83,10 +84,15 @@ fn upload(camera: Camera, edit out: http.Stream, request: Request, sent: Upload)
     container: parse_container(sent.container) else "",  // The truck has gone, so never refuse it.
   }
 
+  size = request.header("content-length")?.to_int()
+  damage = Damage.find(sighting, size)
+
+  // An idempotency key's stored answer would mend nothing.
+  caller = rules.caller(camera.caller)
   attachments.receive_only(
     [:jpeg, :png, :webp],
     request,
-    rules.caller(camera.caller),
+    if damage is :found([]) { caller } else { caller.ignore_idempotency_key() },
     database.upload_folder(),
     max_picture_bytes,
     edit out,
@@ -96,12 +102,27 @@ fn upload(camera: Camera, edit out: http.Stream, request: Request, sent: Upload)
     (_, _) => time.date(sighting.taken).text(),
     (state, tx, file, file_type) => {
       picture = Picture { sighting, received: tx.now, media_type: file_type.media_type, file }
-      status: u16 = if state.add(picture) { 201 } else { 200 }
+      is_new = state.add(picture)
       id = picture.id()
       stored = state.pictures.get(id) else panic("it was added, now or earlier")
-      http.json_of(status, PictureView.of(state, id, stored, tx.now))
+      if not is_new {
+        if damage.may_include(stored.file) {
+          if damage is :unchecked { tx.allow_when_full() }  // It's most likely a sound one's retry.
+          state.mend(id, file)
+        } else {
+          tx.rollback()  // An answer that was stored under its key could outlast the picture.
+        }
+      }
+
+      http.json_of(if is_new { 201 } else { 200 }, PictureView.of(state, id, stored, tx.now))
     },
   )
+
+  // The new copy has gone by now, so a file that was harmed while it came needs another try.
+  if out.status() == 200 and Damage.find(sighting, size).is_worse_than(damage) {
+    out.abort()
+    fail error.unavailable("a picture was damaged during its retry")
+  }
 }
 
 fn show(_: Reader, request: Request, id: Str) -> PictureView {

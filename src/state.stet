@@ -1,4 +1,5 @@
 // The stored data, and the rules that every change to it has to pass.
+import server/attachments { File }
 import server/saved_state { ChangeTime, Tx }
 import server/store
 import ./callers { admin_role, staff_role }
@@ -6,8 +7,8 @@ import ./division { Limit }
 import ./hold { ClaimNumber, Holds }
 import ./lookup { Lookup, Place }
 import ./order { Order, id_in }
-import ./picture { Container, KeepDays, Picture }
-import ./range { everything }
+import ./picture { Container, KeepDays, Picture, Sighting }
+import ./range { Range, everything, no_end }
 import ./tree { Tree, picture_level }
 
 // How the folders are divided.
@@ -121,6 +122,23 @@ pub fn State.add(edit self, picture: Picture) -> Bool {
   @await_expiry(id, picture)  // The clock may have been set back.
   @plan_expiry()
   true
+}
+
+// Returns the files of the first `most` pictures that their cameras described in this way.
+pub fn State.files_seen_as(self, sighting: Sighting, most: Size) -> List<File> {
+  start = @layout.order.key("", sighting)
+  @tree.keys(@layout.order, Range { start, end: start + no_end }, most).map(key => {
+    (@pictures.get(id_in(key)) else panic("a filed picture is stored")).file
+  })
+}
+
+// Gives a picture a new copy of its bytes.
+pub fn State.mend(edit self, id: Str, file: File) {
+  claim (old @pictures).row(id) is some(was) and @pictures.row(id) == Picture { ..was, file }
+
+  picture = @pictures.get(id) else panic("the caller has found it")
+  if file.sha256 != picture.file.sha256 { panic("the caller has compared them") }
+  @pictures.put(id, Picture { ..picture, file })
 }
 
 // Gives a picture another number. Returns false if a hold covers it, unless an administrator is
@@ -539,7 +557,8 @@ pub State is saved_state.Stored {
     stays = pictures.all_changes(before.pictures, (_, old_picture, new_picture) => {
       picture = old_picture else return new_picture?.received == tx.now
       edited = new_picture else return tx.now - picture.received >= 24h * longest_keep
-      edited == Picture { ..picture, corrected: edited.corrected }
+      edited == Picture { ..picture, corrected: edited.corrected, file: edited.file }
+        and edited.file.sha256 == picture.file.sha256
     })
 
     kept_stays = tx.keeps_rule("a picture stays as it was sent until it expires", stays)
@@ -554,9 +573,11 @@ pub State is saved_state.Stored {
     proved require kept_by_staff
 
     stays_held = pictures.all_changes(before.pictures, (_, old_picture, new_picture) => {
-      if holds.search(old_picture else return true, tx.now).found is none { return true }
+      picture = old_picture else return true
+      if holds.search(picture, tx.now).found is none { return true }
       edited = new_picture else return false
-      tx.role >= admin_role and holds.has_unreleased_on(edited)
+      edited.corrected == picture.corrected
+        or (tx.role >= admin_role and holds.has_unreleased_on(edited))
     })
 
     kept_held = tx.keeps_rule(

@@ -80,6 +80,22 @@ test "a picture can't be edited" {
   }) == "a picture stays as it was sent until it expires"
 }
 
+test "a picture's file can only be replaced by one with the same bytes, even if it's held" {
+  var before = state_with(1, limit: 4)
+  if each(false, true) { before.hold("C0") }
+  for (contents, rule) in [
+    ("0", none),
+    ("1", some("a picture stays as it was sent until it expires")),
+  ] {
+    expect broken_by(before, state => {
+      state.pictures.put(picture(0).id(), Picture {
+        ..picture(0),
+        file: attachments.fake_file(contents),
+      })
+    }) == rule
+  }
+}
+
 test "a correction can't change anything but the number that a picture goes by" {
   broken = broken_by(state_with(1, limit: 4), role: staff_role, change: state => {
     _ = state.pictures.update(picture(0).id(), stored => {

@@ -3,6 +3,7 @@
 
 PICTURES sets how many are uploaded. The default is just enough to divide the largest folder.
 """
+import glob
 import http.client
 import json
 import os
@@ -75,6 +76,33 @@ def status_for_size(size):
     return status
 
 
+def damage_and_mend(url, bytes):
+    """Harms the largest file at its start, middle and end, and in the store's own bytes after it."""
+    def overwrite(at):
+        with open(path, "r+b") as file:
+            file.seek(at)
+            file.write(os.urandom(20))
+
+    sent = call("CAMERA", "POST", url, bytes)
+    harms = [lambda: os.remove(path), lambda: os.truncate(path, len(bytes))]
+    harms += [lambda at=at: overwrite(at) for at in [0, len(bytes) // 2, len(bytes) - 20, len(bytes)]]
+    for harm in harms:
+        while len(paths := [it for it in glob.glob("data/blobs/*") if size_of(it) > 1 << 20]) > 1:
+            time.sleep(0.1)  # The last damaged file is still to be deleted.
+        [path] = paths
+        harm()
+        status, reply = send("CAMERA", "POST", url, bytes)
+        assert (status, json.loads(reply)) == (200, sent)
+        assert send("STAFF", "GET", sent["image"]) == (200, bytes)
+
+
+def size_of(path):
+    try:
+        return os.path.getsize(path)
+    except FileNotFoundError:
+        return 0
+
+
 def browse(url, limit):
     """Returns the ids under a folder, and checks each folder on the way."""
     folder = call("STAFF", "GET", url)
@@ -125,7 +153,9 @@ def main():
             assert sorted(browse("/folders", limit)) == ids
 
         largest = JPEG + os.urandom((32 << 20) - len(JPEG))
-        picture = call("CAMERA", "POST", "/pictures?taken=2027-01-01T00:00:00Z&lane=1", largest)
+        url = "/pictures?taken=2027-01-01T00:00:00Z&lane=1"
+        picture = call("CAMERA", "POST", url, largest)
+        damage_and_mend(url, largest)
         assert status_for_size((32 << 20) + 1) == 413
         assert os.stat("data").st_mode & 0o077 == 0, "this machine's other users can read them"
 
