@@ -533,9 +533,32 @@ test "a refiling that's cut off by a power failure is finished afterward" {
     expect reply.json_at("pending.ways") == `["lane","date"]`
     power_loss()
     start([])
-    expect becomes_true(10s, () => client("admin").get("/settings").json_at("pending") == "null")
+    expect becomes_true(10s, is_settled)
     expect open("/folders").text_at("url") == "/folders/ld~~"
     expect open("/folders").int_at("folders.size") <= 4 and ids_from("/folders") == ids
+  })
+}
+
+fn is_settled() -> Bool {
+  client("admin").get("/settings").json_at("pending") == "null"
+}
+
+test "new settings take hold though the clock is set back while they're pending" {
+  set_time_limit(120s)
+  (days, restarts) = each((1, false), (30, false), (1, true))
+  with_server(() => {
+    ids = upload_lanes(1, 900)
+    move_clock(day * days)
+    expect configure(4, ["lane"]).status() == 202
+    expect not is_settled()
+    move_clock(day * -days)
+    if restarts {
+      kill()
+      start([])
+    }
+
+    expect becomes_true(20s, is_settled)
+    expect client("admin").get("/settings").int_at("limit") == 4 and ids_from("/folders") == ids
   })
 }
 
