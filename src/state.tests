@@ -600,6 +600,50 @@ test "a batch takes fewer pictures when each has many holds to be checked agains
   expect 0 < 100 - state.pictures.size() <= batch_work * holds_per_work / 1000
 }
 
+type ClockError = Int where 1 <= it <= 1 << 40
+
+// Does each chore that's due, as the server would, and returns whether any was.
+fn do_due_chores(edit state: State, now: Moment) -> Bool {
+  names = state.chores.all_by(it => it.due.index).through(now).keys()
+  for name in names {
+    var tx = saved_state.fake_tx("", now, 0)
+    if state.chores.has(name) { do_chore(edit state, edit tx, name) }
+  }
+
+  not names.is_empty()
+}
+
+test "whatever work began while the clock was ahead is finished once it's put right" (
+  ms_ahead: ClockError,
+  chore: Chore,
+) {
+  set_time_limit(120s)
+  var state = state_with(0, limit: 100), now = Moment.epoch() + 24h * 200
+  seen = picture(0).sighting
+  for number in 0..300 { _ = state.add(Picture { ..picture(number), sighting: seen }) }
+  ahead = now + Duration.from_ms(ms_ahead)
+  match chore {
+    :expire => {}
+    :end_holds => {
+      state.hold(seen.container)
+      while do_due_chores(edit state, now - 24h * 8) {}
+      state.release_hold(seen.container, now - 24h * 8)
+    }
+    :refile => {
+      state.hold(seen.container)
+      state.set_layout(Layout { ..other_ways, limit: 4 }, ahead)
+    }
+  }
+
+  expect do_due_chores(edit state, ahead)
+  for _ in 0..100 {
+    now += 1ms
+    _ = do_due_chores(edit state, now)
+  }
+
+  expect state.refiling is none and state.pictures.size() == if chore is :refile { 300 } else { 0 }
+}
+
 // The rest of this file compares expiry with plain lists, which know nothing of batches or sweeps.
 
 data PlainHold { id: Text, container: Text, from: Moment?, to: Moment?, ends: Moment? = none }
@@ -712,7 +756,6 @@ fn Plain.take_any_step(edit self, edit state: State, edit rng: random.Rng, numbe
     }
     else => if rng.below(3) == 0 {
       // The clock is set back, which doesn't bring back a hold that has gone.
-      @settle(edit state)
       @holds.retain(hold => state.holds.by_id.has(hold.id))
       @now -= 24h * 8
     }
