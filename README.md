@@ -96,7 +96,7 @@ A picture is kept for `keep_days` from its upload, by the server's clock, so kee
 jumps ahead, the pictures that then seem old enough go at once, and putting it right brings none
 back. If it jumps back, pictures stay that much longer. One that's uploaded while the clock is wrong
 keeps the wrong time, so once that's put right, it goes early if the clock was behind, and late if
-it was ahead. A released hold's seven days go by the same clock.
+it was ahead. A released hold's seven days go by the same clock. Pending settings don't.
 
 ## What's proved, checked and tested
 

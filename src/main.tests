@@ -589,6 +589,20 @@ test "folders rejoin as pictures expire, and their bookmarks keep their ranges" 
   })
 }
 
+test "a backlog that takes several batches expires, and then its hold's does" {
+  set_time_limit(120s)
+  with_server(() => {
+    _ = upload_lanes(1, 600)
+    held = hold("C-1", to: "2027-03-01")
+    _ = upload_lanes(1, 600, "2027-03-02")
+    pass(day * 100)
+    expect open("/folders").int_at("picture_count") == 600
+    _ = release(held)
+    pass(day * 7)
+    expect open("/folders").int_at("picture_count") == 0
+  })
+}
+
 test "a picture's time runs from its upload, under the latest setting, and then its file goes" {
   with_server(() => {
     _ = upload("taken=1970-01-01T00:00:00Z&lane=1", "a dent")

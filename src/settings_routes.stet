@@ -90,5 +90,5 @@ fn apply(edit state: State, new: NewSettings, now: ChangeTime) {
   }
 
   state.set_keep_days(new.keep_days)
-  state.set_layout(Layout { limit: new.limit, order: Order.preferring(new.ways) }, now)
+  state.set_layout(Layout { limit: new.limit, order: Order.preferring(new.ways) })
 }

@@ -98,6 +98,16 @@ const batch_work = 500
 // Reading this many holds counts as 1 too, since one container may have thousands.
 const holds_per_work = 100
 
+// Has a chore's next batch follow at once. A time from the clock wouldn't, if that were set back.
+// It takes turns between two, since `jobs.when_due` needs each batch to change it.
+fn State.carry_on(edit self, chore: Chore) {
+  long_ago = Moment.epoch()
+  @chores.put(
+    chore.name,
+    if @chores.get(chore.name) == long_ago { long_ago + 1ms } else { long_ago },
+  )
+}
+
 // Returns false if the picture is already here.
 pub fn State.add(edit self, picture: Picture) -> Bool {
   claim result == ((old @pictures).row(picture.id()) is none)
@@ -231,7 +241,7 @@ fn State.update_tree(edit self, order: Order, key: Str, update: Update) -> Int {
   1 + (@tree.size() - size_before).abs()
 }
 
-pub fn State.set_layout(edit self, wanted: Layout, now: Moment) {
+pub fn State.set_layout(edit self, wanted: Layout) {
   claim @wanted_layout() == wanted
 
   if wanted == @wanted_layout() { return }
@@ -247,10 +257,10 @@ pub fn State.set_layout(edit self, wanted: Layout, now: Moment) {
 
   // Folders may grow to a higher limit at once. A lower one only holds when all have been divided.
   @layout.limit = max(@layout.limit, wanted.limit)
-  @refile_batch(now)
+  @refile_batch()
 }
 
-fn State.refile_batch(edit self, now: Moment) {
+fn State.refile_batch(edit self) {
   var refiling = @refiling else panic("this chore is only due during a refiling")
   var work = 0
   while work < batch_work {
@@ -285,7 +295,7 @@ fn State.refile_batch(edit self, now: Moment) {
   }
 
   @refiling = refiling
-  @chores.put(Chore.refile.name, now + 1ms)
+  @carry_on(:refile)
 }
 
 pub fn State.set_keep_days(edit self, keep_days: KeepDays) {
@@ -393,7 +403,7 @@ fn State.expire_batch(edit self, now: Moment, most_work: Int = batch_work) {
       }
     }
 
-    if work >= most_work { return @chores.put(Chore.expire.name, now + 1ms) }
+    if work >= most_work { return @carry_on(:expire) }
     search = @holds.search(picture, now)
     work += search.holds_read / holds_per_work
     if search.found is none {
@@ -444,7 +454,8 @@ fn State.end_holds_batch(edit self, now: Moment, most_work: Int = batch_work) {
   }
 
   @plan_expiry()
-  due: Moment? = if work >= most_work { now + 1ms } else { @holds.first_to_end()?.1.ends }
+  if work >= most_work { return @carry_on(:end_holds) }
+  due = @holds.first_to_end()?.1.ends
   @chores.put(Chore.end_holds.name, due else return @chores.remove(Chore.end_holds.name))
 }
 
@@ -475,7 +486,7 @@ pub fn do_chore(edit state: State, edit tx: Tx, name: Str) {
   claim before State.end_holds_batch(_, _) { Tx.allow_when_full called }
 
   // Nor would one notice if a batch that has a withdrawn order's tree to take down did.
-  claim before State.refile_batch(current, _) {
+  claim before State.refile_batch(current) {
     if current.refiling is some(it) and any order in it.new_orders { order != it.wanted.order } {
       Tx.allow_when_full called
     }
@@ -485,7 +496,7 @@ pub fn do_chore(edit state: State, edit tx: Tx, name: Str) {
     :refile => {
       // A withdrawn order's tree may be what filled the memory.
       if state.refiling?.withdrawn_order() is not none { tx.allow_when_full() }
-      state.refile_batch(tx.now)
+      state.refile_batch()
     }
     :expire => {
       tx.allow_when_full()  // This is what makes room.

@@ -48,8 +48,8 @@ test "only an administrator's change may set the time, the limit or the ways" {
   role = each(0, 1, admin_role)
   broken = broken_by(State {}, role: role, change: state => match each(0..3) {
     0 => state.set_keep_days(89)
-    1 => state.set_layout(Layout { ..first_layout, limit: 99 }, Moment.epoch())
-    else => state.set_layout(Layout { limit: 100, order: samples.some_orders[1] }, Moment.epoch())
+    1 => state.set_layout(Layout { ..first_layout, limit: 99 })
+    else => state.set_layout(Layout { limit: 100, order: samples.some_orders[1] })
   })
 
   expect broken
@@ -197,7 +197,7 @@ fn State.skip_all(edit self) {
 
 test "a refiling can't skip pictures" {
   before = refiling_to(each(lower_limit, other_ways))
-  expect broken_by(before, state => state.refile_batch(Moment.epoch())) is none
+  expect broken_by(before, state => state.refile_batch()) is none
   expect broken_by(before, state => state.skip_all()) == unfinished
 }
 
@@ -225,7 +225,7 @@ test "the first of two passes can't stand in for the second" {
   var before = refiling_to(lower_limit)
   before.layout.limit = 1000
   if edit before.refiling is some(it) { it.interim_limit = 100 }
-  change(edit before, state => state.refile_batch(Moment.epoch()))
+  change(edit before, state => state.refile_batch())
   expect broken_by(before, state => {
     if edit state.refiling is some(it) { it.interim_limit = none }
   }) == unfinished
@@ -318,9 +318,7 @@ test "every picture is shown within the limit all through changes of layout" (st
         new = picture(300 + at)
         change(edit state, it => { _ = it.add(new) }, new.received)
       }
-      :batch => if state.refiling is not none {
-        change(edit state, it => it.refile_batch(Moment.epoch()))
-      }
+      :batch => if state.refiling is not none { change(edit state, it => it.refile_batch()) }
       :expire(seconds) => {
         now = Moment.from_seconds(seconds) + 24h * 90
         change(edit state, it => it.expire_batch(now), now)
@@ -333,7 +331,7 @@ test "every picture is shown within the limit all through changes of layout" (st
       }
       :set(limit, order) => {
         wanted = Layout { limit, order: samples.some_orders[order] }
-        change(edit state, it => it.set_layout(wanted, Moment.epoch()), role: admin_role)
+        change(edit state, it => it.set_layout(wanted), role: admin_role)
       }
     }
 
@@ -341,7 +339,7 @@ test "every picture is shown within the limit all through changes of layout" (st
     shown.push(state.layout.order)
   }
 
-  while state.refiling is not none { change(edit state, it => it.refile_batch(Moment.epoch())) }
+  while state.refiling is not none { change(edit state, it => it.refile_batch()) }
   expect state.layout == wanted and not state.chores.has("refile")
   expect_all_shown(state)
   expect_trees_only_for(state, shown + [wanted.order])
@@ -360,15 +358,15 @@ test "however soon the ways are changed again, just those that took hold keep a 
   batches_between = each(0, 1)
   for at in [1, each(0..3), each(0..3)] {
     wanted = Layout { limit: 100, order: samples.some_orders[at] }
-    change(edit state, it => it.set_layout(wanted, Moment.epoch()), role: admin_role)
+    change(edit state, it => it.set_layout(wanted), role: admin_role)
     for _ in 0..batches_between {
-      if state.refiling is not none { change(edit state, it => it.refile_batch(Moment.epoch())) }
+      if state.refiling is not none { change(edit state, it => it.refile_batch()) }
     }
 
     shown.push(state.layout.order)
   }
 
-  while state.refiling is not none { change(edit state, it => it.refile_batch(Moment.epoch())) }
+  while state.refiling is not none { change(edit state, it => it.refile_batch()) }
   expect_trees_only_for(state, shown + [state.layout.order])
   expect_all_shown(state)
 }
@@ -376,11 +374,11 @@ test "however soon the ways are changed again, just those that took hold keep a 
 test "ways that were withdrawn before they took hold leave nothing behind" {
   var state = state_with(600, limit: 100)
   for layout in [other_ways, first_layout] {
-    change(edit state, it => it.set_layout(layout, Moment.epoch()), role: admin_role)
+    change(edit state, it => it.set_layout(layout), role: admin_role)
     expect state.refiling is not none
   }
 
-  while state.refiling is not none { change(edit state, it => it.refile_batch(Moment.epoch())) }
+  while state.refiling is not none { change(edit state, it => it.refile_batch()) }
   expect state.tree.count(other_ways.order, picture_level, everything) == 0
   expect state.orders == [first_layout.order]
 }
@@ -389,13 +387,13 @@ test "ways that were given up halfway can be set again after pictures have expir
   var state = state_with(600, limit: 100)
   now = Moment.from_seconds(50) + 24h * 90
   for layout in [other_ways, first_layout] {
-    change(edit state, it => it.set_layout(layout, now), role: admin_role)
+    change(edit state, it => it.set_layout(layout), role: admin_role)
     expect state.refiling is not none
   }
 
   change(edit state, it => it.expire_batch(now), now)
-  change(edit state, it => it.set_layout(other_ways, now), role: admin_role)
-  while state.refiling is not none { change(edit state, it => it.refile_batch(now)) }
+  change(edit state, it => it.set_layout(other_ways), role: admin_role)
+  while state.refiling is not none { change(edit state, it => it.refile_batch()) }
   expect state.layout == other_ways and state.pictures.size() == 549
   expect state.orders == [first_layout.order, other_ways.order]
   expect_all_shown(state)
@@ -404,9 +402,9 @@ test "ways that were given up halfway can be set again after pictures have expir
 test "a tree that's half taken down takes no uploads, and can be built up again" {
   var state = state_with(900, limit: 100)
   now = Moment.from_seconds(100) + 24h * 90
-  change(edit state, it => it.set_layout(other_ways, now), role: admin_role)
-  for _ in 0..2 { change(edit state, it => it.refile_batch(now)) }
-  change(edit state, it => it.set_layout(each(first_layout, lower_limit), now), role: admin_role)
+  change(edit state, it => it.set_layout(other_ways), role: admin_role)
+  for _ in 0..2 { change(edit state, it => it.refile_batch()) }
+  change(edit state, it => it.set_layout(each(first_layout, lower_limit)), role: admin_role)
   left = state.tree.count(other_ways.order, picture_level, everything)
   expect left > 100
 
@@ -415,8 +413,8 @@ test "a tree that's half taken down takes no uploads, and can be built up again"
   expect state.tree.count(other_ways.order, picture_level, everything) == left
 
   change(edit state, it => it.expire_batch(now), now)
-  change(edit state, it => it.set_layout(other_ways, now), role: admin_role)
-  while state.refiling is not none { change(edit state, it => it.refile_batch(now)) }
+  change(edit state, it => it.set_layout(other_ways), role: admin_role)
+  while state.refiling is not none { change(edit state, it => it.refile_batch()) }
   expect state.layout == other_ways and state.pictures.size() < 900
   expect_all_shown(state)
 }
@@ -445,7 +443,7 @@ test "pictures may come and go while a limit is lowered by a little" (
     }
   }
 
-  change(edit state, it => it.refile_batch(Moment.epoch()))
+  change(edit state, it => it.refile_batch())
   expect state.layout.limit == limit
   expect_all_shown(state)
 }
@@ -453,7 +451,7 @@ test "pictures may come and go while a limit is lowered by a little" (
 // A request is stopped once it has used its share of the CPU, and most of that goes on new cuts.
 test "an upload into a large folder stays quick while the limit is lowered by a lot" {
   var state = state_with(4001, limit: 4000)
-  state.set_layout(lower_limit, Moment.epoch())
+  state.set_layout(lower_limit)
   for number in 4001..4008 {
     size_before = state.tree.size()
     _ = state.add(picture(number))
@@ -467,14 +465,14 @@ test "no change has too much to do, however far the limit moves" {
   var state = state_with(min(from * 2 + 1000, 10_001), limit: from)
   now = Moment.from_seconds(20) + 24h * 90
   wanted = Layout { ..first_layout, limit: to }
-  change(edit state, it => it.set_layout(wanted, now), role: admin_role)
+  change(edit state, it => it.set_layout(wanted), role: admin_role)
   change(edit state, it => it.expire_batch(now), now)
   var uploads = 20_000
   while state.refiling is not none {
     new = picture(uploads)
     uploads += 1
     change(edit state, it => { _ = it.add(new) }, new.received)
-    change(edit state, it => it.refile_batch(now))
+    change(edit state, it => it.refile_batch())
   }
 
   expect state.layout == wanted
@@ -631,7 +629,7 @@ test "whatever work began while the clock was ahead is finished once it's put ri
     }
     :refile => {
       state.hold(seen.container)
-      state.set_layout(Layout { ..other_ways, limit: 4 }, ahead)
+      state.set_layout(Layout { ..other_ways, limit: 4 })
     }
   }
 
