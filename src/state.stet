@@ -244,6 +244,9 @@ fn State.update_tree(edit self, order: Order, key: Str, update: Update) -> Int {
 pub fn State.set_layout(edit self, wanted: Layout) {
   claim @wanted_layout() == wanted
 
+  // An administrator's change may use the reserve, so settings that stay pending get none of it.
+  claim if @refiling is not none { @tree.size() <= (old @tree).size() }
+
   if wanted == @wanted_layout() { return }
 
   var new_orders: List<Order> = @refiling?.new_orders else []
@@ -481,6 +484,9 @@ fn State.sweep_next(edit self, sweep: Sweep, now: Moment) -> Int {
 }
 
 pub fn do_chore(edit state: State, edit tx: Tx, name: Str) {
+  // `jobs.when_due` lets every step use the reserve, which holds need.
+  claim state.tree.size() <= (old state).tree.size()
+
   // A simulated full disk has no reserve, so no test would notice if expiry stopped using it.
   claim before State.expire_batch(_, _) { Tx.allow_when_full called }
   claim before State.end_holds_batch(_, _) { Tx.allow_when_full called }

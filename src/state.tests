@@ -345,6 +345,37 @@ test "every picture is shown within the limit all through changes of layout" (st
   expect_trees_only_for(state, shown + [wanted.order])
 }
 
+// Pictures expire in the order of their dates, so whole folders empty beside crowded ones.
+test "whatever is pending, neither asking for it nor expiry adds to the folders" (
+  seed: u64,
+  order: OrderIndex,
+) {
+  set_time_limit(120s)
+  var rng = random.new(seed), state = state_with(0, limit: 100)
+  for number in 0..300 {
+    sighting = Sighting {
+      ..samples.any_sighting(edit rng),
+      taken: Moment.from_seconds(number * 3000),
+    }
+
+    _ = state.add(Picture { ..picture(number), sighting })
+  }
+
+  var size = state.tree.size(), now = Moment.epoch() + 24h * 90
+  wanted = Layout { limit: [4, 30, 100, 200][rng.below(4)], order: samples.some_orders[order] }
+  change(edit state, it => it.set_layout(wanted), role: admin_role)
+  expect state.refiling is none or state.tree.size() <= size
+
+  while state.refiling is not none and state.pictures.size() > 0 {
+    if rng.below(10) == 0 { change(edit state, it => it.refile_batch()) }
+    now += Duration.from_seconds(rng.below(40))
+    size = state.tree.size()
+    change(edit state, it => { _ = do_due_chores(edit it, now) }, now)
+    expect state.tree.size() <= size
+    expect_all_shown(state)
+  }
+}
+
 // Only an order that staff could have bookmarked still has a tree.
 fn expect_trees_only_for(state: State, shown: [Order]) {
   for order in samples.some_orders {
