@@ -30,6 +30,7 @@ None.
 17. A correction by staff never takes a picture out of a hold, and an administrator's only does so
     by putting it under an unreleased one.
 18. When an upload gets 200 or 201, its picture can be opened, with the bytes that were sent.
+19. Pending settings never take the room that I need to place or release a hold.
 
 ## Other rules
 
@@ -62,7 +63,9 @@ None.
   takes new pictures. Each order of ways that has ever been in force is kept up for this, and there
   are 11 in all. Ways that are replaced while they're still `pending` have no bookmarks, and are
   forgotten.
-- A higher limit holds at once, and a lower one when it's no longer `pending`.
+- A higher limit holds at once, and a lower one when it's no longer `pending`. So going back from a
+  higher one is lowering it, and may stay `pending` while memory is full. Ways that were sent with it
+  are still taken back.
 - A change to `keep_days` applies at once to the pictures that are already stored.
 - The 409 for a lower `keep_days` has the code `would_expire`. Its count leaves out covered pictures,
   and includes those that were due under the old time too, and haven't gone yet.

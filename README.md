@@ -154,9 +154,13 @@ picture. Making a picture's key from its date, lane and container is only tested
 - Each route but `/healthz` needs a token. Which role may use which route is only tested, apart from
   the two rules above on corrections and settings.
 - Expiry asks for the room that the store reserves for a full disk or full memory. So do placing,
-  releasing and ending a hold, and clearing away pending ways that were taken back. That they then
-  succeed isn't proved. With memory full, slow/full_memory.py places and releases holds, and expiry
-  was tried by hand. The reserve has never been tried on a full disk.
+  releasing and ending a hold, and clearing away pending ways that were taken back, up to the last
+  batch of that. That they then succeed isn't proved. With memory full, the scripts in slow/ place and
+  release holds, and expiry was tried by hand. The reserve has never been tried on a full disk.
+- Expiry and the end of a hold never make the stored folders larger, and nor does asking for settings
+  that stay `pending`. A batch of those that does is refused unless there's memory to spare, and never
+  asks for the reserve. Telling whether there's memory to spare is only tested, and so is how much room
+  that leaves for holds.
 
 **Of lookups** (src/lookup.stet), it's proved that a page keeps to the limit and to its `size`. It's
 checked on every call that each picture on it matches, and that they're in order and come after the
@@ -174,8 +178,9 @@ cursor, so none is repeated. That none is skipped is only tested, and so is the 
 
 - Each picture is filed just once, under its own key, in each order of ways that has been in force.
 - Pending ways that were taken back are only forgotten once their folders are gone.
-- No folder that was added to or widened is over the limit, or over a lower one that's pending. A
-  limit that falls more than a hundredfold takes two passes, and the first only holds folders to 100.
+- No folder that was added to or widened is over the limit, or over a lower one that's pending, unless
+  it only took in an empty folder and is no fuller than it was. A limit that falls more than a
+  hundredfold takes two passes, and the first only holds folders to 100.
 - A lower limit only takes hold once each folder that has a picture has been found within it, and
   new ways once they have every picture.
 - An upload is only taken for a stored picture if it has the same time, lane, `read_as` and bytes.
@@ -210,11 +215,14 @@ With 300,000 pictures, a correction took a millisecond. With 5,000 holds on its 
 under 4 ms.
 
 Memory grows with the pictures that are kept. Once three quarters of `STET_MEMORY` is in use, uploads
-get 507, and a new layout may stay `pending`. To take one back, send the old settings again, as
-slow/full_memory.py does. Expiry makes room too, but in one trial half of the pictures had to go
-before every upload was accepted. A restart packs the rest more tightly.
+get 507. New ways or a lower limit stop a little sooner, at 74%, and stay `pending` until there's room.
+To take them back, send the old settings again, as slow/full_memory.py does. Expiry makes room too, but
+in one trial half of the pictures had to go before every upload was accepted. A restart packs the rest
+more tightly.
 
-While uploads are refused, holds are placed and released out of the store's reserve. At 64M that had
-room for about 4,000 more holds, and then placing and releasing got 507 too, though expiry went on.
+While uploads are refused, holds are placed and released out of the store's reserve, which is about 2%
+of the memory. At 64M, with a camera still trying, it had room for 2,000 to 3,400 more holds, whether or
+not settings were pending (slow/room_for_holds.py). Then placing and releasing get 507 too, though
+expiry goes on.
 Corrections don't ask for the reserve, so staff may then get 507 for one. Those that still fit take up
 room: after 25,000 of them, there was enough left for about 1,600 holds.

@@ -2,7 +2,7 @@
 """Fills the built server's memory, asks for new settings, and then places and releases holds.
 
 It takes about five minutes. After `stet build`, run it from the project's top. Its argument may be
-other settings to ask for, as JSON.
+other settings to ask for, such as '{"limit": 4}', or '{}' to leave them alone.
 """
 import itertools
 import json

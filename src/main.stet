@@ -13,6 +13,7 @@ import ./callers
 import ./folder_routes
 import ./hold_routes
 import ./picture_routes
+import ./refiler
 import ./settings_routes
 import ./state { State, database, do_chore }
 
@@ -32,6 +33,7 @@ fn add_routes(edit router: http.Router<Text>) {
   hold_routes.add_routes(edit router)
   settings_routes.add_routes(edit router)
   router.health("/healthz", () => true)
+  router.background(refiler.run)
   router.background(
     () => jobs.when_due(database, state => state.chores.times(it => it.due), do_chore)
   )

@@ -562,6 +562,34 @@ test "new settings take hold though the clock is set back while they're pending"
   })
 }
 
+test "settings that have no room stay pending, and take hold once they do" {
+  with_server(() => {
+    ids = upload_lanes(1, 300)
+    expect configure(4, ["lane"]).status() == 202
+    runtime.simulate_memory_shortage(true)
+    wait(1m)
+    expect not is_settled() and ids_from("/folders") == ids
+    runtime.simulate_memory_shortage(false)
+    expect becomes_true(10s, is_settled) and ids_from("/folders") == ids
+  })
+}
+
+test "whatever fails during a refiling, the new settings take hold" {
+  set_time_limit(120s)
+  with_server(() => {
+    ids = upload_lanes(1, 130)
+    reply = simulate(() => {
+      sent = configure(4, ["lane"])
+      wait(1s)
+      sent
+    })
+
+    if reply.end is not :status(202) { _ = configure(4, ["lane"]) }
+    expect becomes_true(1m, is_settled) and open("/folders").text_at("url") == "/folders/ld~~"
+    expect open("/folders").int_at("picture_count") == ids.size
+  })
+}
+
 // Moves the date on, and gives the server time to notice.
 fn pass(time: Duration) {
   move_clock(time)

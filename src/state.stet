@@ -1,4 +1,5 @@
 // The stored data, and the rules that every change to it has to pass.
+import error
 import server/attachments { File }
 import server/saved_state { ChangeTime, Tx }
 import server/store
@@ -41,8 +42,8 @@ fn Refiling.withdrawn_order(self) -> Order? {
 // The pictures of a hold that has ended, and how far they've been looked through.
 data Sweep { lookup: Lookup, place: Place }
 
-// Work that goes on in the background.
-type Chore = refile | expire | end_holds
+// Work that's done in the background when it falls due.
+type Chore = expire | end_holds
 
 pub data ChoreIndexes { due: store.Due }
 
@@ -220,10 +221,14 @@ type Update = file | unfile
 
 // Puts a picture in the trees or takes it out, and returns how much work that was.
 fn State.update_trees(edit self, id: Str, picture: Picture, update: Update) -> Int {
+  claim if update is :unfile { @tree.size() <= (old @tree).size() }
+
   // A withdrawn order may be asked for again, so its tree mustn't hold on to a picture that's gone.
   orders = if update is :file { @orders_kept_up() } else { @orders_with_trees() }
   var work = 0
   for order in orders {
+    invariant if update is :unfile { @tree.size() <= (old @tree).size() }
+
     work += @update_tree(order, order.key(id, picture.sighting), update)
   }
 
@@ -260,11 +265,31 @@ pub fn State.set_layout(edit self, wanted: Layout) {
 
   // Folders may grow to a higher limit at once. A lower one only holds when all have been divided.
   @layout.limit = max(@layout.limit, wanted.limit)
-  @refile_batch()
+
+  // It takes hold at once if one batch is enough.
+  var refiled = copy self
+  refiled.refile_batch()
+  if refiled.refiling is none { self = refiled }
+}
+
+// Runs the next batch of a refiling. It fails if that adds to the folders and there's no room.
+pub fn refile(edit state: State, edit tx: Tx, has_room: Bool) {
+  claim if succeeds and state.tree.size() > (old state).tree.size() {
+    has_room and Tx.allow_when_full never called
+  }
+
+  // A withdrawn order's tree may be what filled the memory, so taking it down mustn't need room.
+  claim if state.refiling?.withdrawn_order() is not none { succeeds and Tx.allow_when_full called }
+
+  if state.refiling is none { return }
+  size_before = state.tree.size()
+  state.refile_batch()
+  if state.tree.size() <= size_before { return tx.allow_when_full() }
+  if not has_room { fail error.new(507, "there's no room for more folders") }
 }
 
 fn State.refile_batch(edit self) {
-  var refiling = @refiling else panic("this chore is only due during a refiling")
+  var refiling = @refiling else panic("the caller has seen it")
   var work = 0
   while work < batch_work {
     if refiling.withdrawn_order() is some(order) {
@@ -289,7 +314,6 @@ fn State.refile_batch(edit self) {
       @layout = refiling.wanted
       @orders.push_unique(refiling.wanted.order)
       @refiling = none
-      @chores.remove(Chore.refile.name)
       return
     }
 
@@ -298,7 +322,6 @@ fn State.refile_batch(edit self) {
   }
 
   @refiling = refiling
-  @carry_on(:refile)
 }
 
 pub fn State.set_keep_days(edit self, keep_days: KeepDays) {
@@ -400,6 +423,7 @@ fn State.delete(edit self, id: Str, picture: Picture) -> Int {
 fn State.expire_batch(edit self, now: Moment, most_work: Int = batch_work) {
   var work = 0
   while @next_to_expire() is some((id, picture)) and picture.expiry(@keep_days) <= now {
+    invariant @tree.size() <= (old @tree).size()
     invariant every other: Text {
       if (old @pictures).row(other) is some(kept) and @holds.cover(kept, now) {
         @pictures.row(other) == kept
@@ -440,6 +464,7 @@ pub fn State.release_hold(edit self, id: Str, now: Moment) {
 fn State.end_holds_batch(edit self, now: Moment, most_work: Int = batch_work) {
   var work = 0
   while work < most_work {
+    invariant @tree.size() <= (old @tree).size()
     invariant every other: Text {
       if (old @pictures).row(other) is some(kept) and @holds.cover(kept, now) {
         @pictures.row(other) == kept
@@ -491,19 +516,9 @@ pub fn do_chore(edit state: State, edit tx: Tx, name: Str) {
   claim before State.expire_batch(_, _) { Tx.allow_when_full called }
   claim before State.end_holds_batch(_, _) { Tx.allow_when_full called }
 
-  // Nor would one notice if a batch that has a withdrawn order's tree to take down did.
-  claim before State.refile_batch(current) {
-    if current.refiling is some(it) and any order in it.new_orders { order != it.wanted.order } {
-      Tx.allow_when_full called
-    }
-  }
-
-  match Chore.from_name(name) else panic("a chore is saved under its name") {
-    :refile => {
-      // A withdrawn order's tree may be what filled the memory.
-      if state.refiling?.withdrawn_order() is not none { tx.allow_when_full() }
-      state.refile_batch()
-    }
+  // Earlier releases saved one for refiling too.
+  chore = Chore.from_name(name) else return state.chores.remove(name)
+  match chore {
     :expire => {
       tx.allow_when_full()  // This is what makes room.
       state.expire_batch(tx.now)

@@ -288,6 +288,12 @@ fn change(edit state: State, f: fn(edit State), now: Moment = Moment.epoch(), ro
   expect (state.tree.size() - before.tree.size()).abs() <= most_work
 }
 
+// Asks for a layout, and runs its first batch.
+fn begin(edit state: State, wanted: Layout) {
+  change(edit state, it => it.set_layout(wanted), role: admin_role)
+  if state.refiling is not none { change(edit state, it => it.refile_batch()) }
+}
+
 // Returns the ids under a folder, which has to show all its entries within the limit.
 fn ids_under(state: State, order: Order, folder: Range) -> List<Text> {
   limit = state.layout.limit
@@ -331,7 +337,7 @@ test "every picture is shown within the limit all through changes of layout" (st
       }
       :set(limit, order) => {
         wanted = Layout { limit, order: samples.some_orders[order] }
-        change(edit state, it => it.set_layout(wanted), role: admin_role)
+        begin(edit state, wanted)
       }
     }
 
@@ -340,7 +346,7 @@ test "every picture is shown within the limit all through changes of layout" (st
   }
 
   while state.refiling is not none { change(edit state, it => it.refile_batch()) }
-  expect state.layout == wanted and not state.chores.has("refile")
+  expect state.layout == wanted
   expect_all_shown(state)
   expect_trees_only_for(state, shown + [wanted.order])
 }
@@ -389,7 +395,7 @@ test "however soon the ways are changed again, just those that took hold keep a 
   batches_between = each(0, 1)
   for at in [1, each(0..3), each(0..3)] {
     wanted = Layout { limit: 100, order: samples.some_orders[at] }
-    change(edit state, it => it.set_layout(wanted), role: admin_role)
+    begin(edit state, wanted)
     for _ in 0..batches_between {
       if state.refiling is not none { change(edit state, it => it.refile_batch()) }
     }
@@ -405,7 +411,7 @@ test "however soon the ways are changed again, just those that took hold keep a 
 test "ways that were withdrawn before they took hold leave nothing behind" {
   var state = state_with(600, limit: 100)
   for layout in [other_ways, first_layout] {
-    change(edit state, it => it.set_layout(layout), role: admin_role)
+    begin(edit state, layout)
     expect state.refiling is not none
   }
 
@@ -418,7 +424,7 @@ test "ways that were given up halfway can be set again after pictures have expir
   var state = state_with(600, limit: 100)
   now = Moment.from_seconds(50) + 24h * 90
   for layout in [other_ways, first_layout] {
-    change(edit state, it => it.set_layout(layout), role: admin_role)
+    begin(edit state, layout)
     expect state.refiling is not none
   }
 
@@ -433,9 +439,9 @@ test "ways that were given up halfway can be set again after pictures have expir
 test "a tree that's half taken down takes no uploads, and can be built up again" {
   var state = state_with(900, limit: 100)
   now = Moment.from_seconds(100) + 24h * 90
-  change(edit state, it => it.set_layout(other_ways), role: admin_role)
+  begin(edit state, other_ways)
   for _ in 0..2 { change(edit state, it => it.refile_batch()) }
-  change(edit state, it => it.set_layout(each(first_layout, lower_limit)), role: admin_role)
+  begin(edit state, each(first_layout, lower_limit))
   left = state.tree.count(other_ways.order, picture_level, everything)
   expect left > 100
 
@@ -629,6 +635,12 @@ test "a batch takes fewer pictures when each has many holds to be checked agains
   expect 0 < 100 - state.pictures.size() <= batch_work * holds_per_work / 1000
 }
 
+test "an earlier release's chore for refiling is dropped" {
+  var state = refiling_to(other_ways)
+  state.chores.put("refile", Moment.epoch())
+  expect do_due_chores(edit state, Moment.epoch()) and not state.chores.has("refile")
+}
+
 type ClockError = Int where 1 <= it <= 1 << 40
 
 // Does each chore that's due, as the server would, and returns whether any was.
@@ -658,10 +670,6 @@ test "whatever work began while the clock was ahead is finished once it's put ri
       while do_due_chores(edit state, now - 24h * 8) {}
       state.release_hold(seen.container, now - 24h * 8)
     }
-    :refile => {
-      state.hold(seen.container)
-      state.set_layout(Layout { ..other_ways, limit: 4 })
-    }
   }
 
   expect do_due_chores(edit state, ahead)
@@ -670,7 +678,7 @@ test "whatever work began while the clock was ahead is finished once it's put ri
     _ = do_due_chores(edit state, now)
   }
 
-  expect state.refiling is none and state.pictures.size() == if chore is :refile { 300 } else { 0 }
+  expect state.pictures.size() == 0
 }
 
 // The rest of this file compares expiry with plain lists, which know nothing of batches or sweeps.

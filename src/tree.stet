@@ -182,13 +182,22 @@ fn order_named(code: Str) -> Order {
 }
 
 // Whether each folder that was given an entry, or a wider range, since `before` is within the
-// limit.
+// limit. One that has only taken in an empty folder may still be waiting to be divided.
 pub fn Tree.is_still_within(self, before: Tree, limit: Limit) -> Bool {
   @marks.all_changes(before.marks, (mark, _, added) => {
     (code, level, key) = mark
     grown = if added is not none { level + 1 } else { level }
-    grown == picture_level or @entries_at(order_named(code), grown, key) <= limit
+    grown == picture_level
+      or @entries_at(order_named(code), grown, key) <= limit
+      or (added is none and @has_gained_nothing(before, order_named(code), grown, key))
   })
+}
+
+// Whether a folder's pictures were all in one folder before, which had at least as many entries.
+fn Tree.has_gained_nothing(self, before: Tree, order: Order, level: Int, key: Str) -> Bool {
+  (first, last) = @first_and_last(order, @folder_at(order, level, key)) else return false
+  before.folder_at(order, level, first).has(last)
+    and @entries_at(order, level, key) <= before.entries_at(order, level, first)
 }
 
 // Whether each folder that has the key is within the limit, up to the root.
@@ -203,18 +212,17 @@ fn Tree.entries_at(self, order: Order, level: Int, key: Str) -> Int {
 
 // Adds a picture's key, unless it's there, and tidies the folders around it.
 pub fn Tree.file(edit self, order: Order, key: Str, limit: Limit) {
-  @marks.put((order.code(), picture_level, key), Mark {})
+  if not @has(order, key) { @marks.insert((order.code(), picture_level, key), Mark {}) }
   @divide_crowded(order, key, limit)
   @rejoin_sparse(order, key, limit)
 }
 
-// Removes a picture's key, if it's there, and tidies the folders around it.
+// Removes a picture's key, if it's there, and rejoins the sparse folders around it.
 pub fn Tree.unfile(edit self, order: Order, key: Str, limit: Limit) {
+  claim @size() <= (old self).size()
+
   @marks.remove((order.code(), picture_level, key))
   @rejoin_sparse(order, key, limit)
-
-  // While the limit is being lowered, an empty folder may have joined one that's still crowded.
-  @divide_crowded(order, key, limit)
 }
 
 // After the limit is raised, thousands of folders could rejoin at once, while uploads wait. What's
@@ -222,7 +230,11 @@ pub fn Tree.unfile(edit self, order: Order, key: Str, limit: Limit) {
 const most_joins_at_once = 32
 
 fn Tree.rejoin_sparse(edit self, order: Order, key: Str, limit: Limit) {
+  claim @size() <= (old self).size()
+
   for _ in 0..most_joins_at_once {
+    invariant @size() <= (old self).size()
+
     (level, cut) = @needless_cut_near(order, key, limit) else return
     @rejoin(order, level, cut, limit)
   }
@@ -288,7 +300,11 @@ fn Tree.is_needless(self, order: Order, level: Int, cut: Str, limit: Limit) -> B
 // Removes a cut. The subfolders that meet at it are then siblings, so they may rejoin too. That's
 // how a full folder takes in an empty one, whose only entry is empty as well.
 fn Tree.rejoin(edit self, order: Order, top_level: Int, cut: Str, limit: Limit) {
+  claim @size() <= (old self).size()
+
   for level in reverse 1..=top_level {
+    invariant @size() <= (old self).size()
+
     if not @is_needless(order, level, cut, limit) { return }
     @marks.remove((order.code(), level, cut))
   }

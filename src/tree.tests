@@ -141,12 +141,25 @@ fn lane_keys(count: Int) -> List<Text> {
   List.filled_by(count, lane => samples.key("2027-03-01T09:00:00Z", lane, ""))
 }
 
-test "a folder that takes in an empty one is fitted to a limit that's being lowered" {
+test "a folder that takes in an empty one is fitted to a lower limit when it's filed again" {
   var tree = Tree {}
   keys = lane_keys(9)
   for key in keys { tree.file(usual_order, key, 8) }
+  before = copy tree
   for key in keys[..4] { tree.unfile(usual_order, key, 4) }
+  expect tree.level(1).is_empty() and tree.is_still_within(before, 4)
+  tree.file(usual_order, keys[4], 4)
   expect_sound(tree, keys[4..], 4)
+}
+
+test "the checks notice a crowded folder that takes in a picture, though it has lost as many" {
+  var tree = Tree {}
+  keys = lane_keys(9)
+  for key in keys { tree.file(usual_order, key, 8) }
+  before = copy tree
+  for key in keys[..3] + keys[8..] { tree.marks.remove(("dlc", picture_level, key)) }
+  tree.marks.remove(("dlc", 1, "2027-03-01_0004"))
+  expect not tree.is_still_within(before, 4) and tree.is_still_within(before, 5)
 }
 
 test "the checks notice a folder with too many subfolders" {
