@@ -2,8 +2,6 @@
 //
 // An upload's id isn't known until its last byte, and the change that saves it can't read a file.
 // So this looks at each stored picture that the upload could turn out to be.
-import codec
-import sha256 { Sha256 }
 import server/attachments { File }
 import server/blobs
 import ./picture { Sighting }
@@ -30,18 +28,12 @@ pub fn Damage.is_worse_than(self, earlier: Damage) -> Bool {
   self is :found(files) and not files.all(file => earlier.may_include(file))
 }
 
-// A file that can't be read, for whatever reason, is better replaced than trusted.
+// Reading a file checks it, just as sending its image does. One that can't be read for any other
+// reason is better replaced than trusted.
 fn is_sound(file: File) -> Bool {
-  var hash = Sha256()
-  blobs.read(
-    database.upload_folder(),
-    file.blob,
-    0,
-    file.blob.size,
-    chunk => hash.add(chunk),
-  ) catch _ {
+  blobs.read(database.upload_folder(), file.blob, 0, file.blob.size, _ => {}) catch _ {
     return false
   }
 
-  codec.hex(hash.digest()) == file.sha256
+  true
 }

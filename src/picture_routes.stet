@@ -17,7 +17,8 @@ import ./state { State, database }
 const max_picture_bytes = 32 << 20
 
 pub fn add_routes(edit router: http.Router<Text>) {
-  router.with(http.Options { max_body: max_picture_bytes, stream_body: true }, group => {
+  // An upload may have many large files to check for damage.
+  router.with(http.Options { max_body: max_picture_bytes, stream_body: true, cpu: 10s }, group => {
     group.write_stream("POST /pictures", upload)
   })
 
