@@ -227,8 +227,6 @@ fn State.update_trees(edit self, id: Str, picture: Picture, update: Update) -> I
   orders = if update is :file { @orders_kept_up() } else { @orders_with_trees() }
   var work = 0
   for order in orders {
-    invariant if update is :unfile { @tree.size() <= (old @tree).size() }
-
     work += @update_tree(order, order.key(id, picture.sighting), update)
   }
 

@@ -233,8 +233,6 @@ fn Tree.rejoin_sparse(edit self, order: Order, key: Str, limit: Limit) {
   claim @size() <= (old self).size()
 
   for _ in 0..most_joins_at_once {
-    invariant @size() <= (old self).size()
-
     (level, cut) = @needless_cut_near(order, key, limit) else return
     @rejoin(order, level, cut, limit)
   }
@@ -303,8 +301,6 @@ fn Tree.rejoin(edit self, order: Order, top_level: Int, cut: Str, limit: Limit) 
   claim @size() <= (old self).size()
 
   for level in reverse 1..=top_level {
-    invariant @size() <= (old self).size()
-
     if not @is_needless(order, level, cut, limit) { return }
     @marks.remove((order.code(), level, cut))
   }
