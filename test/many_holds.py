@@ -30,8 +30,8 @@ def place(number):
     return call("STAFF", "POST", "/holds", hold)["id"]
 
 
-def correct(id, container):
-    return send("STAFF", "PUT", f"/pictures/{id}/container", {"container": container})[0]
+def correct(id, container, role="STAFF"):
+    return send(role, "PUT", f"/pictures/{id}/container", {"container": container})[0]
 
 
 def timed(name, work):
@@ -62,6 +62,11 @@ try:
 
     released = together(lambda id: call("STAFF", "DELETE", f"/holds/{id}"), holds[:-1])
     assert all(hold["ends"] for hold in released)
+
+    # An administrator can only move a held picture to an unreleased hold that reaches it.
+    call("STAFF", "POST", "/holds", {"claim": "SLIP", "container": "SLIP", "from": taken(HOLDS)})
+    moves = [(ids[HOLDS - 1], "SLIP"), (ids[HOLDS], "SLIP"), (ids[HOLDS], CONTAINER)]
+    assert timed("3 moves", lambda: [correct(*it, "ADMIN") for it in moves]) == [409, 200, 200]
     server.kill()
     server.wait()
     server = start()
