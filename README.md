@@ -157,10 +157,10 @@ picture. Making a picture's key from its date, lane and container is only tested
   releasing and ending a hold, and clearing away pending ways that were taken back, up to the last
   batch of that. That they then succeed isn't proved. With memory full, the scripts in slow/ place and
   release holds, and expiry was tried by hand. The reserve has never been tried on a full disk.
-- Expiry and the end of a hold never make the stored folders larger, and nor does asking for settings
-  that stay `pending`. A batch of those that does is refused unless there's memory to spare, and never
-  asks for the reserve. Telling whether there's memory to spare is only tested, and so is how much room
-  that leaves for holds.
+- Expiry and the end of a hold never raise the number of keys and cuts that the folders are stored as,
+  and nor does asking for settings that stay `pending`. Background work on those only raises it if
+  there's memory to spare, and then never asks for the reserve. Telling whether there's memory to
+  spare is only tested, and so is how much room that leaves for holds.
 
 **Of lookups** (src/lookup.stet), it's proved that a page keeps to the limit and to its `size`. It's
 checked on every call that each picture on it matches, and that they're in order and come after the
@@ -213,6 +213,9 @@ container slow the deletion of its other pictures: with 5,000, about 130 went ea
 
 With 300,000 pictures, a correction took a millisecond. With 5,000 holds on its container, it took
 under 4 ms.
+
+An upload first reads the stored pictures that have its time, lane, number and size, in case it has one
+to mend. At worst that's 16 of 32 MiB, and a retry then took a quarter of a second.
 
 Memory grows with the pictures that are kept. Once three quarters of `STET_MEMORY` is in use, uploads
 get 507. New ways or a lower limit stop a little sooner, at 74%, and stay `pending` until there's room.

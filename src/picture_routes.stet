@@ -5,6 +5,7 @@ import time
 import server/attachments
 import server/http { Request, Response }
 import server/rules
+import server/saved_state { Tx }
 import server/verbs { Verbs }
 import ./callers { Camera, Reader, staff_role }
 import ./damage { Damage }
@@ -103,19 +104,7 @@ fn upload(camera: Camera, edit out: http.Stream, request: Request, sent: Upload)
     (_, _) => time.date(sighting.taken).text(),
     (state, tx, file, file_type) => {
       picture = Picture { sighting, received: tx.now, media_type: file_type.media_type, file }
-      is_new = state.add(picture)
-      id = picture.id()
-      stored = state.pictures.get(id) else panic("it was added, now or earlier")
-      if not is_new {
-        if damage.may_include(stored.file) {
-          if damage is :unchecked { tx.allow_when_full() }  // It's most likely a sound one's retry.
-          state.mend(id, file)
-        } else {
-          tx.rollback()  // An answer that was stored under its key could outlast the picture.
-        }
-      }
-
-      http.json_of(if is_new { 201 } else { 200 }, PictureView.of(state, id, stored, tx.now))
+      save(edit state, edit tx, picture, damage)
     },
   )
 
@@ -124,6 +113,24 @@ fn upload(camera: Camera, edit out: http.Stream, request: Request, sent: Upload)
     out.abort()
     fail error.unavailable("a picture was damaged during its retry")
   }
+}
+
+// Stores a new picture. If it's here already, this only mends its file.
+fn save(edit state: State, edit tx: Tx, picture: Picture, damage: Damage) -> Response {
+  is_new = state.add(picture)
+  id = picture.id()
+  stored = state.pictures.get(id) else panic("it was added, now or earlier")
+  details = PictureView.of(state, id, stored, tx.now)
+  if is_new { return http.json_of(201, details) }
+
+  if damage.may_include(stored.file) {
+    if damage is :unchecked { tx.allow_when_full() }  // It's most likely a sound one's retry.
+    state.mend(id, picture.file)
+  } else {
+    tx.rollback()  // An answer that was stored under its idempotency key could outlast the picture.
+  }
+
+  http.json_of(200, details)
 }
 
 fn show(_: Reader, request: Request, id: Str) -> PictureView {
