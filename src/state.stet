@@ -1,5 +1,6 @@
 // The stored data, and the rules that every change to it has to pass.
 import error
+import time
 import server/attachments { File }
 import server/saved_state { ChangeTime, Tx }
 import server/store
@@ -102,7 +103,7 @@ const holds_per_work = 100
 // Has a chore's next batch follow at once. A time from the clock wouldn't, if that were set back.
 // It takes turns between two, since `jobs.when_due` needs each batch to change it.
 fn State.carry_on(edit self, chore: Chore) {
-  long_ago = Moment.epoch()
+  long_ago = Moment.from_ms(time.min_millis)
   @chores.put(
     chore.name,
     if @chores.get(chore.name) == long_ago { long_ago + 1ms } else { long_ago },

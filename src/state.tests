@@ -641,6 +641,12 @@ test "an earlier release's chore for refiling is dropped" {
   expect do_due_chores(edit state, Moment.epoch()) and not state.chores.has("refile")
 }
 
+test "a chore carries on though the clock is set back to before 1970" {
+  var state = state_with(600, limit: 100)
+  state.expire_batch(Moment.epoch() + 24h * 100)
+  expect do_due_chores(edit state, Moment.epoch() - 24h * 8)
+}
+
 type ClockError = Int where 1 <= it <= 1 << 40
 
 // Does each chore that's due, as the server would, and returns whether any was.
