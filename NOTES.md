@@ -2,7 +2,11 @@
 
 ## Open questions
 
-None.
+- **May the server use the library's server/blobs, to tell a sound file from a damaged one?** This kit
+  leaves that module out, and nothing else in it can read a stored file. So every retry replaces the
+  file, out of the reserve when memory is full. Thousands of retries then use that up, and a sound
+  picture's retry gets 507 where the ticket wants 200. Rule 18 came first. With `blobs.read`, a sound
+  picture's retry would need no room.
 
 ## Rules that must always hold
 
@@ -71,11 +75,9 @@ None.
   and includes those that were due under the old time too, and haven't gone yet.
 - An upload with the same time, lane and bytes as a stored picture, and a number that's understood as
   its `read_as`, is that picture. It doesn't put off its expiry, or undo a correction.
-- A retry gets 503 if its picture is damaged while it's being sent, and the next one mends it.
-- Once more than 16 pictures have the same time, lane and `read_as`, a retry replaces the file of one
-  without checking it. That uses the reserve, so even a sound one's gets 507 once holds do.
-- An upload that repeats an `idempotency-key` gets its first 201 again, unless it may have a picture
-  to mend. The key is then ignored.
+- Every retry replaces its picture's file, whether or not that's damaged.
+- An upload's `idempotency-key` is ignored, since a stored answer would break rule 18. So a repeat gets
+  200 like any retry, and other bytes under the same key are another picture.
 - A time is kept to the millisecond, and a container number in capitals. The number may be partial,
   and its check digit isn't tested.
 - An upload whose `container` is sent twice, or isn't percent-encoded UTF-8, has a malformed URL, and

@@ -68,9 +68,9 @@ show them as `pending` while the old folders go on being served.
 An upload's number is read as a lookup's is. Text that a lookup would refuse, such as `MSCU12?4565`,
 counts as no number, so the picture is stored as unread, for staff to correct.
 
-If a picture's file is cut short, changed or removed on the disk, its image gets 503. Sending the
-upload again mends it, even if it's held or corrected, and gets 200 with the same id and details. If
-there's no room to mend it, that gets 507.
+If a picture's file is cut short, changed or removed on the disk, its image gets 503, or is cut off if
+the damage is far into a large file. Sending the upload again mends it, even if it's held or corrected,
+and gets 200 with the same id and details. If there's no room to mend it, that gets 507.
 
 A lookup matches a whole container number, whatever its case, spaces and hyphens. `from` and `to` are
 optional, and both included. Each is a time, or a UTC day such as `2027-01-09`, which is taken whole.
@@ -154,9 +154,9 @@ picture. Making a picture's key from its date, lane and container is only tested
 - Each route but `/healthz` needs a token. Which role may use which route is only tested, apart from
   the two rules above on corrections and settings.
 - Expiry asks for the room that the store reserves for a full disk or full memory. So do placing,
-  releasing and ending a hold, and clearing away pending ways that were taken back, up to the last
-  batch of that. That they then succeed isn't proved. With memory full, the scripts in slow/ place and
-  release holds, and expiry was tried by hand. The reserve has never been tried on a full disk.
+  releasing and ending a hold, a retry, and clearing away pending ways that were taken back, up to the
+  last batch of that. That they then succeed isn't proved. With memory full, the scripts in slow/ place
+  and release holds, and expiry was tried by hand. The reserve has never been tried on a full disk.
 - Expiry and the end of a hold never raise the number of keys and cuts that the folders are stored as,
   and nor does asking for settings that stay `pending`. Background work on those only raises it if
   there's memory to spare, and then never asks for the reserve. Telling whether there's memory to
@@ -190,13 +190,13 @@ Folders are stored only as the cuts between them, so there's no way to store a g
 
 **Only tested:** opening folder after folder from the root ends, and finds each picture once;
 bookmarks keep their ranges; `parents` and `is_current`; different uploads get different ids; a
-picture is served with its own bytes and type; a retry finds a damaged file and mends it, and leaves
-a sound one alone; pending settings do take hold, and old pictures do go,
-once their last hold has ended; `expires`; the list of holds and their counts; rejoining; labels; that
-no change has too much to do; and simulated crashes, power failures and a full disk. One test compares
-the whole server with a plain list of pictures, through uploads, corrections, holds, expiries, new
-settings and power failures. Another does so for expiry alone, with numbers, holds, settings and the
-clock changing between its batches.
+picture is served with its own bytes and type; a retry mends a damaged file; pending settings do take
+hold, and old pictures do go, once their last hold has ended, even if the clock is set back meanwhile;
+`expires`; the list of holds and their counts; rejoining; labels; that no change has too much to do;
+and simulated crashes, power failures and a full disk. One test compares the whole server with a plain
+list of pictures, through uploads, corrections, holds, expiries, new settings and power failures.
+Another does so for expiry alone, with numbers, holds, settings and the clock changing between its
+batches.
 
 ## Size
 
@@ -214,9 +214,6 @@ container slow the deletion of its other pictures: with 5,000, about 130 went ea
 With 300,000 pictures, a correction took a millisecond. With 5,000 holds on its container, it took
 under 4 ms.
 
-An upload first reads the stored pictures that have its time, lane, number and size, in case it has one
-to mend. At worst that's 16 of 32 MiB, and a retry then took a quarter of a second.
-
 Memory grows with the pictures that are kept. Once three quarters of `STET_MEMORY` is in use, uploads
 get 507. New ways or a lower limit stop a little sooner, at 74%, and stay `pending` until there's room.
 To take them back, send the old settings again, as slow/full_memory.py does. Expiry makes room too, but
@@ -224,8 +221,12 @@ in one trial half of the pictures had to go before every upload was accepted. A 
 more tightly.
 
 While uploads are refused, holds are placed and released out of the store's reserve, which is about 2%
-of the memory. At 64M, with a camera still trying, it had room for 2,000 to 3,400 more holds, whether or
+of the memory. At 64M, with a camera still trying, it had room for 2,000 to 3,700 more holds, whether or
 not settings were pending (slow/room_for_holds.py). Then placing and releasing get 507 too, though
 expiry goes on.
 Corrections don't ask for the reserve, so staff may then get 507 for one. Those that still fit take up
 room: after 25,000 of them, there was enough left for about 1,600 holds.
+
+A retry replaces its picture's file, so with memory full it uses the reserve too. Hundreds of retries
+all got 200, even once holds got 507. But 5,000 in a few seconds used the reserve up, and some of them
+got 507, sound or not. After 40,000, so did every retry and hold.

@@ -15,7 +15,7 @@ from concurrent.futures import ThreadPoolExecutor
 
 sys.dont_write_bytecode = True
 sys.path.insert(0, os.path.abspath("test"))
-from terminal import JPEG, browse, call, local, send, start, upload
+from terminal import browse, call, local, send, start, upload
 
 USUAL = {"limit": 100, "ways": ["date", "lane", "container"], "keep_days": 90}
 WANTED = {**USUAL, **(json.loads(sys.argv[1]) if sys.argv[1:] else {"ways": ["container", "date"]})}
@@ -44,11 +44,6 @@ def try_each_second():
         try_upload()
 
 
-def upload_with_stuck_clock(number):
-    url = "/pictures?taken=1970-01-01T00:00:00Z&lane=1"
-    return call("CAMERA", "POST", url, JPEG + b"picture %20d" % number)["id"]
-
-
 def place(number):
     return send("STAFF", "POST", "/holds", {"claim": f"C-{number}", "container": "MSCU1234565"})
 
@@ -60,7 +55,6 @@ with tempfile.TemporaryDirectory() as folder:
     os.chdir(folder)
     server = start()
     try:
-        ids += map(upload_with_stuck_clock, range(20))
         for _ in range(30):
             with ThreadPoolExecutor(32) as cameras:
                 list(cameras.map(upload_until_full, range(32)))
@@ -82,7 +76,7 @@ with tempfile.TemporaryDirectory() as folder:
             time.sleep(0.02)
         for id in holds:
             call("STAFF", "DELETE", f"/holds/{id}")
-        assert upload(0) in ids and upload_with_stuck_clock(0) == ids[0]
+        assert all(upload(number) in ids for number in range(100))  # These are retries.
 
         room = next(number for number in itertools.count(1001) if place(number)[0] != 201)
         print(f"there was room for {room - 1} holds", flush=True)

@@ -1633,35 +1633,47 @@ test "sending a damaged picture again mends it, though it's corrected and held" 
   })
 }
 
-test "with no room, a sound picture's retry gets 200, and a damaged one's 507 until there is" {
+// A simulated shortage leaves no reserve. slow/room_for_holds.py has retries that do get it.
+test "with no room at all, a damaged picture's retry gets 507 until there is some" {
   with_server(() => {
     sent = upload(at_the_gate)
-    runtime.simulate_memory_shortage(true)
-    expect upload(at_the_gate, "a new truck").status() == 507
-    again = upload(at_the_gate)
-    expect again.status() == 200 and again.body == sent.body
-
     damage(jpeg("a truck"), :removed)
+    runtime.simulate_memory_shortage(true)
     expect upload(at_the_gate).status() == 507
     runtime.simulate_memory_shortage(false)
-    expect upload(at_the_gate).status() == 200
+    expect upload(at_the_gate).body == sent.body
     expect open(sent.text_at("image")).bytes() == jpeg("a truck")
   })
 }
 
-test "a sound picture's retry leaves its file alone, and an idempotency key gets its first answer" {
+test "an idempotency key doesn't stand in for what an upload has" {
   with_server(() => {
     camera = client("gate").with_header("idempotency-key", "the-first-truck")
-    image = camera.call_with_bytes("POST", "/pictures?{at_the_gate}", jpeg("a")).text_at("image")
-    etag = open(image).header("etag")
-    expect upload(at_the_gate, "a").status() == 200
-    expect camera.call_with_bytes("POST", "/pictures?{at_the_gate}", jpeg("a")).status() == 201
-    expect camera.call_with_bytes("POST", "/pictures?{at_the_gate}", jpeg("b")).status() == 409
-    expect open(image).header("etag") == etag
+    for (contents, status) in [("a", 201), ("a", 200), ("b", 201)] {
+      sent = camera.call_with_bytes("POST", "/pictures?{at_the_gate}", jpeg(contents))
+      expect sent.status() == status and open(sent.text_at("image")).bytes() == jpeg(contents)
+    }
   })
 }
 
-test "a retry isn't accepted if the picture is damaged while it's being sent" {
+test "a sound picture can be opened while its retry replaces the file" {
+  with_server(() => {
+    image = upload(at_the_gate).text_at("image")
+    (again, _) = simulate(
+      only: [],
+      () => tasks.all(
+        () => upload(at_the_gate),
+        () => {
+          for _ in 0..4 { expect open(image).bytes() == jpeg("a truck") }
+        },
+      ),
+    )
+
+    expect again.status() == 200
+  })
+}
+
+test "a retry mends a picture that's damaged while it's being sent" {
   with_server(() => {
     image = upload(at_the_gate).text_at("image")
     camera = client("gate").with_slow_body(10s)
@@ -1673,8 +1685,7 @@ test "a retry isn't accepted if the picture is damaged while it's being sent" {
       },
     )
 
-    expect slow.status() == 503 and upload(at_the_gate).status() == 200
-    expect open(image).bytes() == jpeg("a truck")
+    expect slow.status() == 200 and open(image).bytes() == jpeg("a truck")
   })
 }
 

@@ -8,7 +8,6 @@ import server/rules
 import server/saved_state { Tx }
 import server/verbs { Verbs }
 import ./callers { Camera, Reader, staff_role }
-import ./damage { Damage }
 import ./hold { Hold, expiry_under }
 import ./lookup { Lookup, Place, parse_container }
 import ./paging { PageSize, page_size, size_query }
@@ -18,8 +17,7 @@ import ./state { State, database }
 const max_picture_bytes = 32 << 20
 
 pub fn add_routes(edit router: http.Router<Text>) {
-  // An upload may have many large files to check for damage.
-  router.with(http.Options { max_body: max_picture_bytes, stream_body: true, cpu: 10s }, group => {
+  router.with(http.Options { max_body: max_picture_bytes, stream_body: true }, group => {
     group.write_stream("POST /pictures", upload)
   })
 
@@ -80,21 +78,19 @@ fn PictureView.new(id: Str, picture: Picture, expires: Moment?) -> PictureView {
 data Upload is http.Query { taken: Taken, lane: Lane, container: Text = "" }
 
 fn upload(camera: Camera, edit out: http.Stream, request: Request, sent: Upload) {
+  claim before State.mend(_, _, _) { Tx.allow_when_full called }
+
   sighting = Sighting {
     taken: Moment.from_ms(sent.taken.ms()),
     lane: sent.lane,
     container: parse_container(sent.container) else "",  // The truck has gone, so never refuse it.
   }
 
-  size = request.header("content-length")?.to_int()
-  damage = Damage.find(sighting, size)
-
-  // An idempotency key's stored answer would mend nothing.
-  caller = rules.caller(camera.caller)
   attachments.receive_only(
     [:jpeg, :png, :webp],
     request,
-    if damage is :found([]) { caller } else { caller.ignore_idempotency_key() },
+    // A key's stored answer would be given for a picture that's damaged, or has expired.
+    rules.caller(camera.caller).ignore_idempotency_key(),
     database.upload_folder(),
     max_picture_bytes,
     edit out,
@@ -104,33 +100,18 @@ fn upload(camera: Camera, edit out: http.Stream, request: Request, sent: Upload)
     (_, _) => time.date(sighting.taken).text(),
     (state, tx, file, file_type) => {
       picture = Picture { sighting, received: tx.now, media_type: file_type.media_type, file }
-      save(edit state, edit tx, picture, damage)
+      id = picture.id()
+      is_new = state.add(picture)
+      if not is_new {
+        // The stored file may be damaged, and there's no way to tell, so the new one replaces it.
+        tx.allow_when_full()
+        state.mend(id, file)
+      }
+
+      stored = state.pictures.get(id) else panic("it was added, now or earlier")
+      http.json_of(if is_new { 201 } else { 200 }, PictureView.of(state, id, stored, tx.now))
     },
   )
-
-  // The new copy has gone by now, so a file that was harmed while it came needs another try.
-  if out.status() == 200 and Damage.find(sighting, size).is_worse_than(damage) {
-    out.abort()
-    fail error.unavailable("a picture was damaged during its retry")
-  }
-}
-
-// Stores a new picture. If it's here already, this only mends its file.
-fn save(edit state: State, edit tx: Tx, picture: Picture, damage: Damage) -> Response {
-  is_new = state.add(picture)
-  id = picture.id()
-  stored = state.pictures.get(id) else panic("it was added, now or earlier")
-  details = PictureView.of(state, id, stored, tx.now)
-  if is_new { return http.json_of(201, details) }
-
-  if damage.may_include(stored.file) {
-    if damage is :unchecked { tx.allow_when_full() }  // It's most likely a sound one's retry.
-    state.mend(id, picture.file)
-  } else {
-    tx.rollback()  // An answer that was stored under its idempotency key could outlast the picture.
-  }
-
-  http.json_of(200, details)
 }
 
 fn show(_: Reader, request: Request, id: Str) -> PictureView {
@@ -142,8 +123,17 @@ fn show(_: Reader, request: Request, id: Str) -> PictureView {
 }
 
 fn send_image(_: Reader, edit out: http.Stream, request: Request, id: Str) {
-  picture = error.found(database.read(request, state => state.pictures.get(id)))
-  attachments.show(request, database.upload_folder(), picture.file, picture.media_type, edit out)
+  loop {
+    Picture { file, media_type, .. } =
+      error.found(database.read(request, state => state.pictures.get(id)))
+    attachments.show(request, database.upload_folder(), file, media_type, edit out) catch e {
+      // A camera's retry may have replaced the file before it was opened.
+      if out.status() == 0 and database.state().pictures.get(id)?.file != file { continue }
+      fail e
+    }
+
+    return
+  }
 }
 
 data Correction is Json { container: Text }

@@ -9,8 +9,8 @@ import ./division { Limit }
 import ./hold { ClaimNumber, Holds }
 import ./lookup { Lookup, Place }
 import ./order { Order, id_in }
-import ./picture { Container, KeepDays, Picture, Sighting }
-import ./range { Range, everything, no_end }
+import ./picture { Container, KeepDays, Picture }
+import ./range { everything }
 import ./tree { Tree, picture_level }
 
 // How the folders are divided.
@@ -134,14 +134,6 @@ pub fn State.add(edit self, picture: Picture) -> Bool {
   @await_expiry(id, picture)  // The clock may have been set back.
   @plan_expiry()
   true
-}
-
-// Returns the files of the first `most` pictures that their cameras described in this way.
-pub fn State.files_seen_as(self, sighting: Sighting, most: Size) -> List<File> {
-  start = @layout.order.key("", sighting)
-  @tree.keys(@layout.order, Range { start, end: start + no_end }, most).map(key => {
-    (@pictures.get(id_in(key)) else panic("a filed picture is stored")).file
-  })
 }
 
 // Gives a picture a new copy of its bytes.

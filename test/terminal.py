@@ -96,6 +96,18 @@ def damage_and_mend(url, bytes):
         assert send("STAFF", "GET", sent["image"]) == (200, bytes)
 
 
+def open_during_retries(url, bytes):
+    """Each retry replaces the file, which mustn't cut off a download or keep one from starting."""
+    image = call("CAMERA", "POST", url, bytes)["image"]
+
+    def retry_and_open(_):
+        call("CAMERA", "POST", url, bytes)
+        assert send("STAFF", "GET", image) == (200, bytes)
+
+    with ThreadPoolExecutor(8) as cameras:
+        list(cameras.map(retry_and_open, range(16 if len(bytes) > 1 << 20 else 1000)))
+
+
 def size_of(path):
     try:
         return os.path.getsize(path)
@@ -152,10 +164,15 @@ def main():
             configure(limit, ways)
             assert sorted(browse("/folders", limit)) == ids
 
+        small = JPEG + b"a truck"
+        open_during_retries("/pictures?taken=2027-01-01T00:00:00Z&lane=2", small)
+        ids += [call("CAMERA", "POST", "/pictures?taken=2027-01-01T00:00:00Z&lane=2", small)["id"]]
+
         largest = JPEG + os.urandom((32 << 20) - len(JPEG))
         url = "/pictures?taken=2027-01-01T00:00:00Z&lane=1"
         picture = call("CAMERA", "POST", url, largest)
         damage_and_mend(url, largest)
+        open_during_retries(url, largest)
         assert status_for_size((32 << 20) + 1) == 413
         assert os.stat("data").st_mode & 0o077 == 0, "this machine's other users can read them"
 
