@@ -577,13 +577,15 @@ test "settings that have no room stay pending, and take hold once they do" {
 test "whatever fails during a refiling, the new settings take hold" {
   set_time_limit(120s)
   with_server(() => {
-    ids = upload_lanes(1, 130)
+    _ = configure(1000)  // So steep a drop takes two passes, however few pictures there are.
+    ids = upload_lanes(1, 12)
     reply = simulate(() => {
       sent = configure(4, ["lane"])
       wait(1s)
       sent
     })
 
+    expect reply.end is not :status(200)
     if reply.end is not :status(202) { _ = configure(4, ["lane"]) }
     expect becomes_true(1m, is_settled) and open("/folders").text_at("url") == "/folders/ld~~"
     expect open("/folders").int_at("picture_count") == ids.size
