@@ -53,6 +53,9 @@ curl -H 'authorization: Bearer [REDACTED]' -X PUT 127.0.0.1:8080/pic
 | `GET /folders/NAME/pictures` | staff, admins | All the pictures under a folder, without its subfolders |
 | `GET /settings`, `PUT /settings` | admins | The `limit` on a folder's entries (4 to 10,000), the `ways` to divide (any of `date`, `lane` and `container`, best first), and `keep_days` |
 
+At first the limit is 100, the ways are date, lane and container, and pictures are kept for 90 days.
+Dates are UTC's, and lanes are numbers from 0 to 9999.
+
 A folder has a `label`, a `url` to bookmark, a `picture_count`, its `parents`, and either `folders`
 or `pictures`. `is_current` is false if browsing from the root no longer gives that URL. A folder fits
 on one page, unless you ask for smaller ones with `?size=`. Follow `next` until it's null.
@@ -89,8 +92,8 @@ retry. The number that a picture has always gets 200. While a hold covers it, an
 with the code `held`, unless an administrator gives one under which an unreleased hold would cover it.
 The picture then leaves its old holds. So to put a slip right, hold the right number first.
 
-A lower `keep_days` that some uncovered pictures have already reached gets 409, with their number, and
-changes nothing. To delete them, send it again with `"expire_now": true`, for that request alone.
+A lower `keep_days` that some uncovered pictures have already reached gets 409, with the code
+`would_expire` and their number, and changes nothing. To delete them, send it again with `"expire_now": true`, for that request alone.
 
 A picture is kept for `keep_days` from its upload, by the server's clock, so keep that right. If it
 jumps ahead, the pictures that then seem old enough go at once, and putting it right brings none
