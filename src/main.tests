@@ -6,8 +6,8 @@ import tasks
 import time
 import server/scenarios {
   Reply, TestClient, anonymous, as_user, becomes_true, count_files_containing, day, kill, main_host,
-  move_clock, power_loss, read_file_bytes, remove_file, run_command, set_disk_fault, start, wait,
-  write_file,
+  move_clock, power_loss, read_file_bytes, remove_file, run_command, send_sigterm, set_disk_fault,
+  start, wait, write_file,
 }
 
 with scenarios
@@ -411,6 +411,26 @@ test "the server won't start if one token has two roles" {
   })
 }
 
+test "with DATA_THERE=1, the server won't start without its state files" {
+  with_server(() => {
+    expect anonymous().get("/healthz").status() == 200
+    expect anonymous().get("/folders").status() == 401
+    id = upload(at_the_gate).text_at("id")
+    start(["DATA_THERE=1"])
+    expect ids_from("/folders") == [id]
+
+    send_sigterm()
+    for path in main_host().edit_disk(disk => disk.files.keys()) {
+      if path.contains("data/state") { remove_file(path) }
+    }
+
+    refused = run_command("DATA_THERE=1")
+    expect refused.exit_code == 2 and refused.stderr.contains("DATA_THERE")
+    start(["DATA_THERE="])
+    expect ids_from("/folders").is_empty()
+  })
+}
+
 test "bad settings are refused" {
   with_server(() => {
     expect configure(3).status() == 400 and configure(10_001).status() == 400
@@ -541,6 +561,27 @@ test "a refiling that's cut off by a power failure is finished afterward" {
 
 fn is_settled() -> Bool {
   client("admin").get("/settings").json_at("pending") == "null"
+}
+
+test "a higher limit and a new time hold at once, while the ways that came with them are pending" {
+  set_time_limit(120s)
+  with_server(() => {
+    ids = upload_lanes(1, 900)
+    reply = configure(1000, ["lane"], keep_days: 30)
+    expect reply.status() == 202
+    expect reply.int_at("limit") == 1000 and reply.int_at("keep_days") == 30
+    expect reply.json_at("ways") == `["date","lane","container"]`
+    expect reply.json_at("pending") == `{"limit":1000,"ways":["lane","date"]}`
+    at_once = open("/folders")
+    expect at_once.text_at("url") == "/folders/dlc~~"
+
+    expect becomes_true(20s, is_settled)
+    settled = open("/folders")
+    expect settled.text_at("url") == "/folders/ld~~"
+    for root in [at_once, settled] {
+      expect column(root, "pictures", "id") == ids and root.json_at("next") == "null"
+    }
+  })
 }
 
 test "new settings take hold though the clock is set back while they're pending" {
@@ -1038,6 +1079,23 @@ test "a hold is shown as it was understood, and one that means the same is that 
   })
 }
 
+test "a hold with no bounds isn't the one with the widest, and a blank claim lists every hold" {
+  with_server(() => {
+    _ = upload(at_the_gate)
+    (unbounded, widest) = (hold("C-1"), hold("C-1", from: "0000-01-01", to: "9999-12-31"))
+    expect [unbounded, widest].all(it => it.status() == 201 and it.int_at("picture_count") == 1)
+    expect unbounded.text_at("id") != widest.text_at("id")
+
+    nulls = `{"claim":"C-1","container":"MSCU1234565","from":null,"to":null}`
+    again = client("clerk").post("/holds", nulls)
+    expect again.status() == 200 and again.text_at("id") == unbounded.text_at("id")
+
+    _ = hold("C-2")
+    expect open("/holds?claim=").body == open("/holds").body
+    expect column(open("/holds"), "holds", "claim") == ["C-1", "C-1", "C-2"]
+  })
+}
+
 test "a bad hold is refused" {
   with_server(() => {
     for refused in [
@@ -1308,6 +1366,28 @@ test "a picture expires at the latest of its own time and the ends of its holds"
   })
 }
 
+test "pictures on one page each expire by their own holds, as their details say" {
+  with_server(() => {
+    go_to(noon("2027-01-09"))
+    sent = [6, 7, 8].map(date => {
+      upload("taken=2027-01-0{date}T10:00:00Z&lane=1&container=MSCU1234565")
+    })
+
+    released = release(hold("C-1", to: "2027-01-07"))
+    _ = hold("C-2", to: "2027-01-06")
+    expect configure(100, keep_days: 1).status() == 200
+
+    details = sent.map(it => open(details_url(it)))
+    expect details[0].json_at("expires") == "null"
+    expect details[1].text_at("expires") == released.text_at("ends")
+    expect is_noon_on(released, "ends", "2027-01-16")
+    expect time_at(details[2], "expires") == time_at(sent[2], "received") + day
+    for url in ["/folders", "/pictures?container=MSCU1234565"] {
+      expect open(url).json_at("pictures") == "[{details.map(it => copy it.body).join(",")}]"
+    }
+  })
+}
+
 // The pictures a to d, which the tests of corrections begin with. The camera misread b and c.
 const four: List<Text> = [
   "taken=2027-01-07T10:00:00Z&lane=2&container=MSCU1234565",
@@ -1470,6 +1550,35 @@ test "an upload is recognized by what the camera sent, and doesn't undo a correc
     other = upload(four[2].replace("1284565", "1234565"), "c")
     expect other.status() == 201 and details_url(other) != details_url(c)
     expect ids_from("/folders").size == 5
+  })
+}
+
+test "a corrected picture that has expired is stored afresh by its upload, as the camera read it" {
+  with_four((a, _, _, _) => {
+    expect correct(a, "TGHU7654321").status() == 200
+    go_to(noon("2027-04-10"))
+    expect becomes_true(5s, () => open(details_url(a)).status() == 404)
+
+    again = upload(four[0], "a")
+    expect again.status() == 201 and again.text_at("id") == a.text_at("id")
+    expect again.text_at("container") == "MSCU1234565"
+    expect again.text_at("received").starts_with("2027-04-10")
+    expect again.text_at("expires").starts_with("2027-07-09")
+    expect letters_for("TGHU7654321") == ""
+  })
+}
+
+test "a bad number is refused before it matters that the picture is held or unknown" {
+  with_four((a, _, _, _) => {
+    _ = hold("C-1")
+    for (url, refusal) in [(details_url(a), 409), ("/pictures/{"0".repeat(20)}", 404)] {
+      for by in ["clerk", "admin"] {
+        expect client(by).put("{url}/container", `{"container":"MSCU_1"}`).status() == 400
+      }
+
+      good = `{"container":"TGHU7654321"}`
+      expect client("clerk").put("{url}/container", good).status() == refusal
+    }
   })
 }
 
