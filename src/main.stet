@@ -13,9 +13,8 @@ import ./callers
 import ./folder_routes
 import ./hold_routes
 import ./picture_routes
-import ./refiler
 import ./settings_routes
-import ./state { State, database, do_chore }
+import ./state { State, database, do_chore, run_refiler }
 
 // The settings are only ever set to what an administrator sent.
 claim never uses State.set_keep_days except [settings_routes.apply]
@@ -33,7 +32,7 @@ fn add_routes(edit router: http.Router<Text>) {
   hold_routes.add_routes(edit router)
   settings_routes.add_routes(edit router)
   router.health("/healthz", () => true)
-  router.background(refiler.run)
+  router.background(run_refiler)
   router.background(
     () => jobs.when_due(database, state => state.chores.times(it => it.due), do_chore)
   )

@@ -1,7 +1,12 @@
 // The stored data, and the rules that every change to it has to pass.
+part state/refiling
+
 import error
+import runtime
+import tasks
 import time
 import server/attachments { File }
+import server/rules
 import server/saved_state { ChangeTime, Tx }
 import server/store
 import ./callers { admin_role, staff_role }
@@ -17,28 +22,6 @@ import ./tree { Tree, picture_level }
 pub data Layout { limit: Limit, order: Order }
 
 const first_layout = Layout { limit: 100, order: Order.preferring([:date, :lane, :container]) }
-
-// A change of layout that's under way. Each picture is filed again, in the order of their ids and a
-// batch at a time, while the old layout goes on being shown.
-pub data Refiling {
-  wanted: Layout,
-
-  // The orders whose trees were begun and have never been shown. Any but the wanted one has been
-  // withdrawn, and its tree is taken down first.
-  new_orders: List<Order>,
-  last_id: Text? = none,
-
-  // This is set during the first of two passes, which only divides the folders this far.
-  interim_limit: Limit? = none,
-}
-
-// A folder is divided all at once, so one pass lowers the limit by this factor at most. Two passes
-// can reach any limit.
-const steepest_drop = 100
-
-fn Refiling.withdrawn_order(self) -> Order? {
-  @new_orders.first_where(order => order != @wanted.order)
-}
 
 // The pictures of a hold that has ended, and how far they've been looked through.
 data Sweep { lookup: Lookup, place: Place }
@@ -197,19 +180,6 @@ pub fn State.correct(
   true
 }
 
-// The layout that the administrator last asked for.
-pub fn State.wanted_layout(self) -> Layout { @refiling?.wanted else @layout }
-
-// The limit that folders are being divided to.
-fn State.working_limit(self) -> Limit { @refiling?.interim_limit else @wanted_layout().limit }
-
-fn State.orders_with_trees(self) -> List<Order> { @orders + (@refiling?.new_orders else []) }
-
-fn State.orders_kept_up(self) -> List<Order> {
-  wanted = @wanted_layout().order
-  if @orders.has(wanted) { @orders } else { @orders + [wanted] }
-}
-
 type Update = file | unfile
 
 // Puts a picture in the trees or takes it out, and returns how much work that was.
@@ -235,84 +205,6 @@ fn State.update_tree(edit self, order: Order, key: Str, update: Update) -> Int {
   }
 
   1 + (@tree.size() - size_before).abs()
-}
-
-pub fn State.set_layout(edit self, wanted: Layout) {
-  claim @wanted_layout() == wanted
-
-  // An administrator's change may use the reserve, so settings that stay pending get none of it.
-  claim if @refiling is not none { @tree.size() <= (old @tree).size() }
-
-  if wanted == @wanted_layout() { return }
-
-  var new_orders: List<Order> = @refiling?.new_orders else []
-  if not @orders.has(wanted.order) { new_orders.push_unique(wanted.order) }
-  is_steep = @layout.limit > wanted.limit * steepest_drop
-  @refiling = Refiling {
-    wanted,
-    new_orders,
-    interim_limit: if is_steep { steepest_drop } else { none },
-  }
-
-  // Folders may grow to a higher limit at once. A lower one only holds when all have been divided.
-  @layout.limit = max(@layout.limit, wanted.limit)
-
-  // It takes hold at once if one batch is enough.
-  var refiled = copy self
-  refiled.refile_batch()
-  if refiled.refiling is none { self = refiled }
-}
-
-// Runs the next batch of a refiling. It fails if that adds to the folders and there's no room.
-pub fn refile(edit state: State, edit tx: Tx, has_room: Bool) {
-  claim if succeeds and state.tree.size() > (old state).tree.size() {
-    has_room and Tx.allow_when_full never called
-  }
-
-  // A withdrawn order's tree may be what filled the memory, so taking it down mustn't need room.
-  claim if state.refiling?.withdrawn_order() is not none { succeeds and Tx.allow_when_full called }
-
-  if state.refiling is none { return }
-  size_before = state.tree.size()
-  state.refile_batch()
-  if state.tree.size() <= size_before { return tx.allow_when_full() }
-  if not has_room { fail error.new(507, "there's no room for more folders") }
-}
-
-fn State.refile_batch(edit self) {
-  var refiling = @refiling else panic("the caller has seen it")
-  var work = 0
-  while work < batch_work {
-    if refiling.withdrawn_order() is some(order) {
-      match @tree.keys(order, everything, 1).pop() {
-        some(key) => work += @update_tree(order, key, :unfile)
-        none => refiling.new_orders.retain(other => other != order)
-      }
-
-      continue
-    }
-
-    [(id, picture)] = @pictures.all().after(refiling.last_id).limit(1).to_list() else {
-      if refiling.interim_limit is not none {
-        // The rules hold a change to one limit, so the second pass begins in a change of its own.
-        if work == 0 {
-          refiling = Refiling { ..refiling, last_id: none, interim_limit: none }
-        }
-
-        break
-      }
-
-      @layout = refiling.wanted
-      @orders.push_unique(refiling.wanted.order)
-      @refiling = none
-      return
-    }
-
-    work += @update_trees(id, picture, :file)
-    refiling.last_id = id
-  }
-
-  @refiling = refiling
 }
 
 pub fn State.set_keep_days(edit self, keep_days: KeepDays) {
@@ -519,37 +411,6 @@ pub fn do_chore(edit state: State, edit tx: Tx, name: Str) {
       state.end_holds_batch(tx.now)
     }
   }
-}
-
-// A store may have too many folders to check in the one change in which a new layout takes hold. So
-// each change answers for the pictures that it took the refiling past, and for those that it added.
-// Each has to be in every tree, and in folders that fit a lowered limit.
-fn is_refiled_so_far(before: State, after: State, limit: Limit) -> Bool {
-  is_lowered = limit < before.layout.limit
-  orders = after.orders_kept_up()
-  if not is_lowered and orders == before.orders { return true }
-
-  // Unless it carries on with the same pass, a change has to start from the first picture.
-  carries_on = after.wanted_layout() == before.wanted_layout()
-    and after.working_limit() == before.working_limit()
-    and orders == before.orders_kept_up()
-  var passed = after.pictures.all().after(if carries_on { before.refiling?.last_id } else { none })
-  if after.refiling is some(refiling) { passed = passed.through(refiling.last_id else "") }
-
-  var ids = passed.keys()
-  _ = after.pictures.all_changes(before.pictures, (id, old_picture, _) => {
-    if old_picture is none { ids.push(id) }
-    true
-  })
-
-  ids.all(id => {
-    picture = after.pictures.get(id) else panic("it was just found")
-    orders.all(order => {
-      key = order.key(id, picture.sighting)
-      after.tree.has(order, key)
-        and (not is_lowered or after.tree.is_within_around(order, key, limit))
-    })
-  })
 }
 
 pub State is saved_state.Stored {
