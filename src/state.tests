@@ -117,12 +117,12 @@ test "only a change by staff may correct a picture, or undo a correction" {
   role = each(0, staff_role, admin_role)
   var before = state_with(1, limit: 4)
   id = picture(0).id()
-  expect before.correct(id, "NEW", Moment.epoch())
+  expect before.correct(id, "NEW", Moment.epoch(), staff_role)
   broken = broken_by(before, role: role, change: state => {
     if each(false, true) {
       state.pictures.put(id, picture(0))
     } else {
-      expect state.correct(id, "NEWER", Moment.epoch())
+      expect state.correct(id, "NEWER", Moment.epoch(), staff_role)
     }
   })
 
@@ -252,7 +252,7 @@ test "an upload during a refiling has to go by the new layout" {
 test "a picture can be corrected before a refiling has reached it" {
   before = refiling_to(each(lower_limit, other_ways))
   expect broken_by(before, role: staff_role, change: state => {
-    expect state.correct(picture(0).id(), "NEW", Moment.epoch())
+    expect state.correct(picture(0).id(), "NEW", Moment.epoch(), staff_role)
   }) is none
 }
 
@@ -332,7 +332,9 @@ test "every picture is shown within the limit all through changes of layout" (st
       :correct(number) => {
         id = picture(number).id()
         if state.pictures.has(id) {
-          change(edit state, it => { _ = it.correct(id, "", Moment.epoch()) }, role: staff_role)
+          change(edit state, it => {
+            _ = it.correct(id, "", Moment.epoch(), staff_role)
+          }, role: staff_role)
         }
       }
       :set(limit, order) => {
@@ -549,7 +551,7 @@ test "a held picture can't be given another number, whichever number it's held b
   var before = state_with(1, limit: 4)
   id = picture(0).id()
   number = each("C0", "NEW")
-  expect before.correct(id, number, Moment.epoch())
+  expect before.correct(id, number, Moment.epoch(), staff_role)
   before.hold(number)
   expect broken_by(before, role: staff_role, change: state => {
     state.pictures.put(id, Picture { ..picture(0), corrected: "" })
@@ -608,7 +610,8 @@ test "an overdue picture still goes if it's corrected between its hold's end and
 
   ends = released + 24h * 7
   id = picture(0).id()
-  expect not state.correct(id, "NEW", ends - 1ms) and state.correct(id, "NEW", ends)
+  expect not state.correct(id, "NEW", ends - 1ms, staff_role)
+  expect state.correct(id, "NEW", ends, staff_role)
   expect state.chores.get("expire") is some(due) and due <= ends
   state.expire_batch(ends)
   expect state.pictures.size() == 0

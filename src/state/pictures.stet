@@ -38,13 +38,7 @@ pub fn State.mend(edit self, id: Str, file: File) {
 
 // Gives a picture another number. Returns false if a hold covers it, unless an administrator is
 // moving it to an unreleased hold.
-pub fn State.correct(
-  edit self,
-  id: Str,
-  container: Container,
-  now: Moment,
-  role: Int = staff_role,
-) -> Bool {
+pub fn State.correct(edit self, id: Str, container: Container, now: Moment, role: Int) -> Bool {
   spec was = (old @pictures).row(id)
   spec has_it_already = was is some(it) and it.container() == container
   spec may_move = role >= admin_role
