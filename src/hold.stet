@@ -151,46 +151,68 @@ fn Holds.reaching(
     .through(picture.container())
 }
 
-// One of the holds that cover a picture, and how many were read in looking for it.
-pub data Search { found: Hold?, holds_read: Size }
+// A hold that was looked for, and how many were read in looking.
+pub data Found { hold: Hold?, holds_read: Size }
 
-// With no time, a hold that has ended will do too.
-pub fn Holds.search(self, picture: Picture, now: Moment?) -> Search {
-  claim if result.found is some(hold) {
-    hold.lookup.matches(picture)
-      and (if now is some(time) { hold.is_in_force(time) } else { true })
-      and any id: Text { @by_id.row(id) == hold }
+// Looks for a hold whose lookup matches a picture, and that `is_wanted` accepts.
+fn Holds.find(self, picture: Picture, is_wanted: pure fn(Hold) -> Bool) -> Found {
+  claim if result.hold is some(hold) {
+    hold.lookup.matches(picture) and is_wanted(hold) and any id: Text { @by_id.row(id) == hold }
   }
 
-  claim if result.found is none {
+  claim if result.hold is none {
     every id: Text {
-      if @by_id.row(id) is some(hold) and hold.lookup.matches(picture) {
-        now is some(time) and not hold.is_in_force(time)
-      }
+      if @by_id.row(id) is some(hold) and hold.lookup.matches(picture) { not is_wanted(hold) }
     }
   }
 
   var holds_read = 0
   for row in @reaching(picture) {
     holds_read += 1
-    covers = row.read(hold => {
-      if now is some(time) { hold.covers(picture, time) } else { hold.lookup.matches(picture) }
-    })
-
-    if covers { return Search { found: row.value(), holds_read } }
+    if row.read(hold => hold.lookup.matches(picture) and is_wanted(hold)) {
+      return Found { hold: row.value(), holds_read }
+    }
   }
 
-  Search { found: none, holds_read }
+  Found { hold: none, holds_read }
+}
+
+// Looks for a hold that covers a picture.
+pub fn Holds.find_in_force(self, picture: Picture, now: Moment) -> Found {
+  claim (result.hold is not none) == @cover(picture, now)
+  claim if result.hold is some(hold) {
+    hold.covers(picture, now) and any id: Text { @by_id.row(id) == hold }
+  }
+
+  @find(picture, hold => hold.is_in_force(now))
+}
+
+// Looks for a hold that covers a picture, or that did, and has ended but is still stored.
+pub fn Holds.find_even_if_ended(self, picture: Picture) -> Found {
+  claim if result.hold is some(hold) {
+    hold.lookup.matches(picture) and any id: Text { @by_id.row(id) == hold }
+  }
+
+  claim if result.hold is none {
+    every id: Text {
+      not (@by_id.row(id) is some(hold) and hold.lookup.matches(picture))
+    }
+  }
+
+  @find(picture, _ => true)
+}
+
+// Whether a hold covers a picture.
+pub fn Holds.has_in_force_on(self, picture: Picture, now: Moment) -> Bool {
+  claim result == @cover(picture, now)
+
+  @find_in_force(picture, now).hold is not none
 }
 
 pub fn Holds.has_unreleased_on(self, picture: Picture) -> Bool {
   claim result == @cover_unreleased(picture)
 
-  for row in @reaching(picture) {
-    if row.read(hold => hold.ends is none and hold.lookup.matches(picture)) { return true }
-  }
-
-  false
+  @find(picture, hold => hold.ends is none).hold is not none
 }
 
 // Returns when a picture expires, or none while an unreleased hold covers it.

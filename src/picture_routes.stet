@@ -161,7 +161,7 @@ fn correct(clerk: Reader, request: Request, id: Str, sent: Correction) -> Respon
   })
 }
 
-data Search is http.Query {
+data LookupQuery is http.Query {
   container: Text,
   from: Text?,
   to: Text?,
@@ -172,7 +172,7 @@ data Search is http.Query {
 data LookupView { picture_count: Int, pictures: List<PictureView>, next: Text? }
 LookupView is Json { writes_null = true }
 
-fn look_up(_: Reader, request: Request, wanted: Search) -> LookupView {
+fn look_up(_: Reader, request: Request, wanted: LookupQuery) -> LookupView {
   lookup = Lookup.parse(wanted.container, wanted.from, wanted.to)
   cursor = if wanted.cursor is some(text) {
     error.check_field("cursor", lookup.parse_cursor(text), "isn't a place in this lookup")

@@ -76,9 +76,9 @@ fn State.expire_batch(edit self, now: Moment, most_work: Int = batch_work) {
     }
 
     if work >= most_work { return @carry_on(:expire) }
-    search = @holds.search(picture, now)
-    work += search.holds_read / holds_per_work
-    if search.found is none {
+    found = @holds.find_in_force(picture, now)
+    work += found.holds_read / holds_per_work
+    if found.hold is none {
       work += @delete(id, picture)
     } else {
       @passed = Place { time: picture.received, id }
@@ -140,11 +140,11 @@ fn State.end_holds_batch(edit self, now: Moment, most_work: Int = batch_work) {
 fn State.sweep_next(edit self, sweep: Sweep, now: Moment) -> Int {
   lookup = sweep.lookup
   (id, picture) = lookup.find(@pictures, sweep.place, 1).pop() else return 0
-  search = @holds.search(picture, none)
-  work = search.holds_read / holds_per_work
+  found = @holds.find_even_if_ended(picture)
+  work = found.holds_read / holds_per_work
 
   // All that another hold has can be left to that one's sweep, even if it has ended too.
-  if search.found is some(other) {
+  if found.hold is some(other) {
     place = Place { time: other.lookup.latest() + 1ms }
     if place.time <= lookup.latest() { @sweep = Sweep { lookup, place } }
     return work
@@ -202,7 +202,7 @@ pub fn State.has_expired(self, keep_days: KeepDays, now: ChangeTime) -> Bool {
     })
 
     if is_covered { continue }
-    hold = row.read(picture => @holds.search(picture, now).found) else return true
+    hold = row.read(picture => @holds.find_in_force(picture, now).hold) else return true
     last_used[hold.lookup.container] = hold.lookup
   }
 

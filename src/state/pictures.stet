@@ -72,7 +72,7 @@ pub fn State.correct(edit self, id: Str, container: Container, now: Moment, role
   if picture.container() == container { return true }
   corrected = Picture { ..picture, corrected: container }
   is_safe = role >= admin_role and @holds.has_unreleased_on(corrected)
-  if not is_safe and @holds.search(picture, now).found is not none { return false }
+  if not is_safe and @holds.has_in_force_on(picture, now) { return false }
 
   @pictures.put(id, corrected)
 

@@ -95,7 +95,7 @@ fn only_staff_correct(before: State, after: State, role: Int) -> Bool {
 fn held_pictures_stay_held(before: State, after: State, now: Moment, role: Int) -> Bool {
   after.pictures.all_changes(before.pictures, (_, old_picture, new_picture) => {
     picture = old_picture else return true
-    if after.holds.search(picture, now).found is none { return true }
+    if not after.holds.has_in_force_on(picture, now) { return true }
     edited = new_picture else return false
     edited.corrected == picture.corrected
       or (role >= admin_role and after.holds.has_unreleased_on(edited))
