@@ -4,7 +4,7 @@
 // it covers, and it covers those that come later.
 import server/store
 import ./lookup { Lookup }
-import ./picture { KeepDays, Picture }
+import ./picture { Picture }
 
 pub type ClaimNumber = Text where is_claim_number(it), "must be 1 to 40 letters, digits and hyphens"
 
@@ -26,18 +26,6 @@ pub fn Hold.covers(self, picture: Picture, now: Moment) -> Bool {
   claim result == (@lookup.matches(picture) and not (@ends is some(ends) and now >= ends))
 
   @lookup.matches(picture) and @is_in_force(now)
-}
-
-// Returns a picture's expiry once this hold is counted. It's none if the hold keeps it for good.
-fn Hold.put_off(self, expiry: Moment, picture: Picture, now: Moment) -> Moment? {
-  if @covers(picture, now) { max(expiry, try @ends) } else { expiry }
-}
-
-// Does as `Holds.expiry_of`, given a list of the holds on the picture's container.
-pub fn expiry_under(holds: [Hold], picture: Picture, keep_days: KeepDays, now: Moment) -> Moment? {
-  var expiry = picture.expiry(keep_days)
-  for hold in holds { expiry = try hold.put_off(expiry, picture, now) }
-  expiry
 }
 
 pub data HoldIndexes {
@@ -134,21 +122,21 @@ pub spec fn Holds.cover_unreleased(self, picture: Picture) -> Bool {
   }
 }
 
-// Walks the holds on a picture's container, but for those that stop before it was taken.
+// Walks the holds on a container, but for those that stop before a picture was taken.
 fn Holds.reaching(
   self,
-  picture: Picture,
+  container: Str,
+  taken: Moment,
 ) -> store.Iter<Text, Hold, store.InMemory, store.ByIndex<(Text, Moment)>> {
   claim every id: Text {
-    if @by_id.row(id) is some(hold) and hold.lookup.matches(picture) {
+    if @by_id.row(id) is some(hold)
+        and hold.lookup.container == container
+        and hold.lookup.spans(taken) {
       result.plan.rows.get(id) == hold
     }
   }
 
-  @by_id
-    .all_by(it => it.reach)
-    .from((picture.container(), picture.sighting.taken))
-    .through(picture.container())
+  @by_id.all_by(it => it.reach).from((container, taken)).through(container)
 }
 
 // A hold that was looked for, and how many were read in looking.
@@ -167,7 +155,7 @@ fn Holds.find(self, picture: Picture, is_wanted: pure fn(Hold) -> Bool) -> Found
   }
 
   var holds_read = 0
-  for row in @reaching(picture) {
+  for row in @reaching(picture.container(), picture.sighting.taken) {
     holds_read += 1
     if row.read(hold => hold.lookup.matches(picture) and is_wanted(hold)) {
       return Found { hold: row.value(), holds_read }
@@ -215,19 +203,40 @@ pub fn Holds.has_unreleased_on(self, picture: Picture) -> Bool {
   @find(picture, hold => hold.ends is none).hold is not none
 }
 
-// Returns when a picture expires, or none while an unreleased hold covers it.
-pub fn Holds.expiry_of(self, picture: Picture, keep_days: KeepDays, now: Moment) -> Moment? {
-  var expiry = picture.expiry(keep_days)
-  for row in @reaching(picture) {
-    expiry = try row.read(hold => hold.put_off(expiry, picture, now))
+// When a picture would expire without holds, and what decides which holds cover it.
+pub data OwnExpiry { time: Moment?, container: Str, taken: Moment }
+
+// Returns when each picture expires, or none while an unreleased hold covers it. A page may have
+// thousands of one container's pictures, so this walks each container's holds just once.
+pub fn Holds.expiries(self, pictures: [OwnExpiry], now: Moment) -> List<Moment?> {
+  var expiries = pictures.map(it => it.time), by_container = Map<Str, List<(Moment, Size)>>()
+  for at, picture in pictures {
+    by_container.get_or_insert(picture.container, []).push((picture.taken, at))
   }
 
-  expiry
+  for container, edit expiring in by_container {
+    (earliest, _) = expiring.min() else panic("a container is only here for its pictures")
+    for row in @reaching(container, earliest) {
+      row.read(hold => if hold.is_in_force(now) {
+        for (taken, at) in expiring {
+          if hold.lookup.spans(taken) { expiries[at] = later(expiries[at], hold.ends) }
+        }
+
+        // No other hold can keep these any longer.
+        if hold.ends is none {
+          expiring.retain(((taken, _)) => not hold.lookup.spans(taken))
+        }
+      })
+
+      if expiring.is_empty() { break }
+    }
+  }
+
+  expiries
 }
 
-pub fn Holds.on(self, container: Str) -> List<Hold> {
-  @by_id.all_by(it => it.reach).under(container).values()
-}
+// A time of none never comes.
+fn later(first: Moment?, second: Moment?) -> Moment? { max(try first, try second) }
 
 // Returns lookups that between them find each covered picture just once.
 pub fn Holds.merged(self, now: Moment) -> List<Lookup> {

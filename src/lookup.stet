@@ -44,13 +44,15 @@ const last_moment = Moment.from_ms(time.max_millis + 1)
 pub fn Lookup.earliest(self) -> Moment { @from else first_moment }
 pub fn Lookup.latest(self) -> Moment { @to else last_moment }
 
+pub fn Lookup.spans(self, taken: Moment) -> Bool { @earliest() <= taken <= @latest() }
+
 pub fn Lookup.matches(self, picture: Picture) -> Bool {
   claim result
     == (picture.container() == @container
       and not (@from is some(from) and picture.sighting.taken < from)
       and not (@to is some(to) and picture.sighting.taken > to))
 
-  @earliest() <= picture.sighting.taken <= @latest() and picture.container() == @container
+  @spans(picture.sighting.taken) and picture.container() == @container
 }
 
 pub fn Lookup.url(self) -> Text {
@@ -77,7 +79,7 @@ pub fn Lookup.parse_cursor(self, text: Str) -> Place? {
   [written, id] = text.split('~').list() else return none
   taken = try time.parse(written)
   is_id = id.size == id_size and id.bytes.all(byte => byte is '0'..='9' | 'a'..='f')
-  if is_id and @earliest() <= taken <= @latest() { Place { time: taken, id } } else { none }
+  if is_id and @spans(taken) { Place { time: taken, id } } else { none }
 }
 
 pub fn Lookup.walk(

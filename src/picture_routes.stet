@@ -8,10 +8,10 @@ import server/rules
 import server/saved_state { Tx }
 import server/verbs { Verbs }
 import ./callers { Camera, Reader, staff_role }
-import ./hold { Hold, expiry_under }
+import ./hold { OwnExpiry }
 import ./lookup { Lookup, Place, parse_container }
 import ./paging { PageSize, page_size, size_query }
-import ./picture { Container, Lane, Picture, Sighting, Taken }
+import ./picture { Container, KeepDays, Lane, Picture, Sighting, Taken }
 import ./state { State, database }
 
 const max_picture_bytes = 32 << 20
@@ -41,26 +41,25 @@ pub data PictureView {
 
 pub PictureView is Json { writes_null = true }
 
-fn PictureView.of(state: State, id: Str, picture: Picture, now: Moment) -> PictureView {
-  PictureView(id, picture, state.holds.expiry_of(picture, state.keep_days, now))
+fn PictureView.of(state: State, id: Str, now: Moment) -> PictureView {
+  PictureView.of_all(state, [id], now).pop() else panic("each id has a view")
 }
 
-// A page may have thousands of one container's pictures, so this reads its holds just once.
 pub fn PictureView.of_all(state: State, ids: [Text], now: Moment) -> List<PictureView> {
   claim result.size == ids.size and every at, id in ids { result[at].id == id }
 
-  var holds_on = Map<Text, List<Hold>>(), views = List<PictureView>()
-  for id in ids {
-    picture = state.pictures.get(id) else panic("a listed picture is stored")
-    container = picture.container()
-    holds = holds_on.get_or_insert_by(container, () => state.holds.on(container))
-    views.push(PictureView(id, picture, expiry_under(holds, picture, state.keep_days, now)))
-  }
+  var views = ids.map(id => {
+    picture = state.pictures.get(id) else panic("the caller has found it")
+    PictureView.without_holds(id, picture, state.keep_days)
+  })
 
+  own = views.map(it => OwnExpiry { time: it.expires, container: it.container, taken: it.taken })
+  expiries = state.holds.expiries(own, now)
+  for at, edit view in views { view.expires = expiries[at] }
   views
 }
 
-fn PictureView.new(id: Str, picture: Picture, expires: Moment?) -> PictureView {
+fn PictureView.without_holds(id: Str, picture: Picture, keep_days: KeepDays) -> PictureView {
   Sighting { taken, lane, container: read_as } = picture.sighting
   PictureView {
     id,
@@ -69,7 +68,7 @@ fn PictureView.new(id: Str, picture: Picture, expires: Moment?) -> PictureView {
     container: picture.container(),
     read_as,
     received: picture.received,
-    expires,
+    expires: picture.expiry(keep_days),
     bytes: picture.file.blob.size,
     image: "/pictures/{id}/image",
   }
@@ -108,18 +107,17 @@ fn upload(camera: Camera, edit out: http.Stream, request: Request, sent: Upload)
         state.mend(id, file)
       }
 
-      stored = state.pictures.get(id) else panic("it was added, now or earlier")
-      http.json_of(if is_new { 201 } else { 200 }, PictureView.of(state, id, stored, tx.now))
+      http.json_of(if is_new { 201 } else { 200 }, PictureView.of(state, id, tx.now))
     },
   )
 }
 
 fn show(_: Reader, request: Request, id: Str) -> PictureView {
   now = Clock.now()
-  database.read(
-    request,
-    state => PictureView.of(state, id, error.found(state.pictures.get(id)), now),
-  )
+  database.read(request, state => {
+    if not state.pictures.has(id) { fail error.not_found() }
+    PictureView.of(state, id, now)
+  })
 }
 
 fn send_image(_: Reader, edit out: http.Stream, request: Request, id: Str) {
@@ -156,8 +154,7 @@ fn correct(clerk: Reader, request: Request, id: Str, sent: Correction) -> Respon
       )
     }
 
-    stored = state.pictures.get(id) else panic("a correction leaves it there")
-    http.json_of(200, PictureView.of(state, id, stored, tx.now))
+    http.json_of(200, PictureView.of(state, id, tx.now))
   })
 }
 

@@ -1,5 +1,6 @@
 import random
 import server/attachments
+import ./hold { OwnExpiry }
 import ./listing
 import ./picture { Sighting }
 import ./range { Range }
@@ -717,6 +718,29 @@ fn Plain.is_held(self, it: Picture) -> Bool {
   })
 }
 
+fn Plain.expires(self, it: Picture) -> Moment? {
+  var time = it.received + 24h * @keep_days
+  for hold in @holds {
+    if not hold.takes_in(@numbers.get(it.id()), it.sighting.taken) { continue }
+    ends = try hold.ends
+    if @now < ends { time = max(time, ends) }
+  }
+
+  time
+}
+
+// Asks about all the pictures at once, as a page does.
+fn Plain.expect_expiries(self, state: State) {
+  stored = state.pictures.all().values()
+  own = stored.map(it => OwnExpiry {
+    time: it.expiry(state.keep_days),
+    container: it.container(),
+    taken: it.sighting.taken,
+  })
+
+  expect state.holds.expiries(own, @now) == stored.map(it => @expires(it))
+}
+
 // Runs a very small batch of each chore that's due. Returns false if none was, or is about to be.
 fn Plain.run_chores(edit self, edit state: State) -> Bool {
   for (name, due) in state.chores.all().to_list() {
@@ -817,6 +841,7 @@ test "a picture goes just when it's due and uncovered, whatever comes between ba
 
     due = plain.pictures.count(it => plain.is_due(it, 1))
     expect state.count_expired(1, plain.now) == due and state.has_expired(1, plain.now) == (due > 0)
+    plain.expect_expiries(state)
   }
 
   plain.settle(edit state)
