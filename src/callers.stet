@@ -1,5 +1,5 @@
-// Who may call. Cameras only upload, claims staff browse, hold and correct pictures, and an
-// administrator also changes the settings.
+// Who may call. Cameras only upload. Clerks, who are the claims staff, browse, hold and correct
+// pictures. An administrator does all that a clerk does, and also changes the settings.
 import error
 import settings
 import server/auth
@@ -8,10 +8,15 @@ import server/http
 import server/verbs
 
 const camera_role = 0
-pub const staff_role = 1
+pub const clerk_role = 1
 pub const admin_role = 2
 
-pub type Reader = verbs.HasRole<Text, staff_role>
+// A clerk or an administrator.
+pub type Clerk = verbs.HasRole<Text, clerk_role>
+
+// The server library says "staff" for whoever runs a service, which isn't our claims staff. Its
+// `Staff` are those who have `Config.staff_role`, and main sets that to `admin_role`.
+pub type Admin = http.Staff<Text>
 
 pub check Camera { pub readonly caller: http.SignedIn<Text> }
 
@@ -23,17 +28,17 @@ pub Camera is verbs.Caller<Text> {
   }
 }
 
-pub type Tokens { cameras: config.Tokens, staff: config.Tokens, admins: config.Tokens }
+pub type Tokens { cameras: config.Tokens, clerks: config.Tokens, admins: config.Tokens }
 
 pub fn Tokens.from_env() -> Tokens {
   cameras = config.tokens_from_env("CAMERA_TOKENS")
-  staff = config.tokens_from_env("STAFF_TOKENS")
+  clerks = config.tokens_from_env("STAFF_TOKENS")
   admins = config.tokens_from_env("ADMIN_TOKENS")
-  if cameras.overlaps(staff) or cameras.overlaps(admins) or staff.overlaps(admins) {
+  if cameras.overlaps(clerks) or cameras.overlaps(admins) or clerks.overlaps(admins) {
     fail settings.invalid("CAMERA_TOKENS, STAFF_TOKENS and ADMIN_TOKENS", "share a token")
   }
 
-  Tokens { cameras, staff, admins }
+  Tokens { cameras, clerks, admins }
 }
 
 pub fn Tokens.sign_in(self, request: http.SignInRequest) -> auth.SignIn<Text> {
@@ -41,8 +46,8 @@ pub fn Tokens.sign_in(self, request: http.SignInRequest) -> auth.SignIn<Text> {
     return auth.by_proof(proof, camera_role)
   }
 
-  if auth.verify_token(request.bearer(), @staff) is some(proof) {
-    return auth.by_proof(proof, staff_role)
+  if auth.verify_token(request.bearer(), @clerks) is some(proof) {
+    return auth.by_proof(proof, clerk_role)
   }
 
   auth.by_proof(auth.verify_token(request.bearer(), @admins), admin_role)

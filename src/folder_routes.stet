@@ -4,7 +4,7 @@ import json { Json }
 import server/http { Request }
 import server/verbs { Verbs }
 import ./bookmark { Bookmark }
-import ./callers { Reader }
+import ./callers { Clerk }
 import ./folder { Folder, has_none_from, is_trimmed }
 import ./label { Spine }
 import ./listing { Cursor }
@@ -40,14 +40,14 @@ data FolderView {
 
 FolderView is Json { writes_null = true }
 
-fn open_root(_: Reader, request: Request, wanted: FirstPage) -> FolderView {
+fn open_root(_: Clerk, request: Request, wanted: FirstPage) -> FolderView {
   now = Clock.now()
   database.read(request, state => {
     view(state, Bookmark { order: state.layout.order, range: everything }, none, wanted.size, now)
   })
 }
 
-fn open(_: Reader, request: Request, name: Str, wanted: AnyPage) -> FolderView {
+fn open(_: Clerk, request: Request, name: Str, wanted: AnyPage) -> FolderView {
   folder = error.found(Bookmark.parse(name))
   cursor: Cursor? = if wanted.cursor is some(text) {
     error.check_field("cursor", folder.parse_cursor(text), "isn't a place in this folder")
@@ -60,7 +60,7 @@ fn open(_: Reader, request: Request, name: Str, wanted: AnyPage) -> FolderView {
 }
 
 // Lists the pictures of a folder and all its subfolders.
-fn open_flat(_: Reader, request: Request, name: Str, wanted: FirstPage) -> FolderView {
+fn open_flat(_: Clerk, request: Request, name: Str, wanted: FirstPage) -> FolderView {
   folder = error.found(Bookmark.parse(name))
   cursor = Cursor { kind: :pictures, start: folder.range.start }
   now = Clock.now()

@@ -4,7 +4,7 @@ import json { Json }
 import server/http { Request, Response }
 import server/saved_state { Tx }
 import server/verbs { Verbs }
-import ./callers { Reader }
+import ./callers { Clerk }
 import ./hold { ClaimNumber, Hold }
 import ./lookup { Lookup }
 import ./paging { PageSize, page_size, size_query }
@@ -51,7 +51,7 @@ fn HoldView.of(state: State, id: Str, hold: Hold) -> HoldView {
 data NewHold { claim_number: ClaimNumber, container: Text, from: Text?, to: Text? }
 NewHold is Json { claim_number as "claim" }
 
-fn place(clerk: Reader, request: Request, new: NewHold) -> Response {
+fn place(clerk: Clerk, request: Request, new: NewHold) -> Response {
   claim before State.place_hold(_, _, _, _, _) { Tx.allow_when_full called }
 
   lookup = Lookup.parse(new.container, new.from, new.to)
@@ -63,12 +63,12 @@ fn place(clerk: Reader, request: Request, new: NewHold) -> Response {
   })
 }
 
-fn show(_: Reader, request: Request, id: Str) -> HoldView {
+fn show(_: Clerk, request: Request, id: Str) -> HoldView {
   now = Clock.now()
   database.read(request, state => view(state, id, now))
 }
 
-fn release(clerk: Reader, request: Request, id: Str) -> Response {
+fn release(clerk: Clerk, request: Request, id: Str) -> Response {
   claim before State.release_hold(_, _, _) { Tx.allow_when_full called }
 
   database.write(request, clerk.caller, (state, tx) => {
@@ -88,7 +88,7 @@ Filter is http.Query { claim_number as "claim" }
 data ListView { holds: List<HoldView>, next: Text? }
 ListView is Json { writes_null = true }
 
-fn list(_: Reader, request: Request, wanted: Filter) -> ListView {
+fn list(_: Clerk, request: Request, wanted: Filter) -> ListView {
   claim_number = wanted.claim_number.map(it => it.upper_ascii())
   cursor: (Text, Text) = if wanted.cursor is some(text) {
     error.check_field("cursor", parse_cursor(text, claim_number), "isn't a place in this list")

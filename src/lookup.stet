@@ -3,6 +3,7 @@ import error
 import time
 import server/store
 import ./picture { Container, Picture, Taken, id_size }
+import ./place { Place }
 import ./state { Pictures }
 
 // One container's pictures that were taken between two times, which are both included.
@@ -62,12 +63,7 @@ pub fn Lookup.url(self) -> Text {
   url
 }
 
-// A place among pictures that are in order of a time, and then of id. It's just after the picture
-// with this id, which may have gone. With no id, it's before all those that have this time.
-pub data Place { time: Moment, id: Text = "" }
-
-pub Place is Ordered
-
+// A place in a lookup goes by `taken`.
 pub fn Lookup.start(self) -> Place { Place { time: @earliest() } }
 
 pub fn Lookup.page_url(self, cursor: Place) -> Text {

@@ -51,6 +51,8 @@ fn main() {
   host = settings.host("HOST") else "127.0.0.1"
   port = settings.port("PORT") else 8080
   tokens = callers.Tokens.from_env()
+
+  // The library's staff are our administrators, as `callers.Admin` explains.
   http_config = http.Config { max_body: 65_536, staff_role: callers.admin_role }
 
   // Check the settings first, since opening the data may upgrade it, and that can't be undone.

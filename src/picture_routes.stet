@@ -7,11 +7,12 @@ import server/http { Request, Response }
 import server/rules
 import server/saved_state { Tx }
 import server/verbs { Verbs }
-import ./callers { Camera, Reader, staff_role }
+import ./callers { Camera, Clerk, clerk_role }
 import ./hold { OwnExpiry }
-import ./lookup { Lookup, Place, parse_container }
+import ./lookup { Lookup, parse_container }
 import ./paging { PageSize, page_size, size_query }
 import ./picture { Container, KeepDays, Lane, Picture, Sighting, Taken }
+import ./place { Place }
 import ./state { State, database }
 
 const max_picture_bytes = 32 << 20
@@ -112,7 +113,7 @@ fn upload(camera: Camera, edit out: http.Stream, request: Request, sent: Upload)
   )
 }
 
-fn show(_: Reader, request: Request, id: Str) -> PictureView {
+fn show(_: Clerk, request: Request, id: Str) -> PictureView {
   now = Clock.now()
   database.read(request, state => {
     if not state.pictures.has(id) { fail error.not_found() }
@@ -120,7 +121,7 @@ fn show(_: Reader, request: Request, id: Str) -> PictureView {
   })
 }
 
-fn send_image(_: Reader, edit out: http.Stream, request: Request, id: Str) {
+fn send_image(_: Clerk, edit out: http.Stream, request: Request, id: Str) {
   loop {
     Picture { file, media_type, .. } =
       error.found(database.read(request, state => state.pictures.get(id)))
@@ -136,7 +137,7 @@ fn send_image(_: Reader, edit out: http.Stream, request: Request, id: Str) {
 
 data Correction is Json { container: Text }
 
-fn correct(clerk: Reader, request: Request, id: Str, sent: Correction) -> Response {
+fn correct(clerk: Clerk, request: Request, id: Str, sent: Correction) -> Response {
   container = error.check_field(
     "container",
     if sent.container.is_empty() { Container.of("") } else { parse_container(sent.container) },
@@ -145,7 +146,7 @@ fn correct(clerk: Reader, request: Request, id: Str, sent: Correction) -> Respon
 
   database.write(request, clerk.caller, (state, tx) => {
     // The router has checked this, but only the change's own test can be used in a proof.
-    if tx.role < staff_role { fail error.forbidden() }
+    if tx.role < clerk_role { fail error.forbidden() }
     if not state.pictures.has(id) { fail error.not_found() }
     if not state.correct(id, container, tx.now, tx.role) {
       fail error.conflict(
@@ -169,7 +170,7 @@ data LookupQuery is http.Query {
 data LookupView { picture_count: Int, pictures: List<PictureView>, next: Text? }
 LookupView is Json { writes_null = true }
 
-fn look_up(_: Reader, request: Request, wanted: LookupQuery) -> LookupView {
+fn look_up(_: Clerk, request: Request, wanted: LookupQuery) -> LookupView {
   lookup = Lookup.parse(wanted.container, wanted.from, wanted.to)
   cursor = if wanted.cursor is some(text) {
     error.check_field("cursor", lookup.parse_cursor(text), "isn't a place in this lookup")

@@ -1,10 +1,10 @@
 // The administrator's routes.
 import error
 import json { Json }
-import server/http { Request, Response, Staff }
+import server/http { Request, Response }
 import server/saved_state { ChangeTime }
 import server/verbs { Verbs }
-import ./callers { admin_role }
+import ./callers { Admin, admin_role }
 import ./division { Limit }
 import ./order { Order, Ways }
 import ./picture { KeepDays }
@@ -41,11 +41,9 @@ fn SettingsView.of(state: State) -> SettingsView {
   }
 }
 
-fn show(_: Staff<Text>, request: Request) -> SettingsView {
-  database.read(request, SettingsView.of)
-}
+fn show(_: Admin, request: Request) -> SettingsView { database.read(request, SettingsView.of) }
 
-fn replace_all(admin: Staff<Text>, request: Request, new: NewSettings) -> Response {
+fn replace_all(admin: Admin, request: Request, new: NewSettings) -> Response {
   claim before apply(_, settings, _) { settings == new }
 
   database.write(request, admin, (state, tx) => {

@@ -9,12 +9,13 @@ import server/attachments { File }
 import server/rules
 import server/saved_state { ChangeTime, Tx }
 import server/store
-import ./callers { admin_role, staff_role }
+import ./callers { admin_role, clerk_role }
 import ./division { Limit }
 import ./hold { ClaimNumber, Holds }
-import ./lookup { Lookup, Place }
+import ./lookup { Lookup }
 import ./order { Order, id_in }
 import ./picture { Container, KeepDays, Picture }
+import ./place { Place }
 import ./range { everything }
 import ./tree { Tree, picture_level }
 
@@ -49,8 +50,8 @@ pub type State {
   pub readonly keep_days: KeepDays = 90,
   pub readonly holds: Holds = Holds(),
 
-  // Expiry goes through the pictures in order of upload, and has got this far. Each that's still
-  // behind this place belongs to a stored hold, or to the rest of the sweep after one has ended.
+  // Expiry goes through the pictures by `received`, and has got this far. Each that's still behind
+  // this place belongs to a stored hold, or to the rest of the sweep after one has ended.
   passed: Place? = none,
   sweep: Sweep? = none,
 

@@ -98,7 +98,7 @@ test "a picture's file can only be replaced by one with the same bytes, even if 
 }
 
 test "a correction can't change anything but the number that a picture goes by" {
-  broken = broken_by(state_with(1, limit: 4), role: staff_role, change: state => {
+  broken = broken_by(state_with(1, limit: 4), role: clerk_role, change: state => {
     _ = state.pictures.update(picture(0).id(), stored => {
       stored.corrected = "NEW"
       match each(0..5) {
@@ -115,15 +115,15 @@ test "a correction can't change anything but the number that a picture goes by" 
 }
 
 test "only a change by staff may correct a picture, or undo a correction" {
-  role = each(0, staff_role, admin_role)
+  role = each(0, clerk_role, admin_role)
   var before = state_with(1, limit: 4)
   id = picture(0).id()
-  expect before.correct(id, "NEW", Moment.epoch(), staff_role)
+  expect before.correct(id, "NEW", Moment.epoch(), clerk_role)
   broken = broken_by(before, role: role, change: state => {
     if each(false, true) {
       state.pictures.put(id, picture(0))
     } else {
-      expect state.correct(id, "NEWER", Moment.epoch(), staff_role)
+      expect state.correct(id, "NEWER", Moment.epoch(), clerk_role)
     }
   })
 
@@ -252,8 +252,8 @@ test "an upload during a refiling has to go by the new layout" {
 
 test "a picture can be corrected before a refiling has reached it" {
   before = refiling_to(each(lower_limit, other_ways))
-  expect broken_by(before, role: staff_role, change: state => {
-    expect state.correct(picture(0).id(), "NEW", Moment.epoch(), staff_role)
+  expect broken_by(before, role: clerk_role, change: state => {
+    expect state.correct(picture(0).id(), "NEW", Moment.epoch(), clerk_role)
   }) is none
 }
 
@@ -334,8 +334,8 @@ test "every picture is shown within the limit all through changes of layout" (st
         id = picture(number).id()
         if state.pictures.has(id) {
           change(edit state, it => {
-            _ = it.correct(id, "", Moment.epoch(), staff_role)
-          }, role: staff_role)
+            _ = it.correct(id, "", Moment.epoch(), clerk_role)
+          }, role: clerk_role)
         }
       }
       :set(limit, order) => {
@@ -552,9 +552,9 @@ test "a held picture can't be given another number, whichever number it's held b
   var before = state_with(1, limit: 4)
   id = picture(0).id()
   number = each("C0", "NEW")
-  expect before.correct(id, number, Moment.epoch(), staff_role)
+  expect before.correct(id, number, Moment.epoch(), clerk_role)
   before.hold(number)
-  expect broken_by(before, role: staff_role, change: state => {
+  expect broken_by(before, role: clerk_role, change: state => {
     state.pictures.put(id, Picture { ..picture(0), corrected: "" })
   }) == held_rule
 }
@@ -563,7 +563,7 @@ test "only an administrator's change may move a held picture, and only to an unr
   var before = state_with(1, limit: 4)
   for container in ["C0", "KEPT", "RELEASED"] { before.hold(container) }
   before.release_hold("RELEASED", Moment.epoch())
-  (role, number) = (each(staff_role, admin_role), each("KEPT", "RELEASED", "OTHER", ""))
+  (role, number) = (each(clerk_role, admin_role), each("KEPT", "RELEASED", "OTHER", ""))
   broken = broken_by(before, role: role, change: state => {
     state.pictures.put(picture(0).id(), Picture { ..picture(0), corrected: number })
   })
@@ -611,8 +611,8 @@ test "an overdue picture still goes if it's corrected between its hold's end and
 
   ends = released + 24h * 7
   id = picture(0).id()
-  expect not state.correct(id, "NEW", ends - 1ms, staff_role)
-  expect state.correct(id, "NEW", ends, staff_role)
+  expect not state.correct(id, "NEW", ends - 1ms, clerk_role)
+  expect state.correct(id, "NEW", ends, clerk_role)
   expect state.chores.get("expire") is some(due) and due <= ends
   state.expire_batch(ends)
   expect state.pictures.size() == 0
@@ -814,7 +814,7 @@ fn Plain.take_any_step(edit self, edit state: State, edit rng: random.Rng, numbe
       if rng.below(2) == 0 { continue }
       id = it.id()
       corrected = ["", "A", "AB"][rng.below(3)]
-      role = [staff_role, admin_role][rng.below(2)]
+      role = [clerk_role, admin_role][rng.below(2)]
       may_move = role == admin_role
         and @holds.any(hold => hold.ends is none and hold.takes_in(corrected, it.sighting.taken))
       is_allowed = @numbers.get(id) == corrected or not @is_held(it) or may_move

@@ -105,7 +105,7 @@ pub fn State.release_hold(edit self, id: Str, now: Moment) {
   @chores.put(Chore.end_holds.name, min(ends, @chores.get(Chore.end_holds.name) else ends))
 }
 
-// The pictures of a hold that has ended, and how far they've been looked through.
+// The pictures of a hold that has ended, and how far they've been looked through, by `taken`.
 data Sweep { lookup: Lookup, place: Place }
 
 // Removes the holds that have ended, one at a time, and sweeps the pictures of each.

@@ -86,7 +86,7 @@ fn pictures_stay(before: State, after: State, now: Moment) -> Bool {
 }
 
 fn only_staff_correct(before: State, after: State, role: Int) -> Bool {
-  role >= staff_role
+  role >= clerk_role
     or after.pictures.all_changes(before.pictures, (_, old_picture, new_picture) => {
       new_picture is none or new_picture?.corrected == old_picture?.corrected
     })
