@@ -77,7 +77,7 @@ test "uploads that differ in any one detail are all stored" {
       reply.text_at("id")
     })
 
-    expect ids_from("/folders").sorted() == ids.sorted()
+    expect browse("/folders").sorted() == ids.sorted()
   })
 }
 
@@ -99,19 +99,19 @@ test "two copies of an upload that arrive together are stored once" {
   })
 }
 
-fn upload_as(container: Str) -> Reply {
-  upload("taken=2027-03-01T08:30:00Z&lane=3&container={container.percent_encode()}")
+fn query_with_number(container: Str) -> Text {
+  "taken=2027-03-01T08:30:00Z&lane=3&container={container.percent_encode()}"
 }
 
 test "an upload's number is read whatever its case, spaces and hyphens" {
   with_server(() => {
-    first = upload_as("mscu 123456-5")
+    first = upload(query_with_number("mscu 123456-5"))
     expect first.status() == 201
     expect first.text_at("container") == "MSCU1234565" and first.text_at("read_as") == "MSCU1234565"
-    again = upload_as("MSCU1234565")
+    again = upload(query_with_number("MSCU1234565"))
     expect again.status() == 200 and again.body == first.body
-    expect listed_from("/pictures?container=MSCU1234565", "pictures") == [first.text_at("id")]
-    expect upload_as("MSCU-").text_at("read_as") == "MSCU"
+    expect listed("/pictures?container=MSCU1234565", "pictures") == [first.text_at("id")]
+    expect upload(query_with_number("MSCU-")).text_at("read_as") == "MSCU"
   })
 }
 
@@ -121,18 +121,18 @@ test "an upload whose number can't be read is stored as unread" {
     expect unread.status() == 201
     expect unread.text_at("container") == "" and unread.text_at("read_as") == ""
     for again in [
-      upload_as("MSCU123456522G1"),
-      upload_as("---"),
-      upload_as("MSCÜ1234565"),
-      upload_as("MSCU12345678"),
-      upload_as("MSCU~1"),
-      upload_as("MSCU_1"),
+      upload(query_with_number("MSCU123456522G1")),
+      upload(query_with_number("---")),
+      upload(query_with_number("MSCÜ1234565")),
+      upload(query_with_number("MSCU12345678")),
+      upload(query_with_number("MSCU~1")),
+      upload(query_with_number("MSCU_1")),
       upload("taken=2027-03-01T08:30:00Z&lane=3"),
     ] {
       expect again.status() == 200 and again.body == unread.body
     }
 
-    other = upload_as("MSCU1234565")
+    other = upload(query_with_number("MSCU1234565"))
     expect other.status() == 201 and other.text_at("id") != unread.text_at("id")
     expect open("/pictures?container=MSCU12?4565").status() == 400
     expect upload("taken=2027-03-01T08:30:00Z&lane=10000&container=MSCU12?4565").status() == 400
@@ -234,7 +234,7 @@ test "each kind of picture is served as what it is, whatever its camera called i
       expect camera.call_with_bytes("POST", "/pictures?{at_the_gate}", other).status() == 415
     }
 
-    expect ids_from("/folders").size == 3
+    expect browse("/folders").size == 3
   })
 }
 
@@ -272,11 +272,11 @@ fn column(reply: Reply, list: Str, field: Str) -> List<Text> {
 }
 
 // Returns the id of each picture that a client finds from a URL, through its pages and subfolders.
-fn ids_from(url: Str) -> List<Text> {
+fn browse(url: Str) -> List<Text> {
   page = open(url)
   var ids = column(page, "pictures", "id")
-  for subfolder in column(page, "folders", "url") { ids.append(ids_from(subfolder)) }
-  if page.json_at("next") != "null" { ids.append(ids_from(page.text_at("next"))) }
+  for subfolder in column(page, "folders", "url") { ids.append(browse(subfolder)) }
+  if page.json_at("next") != "null" { ids.append(browse(page.text_at("next"))) }
   ids
 }
 
@@ -291,9 +291,9 @@ test "the 101st picture divides the root, and a listing that had begun goes on" 
     root = open("/folders")
     expect root.int_at("pictures.size") == 0 and root.int_at("picture_count") == 101
     expect column(root, "folders", "label") == ["2027-03-01 lanes 1–50", "2027-03-01 lanes 51–101"]
-    expect column(first_page, "pictures", "id") + ids_from(first_page.text_at("next")) == ids + last
+    expect column(first_page, "pictures", "id") + browse(first_page.text_at("next")) == ids + last
     expect open(first_page.text_at("next")).int_at("pictures.size") == 30
-    expect ids_from("/folders?size=1") == ids + last
+    expect browse("/folders?size=1") == ids + last
 
     second = open(root.text_at("folders.1.url"))
     expect column(second, "pictures", "id") == ids[50..] + last
@@ -302,7 +302,7 @@ test "the 101st picture divides the root, and a listing that had begun goes on" 
 
     // However large a page is asked for, it keeps to the limit.
     flat = open("/folders/dlc~~/pictures?size=5000")
-    expect column(flat, "pictures", "id") == ids and ids_from(flat.text_at("next")) == last
+    expect column(flat, "pictures", "id") == ids and browse(flat.text_at("next")) == last
   })
 }
 
@@ -314,8 +314,8 @@ test "a subfolder counts and lists its own pictures, and not its neighbors'" {
     root = open("/folders")
     expect column(root, "folders", "picture_count") == ["2", "4", "3"]
     for at, url in column(root, "folders", "url") {
-      expect ids_from("{url}/pictures") == days[at]
-      expect ids_from("{url}/pictures?size=1") == days[at]
+      expect browse("{url}/pictures") == days[at]
+      expect browse("{url}/pictures?size=1") == days[at]
       expect open(url).int_at("picture_count") == days[at].size
       expect column(open(url), "parents", "picture_count") == ["9"]
     }
@@ -351,7 +351,7 @@ test "a name that's far longer than a key can be opened, up to the server's limi
     _ = configure(4)
     ids = upload_lanes(1, 6)
     long = "2027-03-01_0003_{"A".repeat(4000)}"
-    expect ids_from("/folders/dlc~~{long}") + ids_from("/folders/dlc~{long}~") == ids
+    expect browse("/folders/dlc~~{long}") + browse("/folders/dlc~{long}~") == ids
     expect open("/folders/dlc~~{long}{long}").status() == 414
   })
 }
@@ -364,7 +364,7 @@ test "a range that never was a folder can be opened too" {
     expect march.text_at("label") == "2027-03" and march.json_at("is_current") == "false"
     expect column(march, "pictures", "id") == ids
     expect open("/folders/dlc~2027-04~").text_at("label") == "No pictures"
-    expect ids_from("/folders/dlc~2027-03-01_000~2027-03-01_1{"0".repeat(200)}") == ids
+    expect browse("/folders/dlc~2027-03-01_000~2027-03-01_1{"0".repeat(200)}") == ids
   })
 }
 
@@ -417,7 +417,7 @@ test "with DATA_THERE=1, the server won't start without its state files" {
     expect anonymous().get("/folders").status() == 401
     id = upload(at_the_gate).text_at("id")
     start(["DATA_THERE=1"])
-    expect ids_from("/folders") == [id]
+    expect browse("/folders") == [id]
 
     send_sigterm()
     for path in main_host().edit_disk(disk => disk.files.keys()) {
@@ -427,7 +427,7 @@ test "with DATA_THERE=1, the server won't start without its state files" {
     refused = run_command("DATA_THERE=1")
     expect refused.exit_code == 2 and refused.stderr.contains("DATA_THERE")
     start(["DATA_THERE="])
-    expect ids_from("/folders").is_empty()
+    expect browse("/folders").is_empty()
   })
 }
 
@@ -454,36 +454,30 @@ test "a bookmark keeps its range, and takes new pictures, after the ways change"
     later = upload_lanes(4, 9)
     expect open(bookmark).json_at("is_current") == "false"
       and open(bookmark).int_at("folders.size") > 1
-    expect ids_from(bookmark) == monday + later
+    expect browse(bookmark) == monday + later
   })
-}
-
-// Uploads a picture that's taken at 10:00 on this date, and returns its id.
-fn upload_on(date: Str, lane: Int, time: Str = "10:00:00") -> Text {
-  query = "taken={date}T{time}Z&lane={lane}&container=MSCU1234565"
-  upload(query, "truck {open("/folders").int_at("picture_count")}").text_at("id")
 }
 
 test "a bookmark to the newest day takes that day's late pictures, and no later day's" {
   with_server(() => {
     _ = configure(4)
-    sixth = [1, 2, 3].map(lane => upload_on("2027-01-06", lane))
-    seventh = [1, 2].map(lane => upload_on("2027-01-07", lane))
+    sixth = upload_lanes(1, 3, "2027-01-06")
+    seventh = upload_lanes(1, 2, "2027-01-07")
     expect column(open("/folders"), "folders", "label") == ["2027-01-06", "2027-01-07"]
     bookmark = open("/folders").text_at("folders.1.url")
     expect open(bookmark).json_at("is_current") == "true"
     expect column(open(bookmark), "parents", "url") == ["/folders/dlc~~"]
 
-    eighth = upload_on("2027-01-08", 1, "00:00:00.000")
-    late = upload_on("2027-01-07", 9, "23:59:59.999")
+    eighth = upload("taken=2027-01-08T00:00:00.000Z&lane=1&container=MSCU1234565").text_at("id")
+    late = upload("taken=2027-01-07T23:59:59.999Z&lane=9&container=MSCU1234565").text_at("id")
     for _ in 0..2 {
-      expect ids_from(bookmark) == seventh + [late]
+      expect browse(bookmark) == seventh + [late]
       expect open(bookmark).text_at("label") == "2027-01-07"
-      expect ids_from("/folders") == sixth + seventh + [late, eighth]
+      expect browse("/folders") == sixth + seventh + [late, eighth]
 
       // Earlier releases gave out this URL for the same folder.
       former = "/folders/dlc~2027-01-07~"
-      expect ids_from(former) == seventh + [late, eighth] and open(former).text_at("url") == former
+      expect browse(former) == seventh + [late, eighth] and open(former).text_at("url") == former
       expect column(open(former), "parents", "url") == ["/folders/dlc~~"]
       kill()
       start([])
@@ -494,18 +488,19 @@ test "a bookmark to the newest day takes that day's late pictures, and no later 
 test "a bookmark to a year stops at its end, though the next folder starts years later" {
   with_server(() => {
     _ = configure(4)
-    early = [1, 2, 3].map(lane => upload_on("2027-01-07", lane))
-    far = [1, 2].map(lane => upload_on("2031-05-05", lane))
+    early = upload_lanes(1, 3, "2027-01-07")
+    far = upload_lanes(1, 2, "2031-05-05")
     expect column(open("/folders"), "folders", "label") == ["2027", "2031"]
     bookmark = open("/folders").text_at("folders.0.url")
 
-    (last_day, next_year) = (upload_on("2027-12-31", 1), upload_on("2028-01-01", 1))
-    expect ids_from(bookmark) == early + [last_day]
-    expect ids_from("/folders") == early + [last_day, next_year] + far
+    last_day = upload_lanes(1, 1, "2027-12-31")
+    next_year = upload_lanes(1, 1, "2028-01-01")
+    expect browse(bookmark) == early + last_day
+    expect browse("/folders") == early + last_day + next_year + far
 
     // The oldest folder has no start.
-    oldest = upload_on("1999-01-01", 1)
-    expect ids_from(bookmark) == [oldest] + early + [last_day]
+    oldest = upload_lanes(1, 1, "1999-01-01")
+    expect browse(bookmark) == oldest + early + last_day
   })
 }
 
@@ -513,12 +508,14 @@ test "a bookmark to a lane's newest day stops there, and one to a whole lane goe
   with_server(() => {
     _ = configure(4, ["lane", "date"])
     for (date, lane, count) in [("2027-01-07", 4, 2), ("2027-01-06", 3, 3), ("2027-01-07", 3, 2)] {
-      for _ in 0..count { _ = upload_on(date, lane) }
+      for truck in 0..count {
+        _ = upload("taken={date}T10:00:00Z&lane={lane}&container=MSCU1234565", "truck {truck}")
+      }
     }
 
     root = open("/folders")
     expect column(root, "folders", "label") == ["lane 3 2027-01-06", "lane 3 2027-01-07", "lane 4"]
-    for lane in [3, 4] { _ = upload_on("2027-01-08", lane) }
+    _ = upload_lanes(3, 4, "2027-01-08")
     expect open(root.text_at("folders.1.url")).int_at("picture_count") == 2
     expect open(root.text_at("folders.2.url")).int_at("picture_count") == 3
   })
@@ -538,8 +535,8 @@ test "a subfolder's bookmark stops where its parent's does, though its own label
     expect open(february).text_at("label") == "2027-02"
     expect column(open(february), "parents", "url") == ["/folders/dlc~~", parent.text_at("url")]
 
-    _ = upload_on("2027-02-11", 1)
-    expect ids_from(february).size == 4 and ids_from(parent.text_at("url")).size == 12
+    _ = upload_lanes(1, 1, "2027-02-11")
+    expect browse(february).size == 4 and browse(parent.text_at("url")).size == 12
   })
 }
 
@@ -555,7 +552,7 @@ test "a refiling that's cut off by a power failure is finished afterward" {
     start([])
     expect becomes_true(10s, is_settled)
     expect open("/folders").text_at("url") == "/folders/ld~~"
-    expect open("/folders").int_at("folders.size") <= 4 and ids_from("/folders") == ids
+    expect open("/folders").int_at("folders.size") <= 4 and browse("/folders") == ids
   })
 }
 
@@ -599,7 +596,7 @@ test "new settings take hold though the clock is set back while they're pending"
     }
 
     expect becomes_true(20s, is_settled)
-    expect client("admin").get("/settings").int_at("limit") == 4 and ids_from("/folders") == ids
+    expect client("admin").get("/settings").int_at("limit") == 4 and browse("/folders") == ids
   })
 }
 
@@ -609,9 +606,9 @@ test "settings that have no room stay pending, and take hold once they do" {
     expect configure(4, ["lane"]).status() == 202
     runtime.simulate_memory_shortage(true)
     wait(1m)
-    expect not is_settled() and ids_from("/folders") == ids
+    expect not is_settled() and browse("/folders") == ids
     runtime.simulate_memory_shortage(false)
-    expect becomes_true(10s, is_settled) and ids_from("/folders") == ids
+    expect becomes_true(10s, is_settled) and browse("/folders") == ids
   })
 }
 
@@ -647,14 +644,14 @@ test "folders rejoin as pictures expire, and their bookmarks keep their ranges" 
     late = upload_lanes(1, 1) + upload_lanes(10, 11)
     bookmarks = column(open("/folders"), "folders", "url")
     first_page = open("/folders?size=1")
-    expect ids_from(first_page.text_at("folders.0.url")).has(late[0])
+    expect browse(first_page.text_at("folders.0.url")).has(late[0])
 
     pass(day * 5 - 1m)
-    expect ids_from("/folders").size == 11
+    expect browse("/folders").size == 11
     pass(1m)
     expect column(open("/folders"), "pictures", "id") == late
-    expect ids_from(first_page.text_at("next")) == late[1..]
-    expect bookmarks.size > 1 and bookmarks.flat_map(url => ids_from(url)) == late
+    expect browse(first_page.text_at("next")) == late[1..]
+    expect bookmarks.size > 1 and bookmarks.flat_map(url => browse(url)) == late
     expect bookmarks.all(url => open(url).json_at("is_current") == "false")
     expect open("/pictures/{early[0]}/image").status() == 404
   })
@@ -680,11 +677,11 @@ test "a picture's time runs from its upload, under the latest setting, and then 
     _ = upload("taken=9999-01-01T00:00:00Z&lane=1", "a dent")
     _ = configure(100, keep_days: 200)
     pass(day * 150)
-    expect ids_from("/folders").size == 2 and count_files_containing("a dent") > 0
+    expect browse("/folders").size == 2 and count_files_containing("a dent") > 0
 
     _ = configure(100, keep_days: 149, expire_now: true)
     expect becomes_true(1m, () => count_files_containing("a dent") == 0)
-    expect ids_from("/folders").is_empty()
+    expect browse("/folders").is_empty()
   })
 }
 
@@ -697,8 +694,8 @@ fn upload_old_and_recent() -> (List<Text>, List<Text>) {
   (old_ids, recent_ids)
 }
 
-fn expect_refused(reply: Reply, pictures: Int) {
-  expect reply.status() == 409
+fn expect_would_expire(reply: Reply, pictures: Int) {
+  expect reply.status() == 409 and reply.text_at("error") == "would_expire"
   expect reply.text_at("message").words().filter_map(word => word.to_int()) == [pictures]
 }
 
@@ -706,9 +703,12 @@ test "a time that would delete pictures at once is refused, and changes nothing"
   with_server(() => {
     (old_ids, recent_ids) = upload_old_and_recent()
     at_first = client("admin").get("/settings").body
-    expect_refused(configure(50, ["lane", "date"], keep_days: 9), pictures: 10)
-    expect_refused(configure(50, ["lane", "date"], keep_days: 9, expire_now: false), pictures: 10)
-    expect_refused(configure(50, ["lane", "date"], keep_days: 30), pictures: 10)
+    expect_would_expire(configure(50, ["lane", "date"], keep_days: 9), pictures: 10)
+    expect_would_expire(
+      configure(50, ["lane", "date"], keep_days: 9, expire_now: false),
+      pictures: 10,
+    )
+    expect_would_expire(configure(50, ["lane", "date"], keep_days: 30), pictures: 10)
     expect configure(2, ["lane", "date"], keep_days: 9).status() == 400
     for (caller, status) in [(anonymous(), 401), (client("gate"), 403), (client("clerk"), 403)] {
       expect caller.put("/settings", `{"limit":50,"ways":[],"keep_days":9}`).status() == status
@@ -716,7 +716,7 @@ test "a time that would delete pictures at once is refused, and changes nothing"
 
     pass(1h)
     expect client("admin").get("/settings").body == at_first
-    expect ids_from("/folders") == old_ids + recent_ids
+    expect browse("/folders") == old_ids + recent_ids
   })
 }
 
@@ -725,13 +725,13 @@ test "a lower time goes through if no picture is that old, or with expire_now, w
     (old_ids, recent_ids) = upload_old_and_recent()
     expect configure(100, keep_days: 31).status() == 200
     pass(1h)
-    expect ids_from("/folders") == old_ids + recent_ids
+    expect browse("/folders") == old_ids + recent_ids
 
     reply = configure(100, keep_days: 9, expire_now: true)
     expect reply.status() == 200 and reply.int_at("keep_days") == 9
     expect not reply.contains("expire_now") and client("admin").get("/settings").body == reply.body
-    expect becomes_true(1m, () => ids_from("/folders") == recent_ids)
-    expect_refused(configure(100, keep_days: 1), pictures: 5)
+    expect becomes_true(1m, () => browse("/folders") == recent_ids)
+    expect_would_expire(configure(100, keep_days: 1), pictures: 5)
   })
 }
 
@@ -754,9 +754,9 @@ test "of two lower times that arrive together, each is judged by the one in forc
       () => tasks.all(() => configure(100, keep_days: 4), () => configure(100, keep_days: 40)),
     )
 
-    expect_refused(typo, pictures: 2)
+    expect_would_expire(typo, pictures: 2)
     pass(1h)
-    expect meant.status() == 200 and ids_from("/folders") == ids
+    expect meant.status() == 200 and browse("/folders") == ids
   })
 }
 
@@ -789,7 +789,7 @@ test "whatever fails during a division, a camera's retry leaves each picture in 
     power_loss()
     start([])
     expect open("/folders").int_at("folders.size") == 2
-    expect ids_from("/folders") == ids + [retry.text_at("id")]
+    expect browse("/folders") == ids + [retry.text_at("id")]
     expect open(retry.text_at("image")).bytes() == jpeg("a truck")
   })
 }
@@ -815,7 +815,7 @@ test "a clerk misses nothing while cameras upload and the administrator changes 
     (seen, first_camera, second_camera, _) = simulate(
       only: [],
       () => tasks.all(
-        () => ids_from("/folders?size=1"),
+        () => browse("/folders?size=1"),
         () => upload_lanes(1, 3, "2027-02-28"),
         () => upload_lanes(7, 9),
         () => configure(5, ["lane"]),
@@ -823,7 +823,7 @@ test "a clerk misses nothing while cameras upload and the administrator changes 
     )
 
     expect at_first.all(id => seen.has(id)) and Set.of(seen).size == seen.size
-    expect ids_from("/folders").sorted() == (at_first + first_camera + second_camera).sorted()
+    expect browse("/folders").sorted() == (at_first + first_camera + second_camera).sorted()
   })
 }
 
@@ -833,7 +833,7 @@ test "an upload and a lower limit that arrive together both hold" {
     at_first = upload_lanes(1, 4)
     (added, set) = simulate(only: [], () => tasks.all(() => upload_lanes(5, 5), () => configure(4)))
     expect set.status() == 200 and open("/folders").int_at("folders.size") == 2
-    expect ids_from("/folders") == at_first + added
+    expect browse("/folders") == at_first + added
   })
 }
 
@@ -849,7 +849,7 @@ test "a full disk refuses uploads, and pictures can still be seen" {
     _ = upload_lanes(1, 2)
     set_disk_fault(:full)
     expect upload(at_the_gate).status() == 507
-    expect ids_from("/folders").size == 2
+    expect browse("/folders").size == 2
     set_disk_fault(:ok)
     expect upload(at_the_gate).status() == 201
   })
@@ -861,7 +861,7 @@ test "an expiry that the disk refused is made once there's room" {
     set_disk_fault(:full)
     pass(day * 90)
     set_disk_fault(:ok)
-    expect becomes_true(5m, () => ids_from("/folders").is_empty())
+    expect becomes_true(5m, () => browse("/folders").is_empty())
   })
 }
 
@@ -909,19 +909,18 @@ fn letters_of(ids: [Text]) -> Text {
 
 fn letters_on(page: Reply) -> Text { letters_of(column(page, "pictures", "id")) }
 
-// Returns the letters on each page of a lookup.
-fn pages_from(url: Str) -> List<Text> {
+fn letters_by_page(url: Str) -> List<Text> { pages(url).map(page => letters_on(page)) }
+
+// Opens a URL, and follows `next` to the end.
+fn pages(url: Str) -> List<Reply> {
   page = open(url)
-  var pages: List<Text> = [letters_on(page)]
-  if page.json_at("next") != "null" { pages.append(pages_from(page.text_at("next"))) }
-  pages
+  if page.json_at("next") == "null" { [page] } else { [copy page] + pages(page.text_at("next")) }
 }
 
-// Returns the ids in one of a reply's lists, through all its pages.
-fn listed_from(url: Str, list: Str) -> List<Text> {
-  page = open(url)
-  ids = column(page, list, "id")
-  if page.json_at("next") == "null" { ids } else { ids + listed_from(page.text_at("next"), list) }
+// Returns the ids in one of a reply's lists, through all its pages. Unlike `browse`, it opens no
+// subfolders.
+fn listed(url: Str, list: Str) -> List<Text> {
+  pages(url).flat_map(page => column(page, list, "id"))
 }
 
 test "a lookup finds just that container's pictures between its bounds, in order" {
@@ -931,7 +930,7 @@ test "a lookup finds just that container's pictures between its bounds, in order
     expect open(first.text_at("next")).int_at("picture_count") == 5
     expect first.json_at("pictures.0") == open("/pictures/{first.text_at("pictures.0.id")}").body
 
-    for (query, pages) in [
+    for (query, letters) in [
       ("mscu%20123456-5", "abcd e"),
       ("MSCU1234565&size=5000", "abcd e"),
       ("MSCU1234565&from=&to=", "abcd e"),
@@ -945,8 +944,8 @@ test "a lookup finds just that container's pictures between its bounds, in order
       ("TGHU7654321", ""),
     ] {
       url = "/pictures?container={query}"
-      expect pages_from(url).join(" ") == pages
-      expect open(url).int_at("picture_count") == pages.replace(" ", "").size
+      expect letters_by_page(url).join(" ") == letters
+      expect open(url).int_at("picture_count") == letters.replace(" ", "").size
     }
   })
 }
@@ -984,7 +983,7 @@ test "a lookup goes on from its place after an upload, new ways and a restart" {
     _ = configure(4, ["lane", "date"])
     kill()
     start([])
-    expect pages_from(first.text_at("next")) == ["cd", "e"]
+    expect letters_by_page(first.text_at("next")) == ["cd", "e"]
   })
 }
 
@@ -994,13 +993,13 @@ test "pictures that were taken together come in order of id, even if a page's la
     pass(day)
     late = upload_lanes(5, 9)
     url = "/pictures?container=MSCU1234565&size=2"
-    expect listed_from(url, "pictures") == (early + late).sorted()
+    expect listed(url, "pictures") == (early + late).sorted()
 
     first_pages = List.filled_by(8, at => open("/pictures?container=MSCU1234565&size={at + 1}"))
     pass(day * 89)
     for page in first_pages {
       seen = column(page, "pictures", "id").filter(id => late.has(id))
-      expect seen + listed_from(page.text_at("next"), "pictures") == late.sorted()
+      expect seen + listed(page.text_at("next"), "pictures") == late.sorted()
     }
   })
 }
@@ -1011,7 +1010,7 @@ test "a lookup misses nothing while cameras upload and the limit changes" {
     (seen, _, other, _) = simulate(
       only: [],
       () => tasks.all(
-        () => listed_from("/pictures?container=MSCU1234565&size=1", "pictures"),
+        () => listed("/pictures?container=MSCU1234565&size=1", "pictures"),
         () => upload_lanes(10, 12),
         () => upload(at_the_gate.replace("MSCU", "MAEU")).text_at("id"),
         () => configure(4),
@@ -1034,21 +1033,22 @@ fn hold(
   client("clerk").post("/holds", body.finish())
 }
 
-fn url_of(held: Reply) -> Text { "/holds/{held.text_at("id")}" }
+fn hold_url(held: Reply) -> Text { "/holds/{held.text_at("id")}" }
 
 // Returns the letters of all the pictures that browsing finds, once the server has had time.
 fn letters_at(moment: Moment) -> Text {
   go_to(moment)
   wait(5s)
-  letters_of(ids_from("/folders"))
+  letters_of(browse("/folders"))
 }
 
-// Holds the pictures of 7 January, and uploads i, which is one more of them, on the 10th.
-fn hold_the_seventh() -> Reply {
-  held = hold("c-1", from: "2027-01-07", to: "2027-01-07")
+// Holds MSCU1234565's pictures of 7 January.
+fn hold_the_seventh() -> Reply { hold("c-1", from: "2027-01-07", to: "2027-01-07") }
+
+// On the 10th, uploads i, which is one more picture of the 7th.
+fn upload_a_latecomer() {
   go_to(noon("2027-01-10"))
   _ = upload("taken=2027-01-07T12:00:00Z&lane=1&container=MSCU1234565", "i")
-  held
 }
 
 test "a hold is shown as it was understood, and one that means the same is that hold" {
@@ -1058,8 +1058,8 @@ test "a hold is shown as it was understood, and one that means the same is that 
     expect held.text_at("container") == "MSCU1234565"
     expect held.text_at("from") == "2027-01-07T00:00:00.000Z"
     expect held.text_at("to") == "2027-01-07T23:59:59.999Z"
-    expect held.int_at("picture_count") == 3 and pages_from(held.text_at("lookup")) == ["bcd"]
-    expect open(url_of(held)).body == held.body and open("/holds/unknown").status() == 404
+    expect held.int_at("picture_count") == 3 and letters_by_page(held.text_at("lookup")) == ["bcd"]
+    expect open(hold_url(held)).body == held.body and open("/holds/unknown").status() == 404
     expect held.json_at("ends") == "null"
 
     again = hold("C-1", "mscu1234565", from: "2027-01-07T00:00:00Z", to: "2027-01-07")
@@ -1118,7 +1118,7 @@ test "a bad hold is refused" {
 
 test "only staff and administrators may use holds" {
   with_server(() => {
-    url = url_of(hold("C-1"))
+    url = hold_url(hold("C-1"))
     for (caller, status) in [
       (anonymous(), 401),
       (client("gate"), 403),
@@ -1135,11 +1135,12 @@ test "only staff and administrators may use holds" {
 test "a hold keeps its pictures in their folders, and those that come later, across a restart" {
   with_eight(() => {
     held = hold_the_seventh()
-    expect open(url_of(held)).int_at("picture_count") == 4
+    upload_a_latecomer()
+    expect open(hold_url(held)).int_at("picture_count") == 4
     power_loss()
     start([])
     expect letters_at(noon("2027-05-01")) == "idcb"
-    expect pages_from(held.text_at("lookup")) == ["bcid"]
+    expect letters_by_page(held.text_at("lookup")) == ["bcid"]
   })
 }
 
@@ -1175,7 +1176,7 @@ test "a lower time is only refused for pictures that aren't covered, and takes o
   with_eight(() => {
     go_to(noon("2027-02-08"))
     _ = hold("C-1")
-    expect_refused(configure(4, keep_days: 9), pictures: 3)
+    expect_would_expire(configure(4, keep_days: 9), pictures: 3)
     expect configure(4, keep_days: 9, expire_now: true).status() == 200
     expect letters_at(noon("2027-02-08") + 1m) == "adcbe"
     expect configure(4, keep_days: 1).status() == 200
@@ -1191,11 +1192,11 @@ test "a picture that several holds cover is left out of the refusal's count once
     _ = hold("C-3", "MSCU123456")
     go_to(noon("2027-02-08"))
     _ = upload("taken=2027-01-07T12:00:00Z&lane=1&container=MSCU1234565", "covered, and not old")
-    expect_refused(configure(4, keep_days: 9), pictures: 3)
+    expect_would_expire(configure(4, keep_days: 9), pictures: 3)
   })
 }
 
-fn release(held: Reply) -> Reply { client("clerk").delete(url_of(held)) }
+fn release(held: Reply) -> Reply { client("clerk").delete(hold_url(held)) }
 
 fn time_at(reply: Reply, path: Str) -> Moment {
   time.parse(reply.text_at(path)) else panic("that's a time")
@@ -1209,6 +1210,7 @@ fn is_noon_on(reply: Reply, path: Str, date: Str) -> Bool {
 // On 1 May, holds d for a second claim and releases the first. Returns the release's answer.
 fn release_the_seventh() -> Reply {
   first = hold_the_seventh()
+  upload_a_latecomer()
   expect letters_at(noon("2027-04-30")) == "idcb"
   go_to(noon("2027-05-01"))
   expect hold("C-2", from: "2027-01-07T23:00:00Z").int_at("picture_count") == 1
@@ -1226,9 +1228,9 @@ test "a released hold covers its pictures for seven days, and then those that no
     start([])
 
     ends = time_at(released, "ends")
-    expect letters_at(ends - 10s) == "idcb" and open(url_of(released)).body == released.body
+    expect letters_at(ends - 10s) == "idcb" and open(hold_url(released)).body == released.body
     go_to(ends)
-    expect open(url_of(released)).status() == 404 and release(released).status() == 404
+    expect open(hold_url(released)).status() == 404 and release(released).status() == 404
     expect column(open("/holds?size=1"), "holds", "claim") == ["C-2"]
     expect letters_at(ends) == "d"
   })
@@ -1240,7 +1242,7 @@ test "a hold that's posted again before it ends is no longer released" {
     go_to(noon("2027-05-07"))
     again = hold("C-1", from: "2027-01-07", to: "2027-01-07")
     expect again.status() == 200 and again.json_at("ends") == "null"
-    expect url_of(again) == url_of(released) and letters_at(noon("2027-06-01")) == "idcb"
+    expect hold_url(again) == hold_url(released) and letters_at(noon("2027-06-01")) == "idcb"
     go_to(noon("2027-06-02"))
     expect is_noon_on(release(again), "ends", "2027-06-09")
   })
@@ -1251,8 +1253,8 @@ test "a hold that's posted again once it has ended is a new one, and saves what 
     released = release_the_seventh()
     go_to(time_at(released, "ends"))
     again = hold("C-1", from: "2027-01-07", to: "2027-01-07")
-    expect again.status() == 201 and url_of(again) != url_of(released)
-    expect letters_at(noon("2027-06-01")) == "idcb" and open(url_of(released)).status() == 404
+    expect again.status() == 201 and hold_url(again) != hold_url(released)
+    expect letters_at(noon("2027-06-01")) == "idcb" and open(hold_url(released)).status() == 404
   })
 }
 
@@ -1261,7 +1263,7 @@ test "a hold that ends early leaves its pictures their own time" {
     go_to(noon("2027-01-10"))
     released = release(hold("C-1"))
     go_to(time_at(released, "ends"))
-    expect is_noon_on(released, "ends", "2027-01-17") and open(url_of(released)).status() == 404
+    expect is_noon_on(released, "ends", "2027-01-17") and open(hold_url(released)).status() == 404
     expect letters_at(noon("2027-04-08")).size == 8 and letters_at(noon("2027-04-10")) == ""
   })
 }
@@ -1270,7 +1272,7 @@ test "an overdue picture whose hold ends after keep_days was raised goes at the 
   with_eight(() => {
     released = release_the_seventh()
     _ = configure(4, keep_days: 365)
-    expect letters_at(noon("2027-05-09")) == "idcb" and open(url_of(released)).status() == 404
+    expect letters_at(noon("2027-05-09")) == "idcb" and open(hold_url(released)).status() == 404
     expect letters_at(noon("2028-01-09") - 1m) == "idcb"
     expect letters_at(noon("2028-01-09")) == "id" and letters_at(noon("2028-01-10")) == "d"
   })
@@ -1280,9 +1282,9 @@ test "a released hold keeps its pictures out of the refusal's count until it end
   with_eight(() => {
     ends = time_at(release(hold("C-1")), "ends")
     go_to(ends - 1s)
-    expect_refused(configure(4, keep_days: 1), pictures: 3)
+    expect_would_expire(configure(4, keep_days: 1), pictures: 3)
     go_to(ends)
-    expect_refused(configure(4, keep_days: 1), pictures: 8)
+    expect_would_expire(configure(4, keep_days: 1), pictures: 8)
   })
 }
 
@@ -1308,9 +1310,9 @@ test "holds are listed by claim and then id, in pages, or for one claim alone" {
     // A page keeps to the limit, and a claim isn't taken for a longer one that starts with it.
     longer = ["A", "B"].map(container => hold("C-10", container).text_at("id"))
     expect open("/holds?size=5").int_at("holds.size") == 4
-    expect listed_from("/holds", "holds") == ids[1..].sorted() + longer.sorted() + ids[..1]
+    expect listed("/holds", "holds") == ids[1..].sorted() + longer.sorted() + ids[..1]
     for query in ["claim=c-1", "claim=c-1&size=1"] {
-      expect listed_from("/holds?{query}", "holds") == ids[1..].sorted()
+      expect listed("/holds?{query}", "holds") == ids[1..].sorted()
     }
 
     expect open("/holds?claim=C-3").body == `{"holds":[],"next":null}`
@@ -1322,7 +1324,7 @@ test "holds are listed by claim and then id, in pages, or for one claim alone" {
 
 // Returns a picture's details, which have to be the same wherever they're shown.
 fn details_of(letter: Str) -> Reply {
-  id = ids_from("/folders").first_where(it => letters_of([it]) == letter) else panic("it's there")
+  id = browse("/folders").first_where(it => letters_of([it]) == letter) else panic("it's there")
   details = open("/pictures/{id}")
   query = "container={details.text_at("container")}&from={details.text_at("taken")}"
   expect open("/pictures?{query}").json_at("pictures.0") == details.body
@@ -1336,7 +1338,7 @@ fn details_of(letter: Str) -> Reply {
 
 test "a picture says when it expires, or that an unreleased hold covers it" {
   with_eight(() => {
-    _ = hold("c-1", from: "2027-01-07", to: "2027-01-07")
+    _ = hold_the_seventh()
     expect details_of("b").json_at("expires") == "null"
     for letter in ["a", "e", "f"] {
       expect is_noon_on(details_of(letter), "expires", "2027-04-09")
@@ -1377,7 +1379,7 @@ test "pictures on one page each expire by their own holds, as their details say"
     _ = hold("C-2", to: "2027-01-06")
     expect configure(100, keep_days: 1).status() == 200
 
-    details = sent.map(it => open(details_url(it)))
+    details = sent.map(it => open(picture_url(it)))
     expect details[0].json_at("expires") == "null"
     expect details[1].text_at("expires") == released.text_at("ends")
     expect is_noon_on(released, "ends", "2027-01-16")
@@ -1405,11 +1407,11 @@ fn with_four(scene: fn(Reply, Reply, Reply, Reply)) {
   })
 }
 
-fn details_url(sent: Reply) -> Text { "/pictures/{sent.text_at("id")}" }
+fn picture_url(sent: Reply) -> Text { "/pictures/{sent.text_at("id")}" }
 
 fn correct(sent: Reply, container: Str, by: Str = "clerk") -> Reply {
   body = json.object().put("container", container).finish()
-  client(by).put("{details_url(sent)}/container", body)
+  client(by).put("{picture_url(sent)}/container", body)
 }
 
 fn letters_for(container: Str) -> Text { letters_on(open("/pictures?container={container}")) }
@@ -1427,32 +1429,27 @@ test "a corrected picture goes by its new number, across a restart, and is other
 
     found = open("/pictures?container=MSCU1234565")
     expect letters_on(found) == "abcd" and found.int_at("picture_count") == 4
-    expect found.json_at("pictures.1") == reply.body and open(details_url(b)).body == reply.body
+    expect found.json_at("pictures.1") == reply.body and open(picture_url(b)).body == reply.body
     expect letters_for("MSCU1284565") == ""
-    expect open(details_url(c)).text_at("read_as") == "MSCU1284565"
-    expect open(details_url(a)).text_at("read_as") == "MSCU1234565"
+    expect open(picture_url(c)).text_at("read_as") == "MSCU1284565"
+    expect open(picture_url(a)).text_at("read_as") == "MSCU1234565"
     expect column(open("/folders"), "pictures", "container") == List.filled(4, "MSCU1234565")
   })
 }
 
-fn hold_just_the_seventh() -> Reply { hold("C-1", from: "2027-01-07", to: "2027-01-07") }
-
-test "a hold that's already placed keeps a corrected picture, whose number then can't change" {
+test "a hold that's already placed keeps a corrected picture, and staff can't move it out" {
   with_four((_, b, c, d) => {
-    held = hold_just_the_seventh()
+    held = hold_the_seventh()
     expect held.int_at("picture_count") == 1
     corrected = correct(b, "MSCU1234565")
     expect corrected.json_at("expires") == "null"
-    expect open(url_of(held)).int_at("picture_count") == 2
+    expect open(hold_url(held)).int_at("picture_count") == 2
     expect open("/folders").json_at("pictures.0") == corrected.body
     expect letters_at(noon("2027-05-01") - 1m) == "ba"
-    expect open(details_url(c)).status() == 404 and open(details_url(d)).status() == 404
+    expect open(picture_url(c)).status() == 404 and open(picture_url(d)).status() == 404
 
     go_to(noon("2027-05-01"))
-    for other in ["TGHU7654321", ""] {
-      refused = correct(b, other)
-      expect refused.status() == 409 and refused.text_at("error") == "held"
-    }
+    for other in ["TGHU7654321", ""] { expect_held(correct(b, other)) }
 
     same = correct(b, "mscu1234565")
     expect same.status() == 200 and same.body == corrected.body
@@ -1473,7 +1470,7 @@ test "an administrator puts a slip right by moving the picture to an unreleased 
     b = upload("taken=2027-01-07T10:00:00Z&lane=2&container=TGHU7654321", "b")
     wrong = hold("C-1")
     expect correct(b, "MSCU1234565").status() == 200
-    expect open(url_of(wrong)).int_at("picture_count") == 2
+    expect open(hold_url(wrong)).int_at("picture_count") == 2
 
     expect_held(correct(b, "TGHU7654321", by: "admin"))
     other_day = hold("C-2", "TGHU7654321", from: "2027-01-08", to: "2027-01-08")
@@ -1483,7 +1480,7 @@ test "an administrator puts a slip right by moving the picture to an unreleased 
     expect_held(correct(b, "", by: "admin"))
     moved = correct(b, "TGHU7654321", by: "admin")
     expect moved.status() == 200 and moved.json_at("expires") == "null"
-    expect [wrong, other_day, right].map(it => open(url_of(it)).int_at("picture_count"))
+    expect [wrong, other_day, right].map(it => open(hold_url(it)).int_at("picture_count"))
       == [1, 0, 1]
 
     kill()
@@ -1527,7 +1524,7 @@ test "whatever the holds, a picture only leaves one as an administrator moves it
 
 test "a picture that a hold doesn't reach can be corrected, made unread and put back" {
   with_four((_, _, _, d) => {
-    _ = hold_just_the_seventh()
+    _ = hold_the_seventh()
     for (container, found) in [("TGHU7654321", "a d"), ("", "a "), ("MSCU1234565", "ad ")] {
       reply = correct(d, container)
       expect reply.status() == 200 and reply.text_at("container") == container
@@ -1535,7 +1532,7 @@ test "a picture that a hold doesn't reach can be corrected, made unread and put 
       expect "{letters_for("MSCU1234565")} {letters_for("TGHU7654321")}" == found
     }
 
-    expect open(details_url(d)).body == d.body
+    expect open(picture_url(d)).body == d.body
   })
 }
 
@@ -1544,12 +1541,12 @@ test "an upload is recognized by what the camera sent, and doesn't undo a correc
     corrected = correct(c, "MSCU1234565")
     retry = upload(four[2], "c")
     expect retry.status() == 200 and retry.body == corrected.body
-    expect details_url(retry) == details_url(c) and retry.text_at("container") == "MSCU1234565"
-    expect ids_from("/folders").size == 4
+    expect picture_url(retry) == picture_url(c) and retry.text_at("container") == "MSCU1234565"
+    expect browse("/folders").size == 4
 
     other = upload(four[2].replace("1284565", "1234565"), "c")
-    expect other.status() == 201 and details_url(other) != details_url(c)
-    expect ids_from("/folders").size == 5
+    expect other.status() == 201 and picture_url(other) != picture_url(c)
+    expect browse("/folders").size == 5
   })
 }
 
@@ -1557,7 +1554,7 @@ test "a corrected picture that has expired is stored afresh by its upload, as th
   with_four((a, _, _, _) => {
     expect correct(a, "TGHU7654321").status() == 200
     go_to(noon("2027-04-10"))
-    expect becomes_true(5s, () => open(details_url(a)).status() == 404)
+    expect becomes_true(5s, () => open(picture_url(a)).status() == 404)
 
     again = upload(four[0], "a")
     expect again.status() == 201 and again.text_at("id") == a.text_at("id")
@@ -1571,7 +1568,7 @@ test "a corrected picture that has expired is stored afresh by its upload, as th
 test "a bad number is refused before it matters that the picture is held or unknown" {
   with_four((a, _, _, _) => {
     _ = hold("C-1")
-    for (url, refusal) in [(details_url(a), 409), ("/pictures/{"0".repeat(20)}", 404)] {
+    for (url, refusal) in [(picture_url(a), 409), ("/pictures/{"0".repeat(20)}", 404)] {
       for by in ["clerk", "admin"] {
         expect client(by).put("{url}/container", `{"container":"MSCU_1"}`).status() == 400
       }
@@ -1584,7 +1581,7 @@ test "a bad number is refused before it matters that the picture is held or unkn
 
 test "a bad correction is refused, and only staff and administrators may make one" {
   with_four((_, b, _, _) => {
-    url = "{details_url(b)}/container"
+    url = "{picture_url(b)}/container"
     for body in [`{}`, `{"container":null}`, `{"container":7}`, ""] {
       expect client("clerk").put(url, body).status() == 400
     }
@@ -1597,7 +1594,7 @@ test "a bad correction is refused, and only staff and administrators may make on
     expect client("clerk").put("/pictures/{"0".repeat(20)}/container", good).status() == 404
     expect client("gate").put(url, good).status() == 403
     expect anonymous().put(url, good).status() == 401
-    expect open(details_url(b)).body == b.body
+    expect open(picture_url(b)).body == b.body
     expect client("admin").put(url, good).status() == 200
   })
 }
@@ -1608,7 +1605,7 @@ test "a listing by container has each picture once, though numbers are corrected
     first = open("/folders?size=2")
     expect letters_on(first) == "ba"
     expect correct(b, "ZZZZ").status() == 200 and correct(c, "AAAA").status() == 200
-    expect pages_from(first.text_at("next")) == ["dc"]
+    expect letters_by_page(first.text_at("next")) == ["dc"]
   })
 }
 
@@ -1616,7 +1613,7 @@ test "a lookup goes on from its place when pictures are corrected into it and ou
   with_four((a, _, c, _) => {
     first = open("/pictures?container=MSCU1234565&size=1")
     expect correct(a, "").status() == 200 and correct(c, "MSCU1234565").status() == 200
-    expect pages_from(first.text_at("next")) == ["c", "d"]
+    expect letters_by_page(first.text_at("next")) == ["c", "d"]
   })
 }
 
@@ -1629,7 +1626,7 @@ test "a hold on the number that was misread neither keeps a corrected picture no
     _ = hold("C-2", "TGHU7654321")
     _ = correct(b, "TGHU7654321")
     go_to(noon("2027-02-08"))
-    expect_refused(configure(100, keep_days: 9), pictures: 3)
+    expect_would_expire(configure(100, keep_days: 9), pictures: 3)
     expect letters_at(noon("2027-05-01")) == "b"
     expect becomes_true(1m, () => count_files_containing("a picture of c") == 0)
   })
@@ -1639,7 +1636,7 @@ test "of a hold and two corrections that arrive together, none takes a picture o
   with_four((a, _, _, _) => {
     (held, moved, unread) = simulate(
       only: [],
-      () => tasks.all(hold_just_the_seventh, () => correct(a, "TGHU7654321"), () => correct(a, "")),
+      () => tasks.all(hold_the_seventh, () => correct(a, "TGHU7654321"), () => correct(a, "")),
     )
 
     is_held = held.int_at("picture_count") == 1
@@ -1666,7 +1663,7 @@ test "a move that races with its new hold's release never leaves the picture in 
 
 test "a correction that races with expiry saves the picture just if it's answered with 200" {
   with_four((_, b, _, _) => {
-    _ = hold_just_the_seventh()
+    _ = hold_the_seventh()
     go_to(noon("2027-05-01"))
     status = simulate(only: [], () => {
       wait(each(0ms, 990ms, 1s, 2s))
@@ -1682,7 +1679,7 @@ test "whatever fails during a correction, it's kept if it was answered, and look
     reply = simulate(() => correct(c, "TGHU7654321"))
     power_loss()
     start([])
-    container = open(details_url(c)).text_at("container")
+    container = open(picture_url(c)).text_at("container")
     if reply.end is :status(200) { expect container == "TGHU7654321" }
     expect letters_for(container) == "c"
     expect letters_for("TGHU7654321") + letters_for("MSCU1284565") == "c"
@@ -1726,7 +1723,7 @@ test "sending a damaged picture again mends it, though it's corrected and held" 
     sent = upload(query, contents)
     _ = correct(sent, "MSCU1234565")
     _ = hold("C-1")
-    details = open(details_url(sent))
+    details = open(picture_url(sent))
     expect details.int_at("bytes") == 5000 and details.json_at("expires") == "null"
     damage(jpeg(contents), how)
     expect open(sent.text_at("image")).status() == 503
@@ -1737,7 +1734,7 @@ test "sending a damaged picture again mends it, though it's corrected and held" 
     for _ in 0..2 {
       image = open(sent.text_at("image"))
       expect image.status() == 200 and image.bytes() == jpeg(contents)
-      expect ids_from("/folders") == [sent.text_at("id")]
+      expect browse("/folders") == [sent.text_at("id")]
       power_loss()
       start([])
     }
@@ -1915,13 +1912,13 @@ fn Model.is_due(self, shot: Shot, keep_days: Int) -> Bool {
 
 // Checks each hold, with its lookup and when each of its pictures expires.
 fn Model.expect_holds(self) {
-  expect listed_from("/holds", "holds").map(id => "/holds/{id}")
+  expect listed("/holds", "holds").map(id => "/holds/{id}")
     == @holds.map(it => copy it.url).sorted()
   for kept in @holds {
     shots = @shots.filter(shot => kept.covers(shot)).sorted_by(shot => shot.key("d"))
     shown = open(kept.url)
     expect shown.int_at("picture_count") == shots.size
-    expect listed_from(shown.text_at("lookup"), "pictures") == shots.map(shot => copy shot.id)
+    expect listed(shown.text_at("lookup"), "pictures") == shots.map(shot => copy shot.id)
     for shot in shots {
       details = open("/pictures/{shot.id}")
       ends = @holds.filter(it => it.covers(shot)).map(it => it.days_left)
@@ -1950,7 +1947,7 @@ fn Model.expect_folder(self, url: Str) -> List<Text> {
   ids = shots.map(shot => copy shot.id)
   folder = open(url)
   expect folder.text_at("url") == url and folder.int_at("picture_count") == ids.size
-  expect ids_from("{url}/pictures") == ids
+  expect browse("{url}/pictures") == ids
 
   subfolders = column(folder, "folders", "url")
   expect folder.json_at("next") == "null" and subfolders.size <= @limit
@@ -2043,8 +2040,8 @@ fn Model.act(edit self, action: Action, edit rng: random.Rng) {
       reply = hold("C-1", container, from)
       is_known = @holds.any(it => it.container == container and it.from == from)
       expect reply.status() == if is_known { 200 } else { 201 }
-      @holds.retain(it => it.url != url_of(reply))
-      @holds.push(Kept { url: url_of(reply), container, from })
+      @holds.retain(it => it.url != hold_url(reply))
+      @holds.push(Kept { url: hold_url(reply), container, from })
     }
     :release => if not @holds.is_empty() {
       edit kept = @holds[rng.below(@holds.size)]
@@ -2066,7 +2063,7 @@ fn Model.act(edit self, action: Action, edit rng: random.Rng) {
     :set(limit, preference, keep_days) => {
       too_old = @shots.count(shot => @is_due(shot, keep_days))
       if too_old > 0 {
-        expect_refused(configure(limit, preference.ways, keep_days), too_old)
+        expect_would_expire(configure(limit, preference.ways, keep_days), too_old)
       }
 
       expect configure(limit, preference.ways, keep_days, expire_now: too_old > 0).status() == 200

@@ -548,7 +548,7 @@ test "a held picture can't be removed, however old it is" {
   }) == held_rule
 }
 
-test "a held picture can't be given another number, whichever number it's held by" {
+test "staff can't give a held picture another number, whichever number it's held by" {
   var before = state_with(1, limit: 4)
   id = picture(0).id()
   number = each("C0", "NEW")
