@@ -1,18 +1,13 @@
 import ./picture { Container, Lane }
-
-const usual = Order.preferring([:date, :lane, :container])
-
-fn key(order: Order, taken: Str, lane: Lane, container: Container) -> Text {
-  moment = time.parse(taken) else panic("that's a time")
-  order.key("87be5b8d3c20f178b898", Sighting { taken: moment, lane, container })
-}
+import ./samples { key, usual_order }
 
 test "a key has its fields in the preferred order" {
-  expect key(usual, "2027-03-01T08:30:00Z", 3, "MSCU1234565")
+  id = "87be5b8d3c20f178b898"
+  expect key("2027-03-01T08:30:00Z", 3, "MSCU1234565", id)
     == "2027-03-01_0003_MSCU1234565_08:30:00.000_87be5b8d3c20f178b898"
-  expect key(Order.preferring([:container]), "0000-01-01T00:00:00Z", 3, "MS")
+  expect key("0000-01-01T00:00:00Z", 3, "MS", id, Order.preferring([:container]))
     == "MS---------_0000-01-01_00:00:00.000_87be5b8d3c20f178b898"
-  expect id_in(key(usual, "9999-12-31T23:59:59.999Z", 9999, "")) == "87be5b8d3c20f178b898"
+  expect id_in(key("9999-12-31T23:59:59.999Z", 9999, "", id)) == id
 }
 
 test "the date is the last resort" {
@@ -22,8 +17,8 @@ test "the date is the last resort" {
 }
 
 fn boundary_before(taken: Str, lane: Lane, container: Container) -> Text {
-  earlier = key(usual, "2027-03-01T08:30:00Z", 3, "MSCU")
-  usual.boundary_between(earlier, key(usual, taken, lane, container))
+  earlier = key("2027-03-01T08:30:00Z", 3, "MSCU")
+  usual_order.boundary_between(earlier, key(taken, lane, container))
 }
 
 test boundary_before {
@@ -65,7 +60,7 @@ test "keys sort as their fields do" (a: Sighting, b: Sighting) {
 }
 
 test "an order's code reads back, and nothing else does" {
-  for order in [usual, Order.preferring([:container])] {
+  for order in [usual_order, Order.preferring([:container])] {
     expect Order.from_code(order.code()) == order
   }
 

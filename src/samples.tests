@@ -43,6 +43,14 @@ pub fn any_key(edit rng: random.Rng, order: Order) -> Text {
   order.key(rng.below(1 << 60).hex(id_size), any_sighting(edit rng))
 }
 
-pub fn key(taken: Str, lane: Int, container: Container) -> Text {
-  usual_order.key("0".repeat(id_size), sighting(taken, lane, container))
+const zeros = "0".repeat(id_size)
+
+pub fn key(
+  taken: Str,
+  lane: Int,
+  container: Container,
+  id: Str = zeros,
+  order: Order = usual_order,
+) -> Text {
+  order.key(id, sighting(taken, lane, container))
 }

@@ -34,6 +34,60 @@ fn broken_by(
   (tx.broken_rule?.text()).map(line => copy Str(line))
 }
 
+// Makes a change that has to pass the rules, and to be small enough to end in time.
+fn change(edit state: State, f: fn(edit State), now: Moment = Moment.epoch(), role: Int = 0) {
+  before = copy state
+  var tx = saved_state.fake_tx("", now, role)
+  f(edit state)
+  saved_state.run_rules(before, state, edit tx)
+  expect tx.broken_rule is none
+
+  // A batch may go over its share by one picture.
+  most_work = batch_work * (1 + before.orders_with_trees().size)
+  expect (state.tree.size() - before.tree.size()).abs() <= most_work
+}
+
+fn upload(edit state: State, new: Picture) {
+  change(edit state, it => { _ = it.add(new) }, new.received)
+}
+
+fn ask_for(edit state: State, wanted: Layout) {
+  change(edit state, it => it.set_layout(wanted), role: admin_role)
+}
+
+// These two run one batch each.
+fn refile_once(edit state: State) { change(edit state, it => it.refile_batch()) }
+
+fn expire_once(edit state: State, now: Moment) {
+  change(edit state, it => it.expire_batch(now), now)
+}
+
+fn refile_to_the_end(edit state: State) {
+  while state.refiling is not none { refile_once(edit state) }
+}
+
+// Asks for a layout, and runs its first batch.
+fn begin(edit state: State, wanted: Layout) {
+  ask_for(edit state, wanted)
+  if state.refiling is not none { refile_once(edit state) }
+}
+
+// Does each chore that's due, as the server would, and returns whether any was.
+fn do_due_chores(edit state: State, now: Moment) -> Bool {
+  names = state.chores.all_by(it => it.due.index).through(now).keys()
+  for name in names {
+    var tx = saved_state.fake_tx("", now, 0)
+    if state.chores.has(name) { do_chore(edit state, edit tx, name) }
+  }
+
+  not names.is_empty()
+}
+
+// Holds all of a container's pictures, under its number as the id.
+fn State.hold(edit self, container: Str) {
+  _ = @place_hold("C-1", Lookup { container, from: none, to: none }, container, Moment.epoch())
+}
+
 test "an upload that divides a folder breaks no rule" {
   new = picture(4)
   expect broken_by(state_with(4, limit: 4), state => { _ = state.add(new) }, new.received) is none
@@ -226,7 +280,7 @@ test "the first of two passes can't stand in for the second" {
   var before = refiling_to(lower_limit)
   before.layout.limit = 1000
   if edit before.refiling is some(it) { it.interim_limit = 100 }
-  change(edit before, state => state.refile_batch())
+  refile_once(edit before)
   expect broken_by(before, state => {
     if edit state.refiling is some(it) { it.interim_limit = none }
   }) == unfinished
@@ -276,25 +330,6 @@ test "a withdrawn order's tree can't be forgotten, or kept for good" {
   }) == "only ways that have taken hold are kept"
 }
 
-// Makes a change that has to pass the rules, and to be small enough to end in time.
-fn change(edit state: State, f: fn(edit State), now: Moment = Moment.epoch(), role: Int = 0) {
-  before = copy state
-  var tx = saved_state.fake_tx("", now, role)
-  f(edit state)
-  saved_state.run_rules(before, state, edit tx)
-  expect tx.broken_rule is none
-
-  // A batch may go over its share by one picture.
-  most_work = batch_work * (1 + before.orders_with_trees().size)
-  expect (state.tree.size() - before.tree.size()).abs() <= most_work
-}
-
-// Asks for a layout, and runs its first batch.
-fn begin(edit state: State, wanted: Layout) {
-  change(edit state, it => it.set_layout(wanted), role: admin_role)
-  if state.refiling is not none { change(edit state, it => it.refile_batch()) }
-}
-
 // Returns the ids under a folder, which has to show all its entries within the limit.
 fn ids_under(state: State, order: Order, folder: Range) -> List<Text> {
   limit = state.layout.limit
@@ -321,15 +356,9 @@ test "every picture is shown within the limit all through changes of layout" (st
   var shown: List<Order> = [state.layout.order]
   for at, step in steps {
     match step {
-      :upload => {
-        new = picture(300 + at)
-        change(edit state, it => { _ = it.add(new) }, new.received)
-      }
-      :batch => if state.refiling is not none { change(edit state, it => it.refile_batch()) }
-      :expire(seconds) => {
-        now = Moment.from_seconds(seconds) + 24h * 90
-        change(edit state, it => it.expire_batch(now), now)
-      }
+      :upload => upload(edit state, picture(300 + at))
+      :batch => if state.refiling is not none { refile_once(edit state) }
+      :expire(seconds) => expire_once(edit state, Moment.from_seconds(seconds) + 24h * 90)
       :correct(number) => {
         id = picture(number).id()
         if state.pictures.has(id) {
@@ -348,7 +377,7 @@ test "every picture is shown within the limit all through changes of layout" (st
     shown.push(state.layout.order)
   }
 
-  while state.refiling is not none { change(edit state, it => it.refile_batch()) }
+  refile_to_the_end(edit state)
   expect state.layout == wanted
   expect_all_shown(state)
   expect_trees_only_for(state, shown + [wanted.order])
@@ -372,11 +401,11 @@ test "whatever is pending, neither asking for it nor expiry adds to the folders"
 
   var size = state.tree.size(), now = Moment.epoch() + 24h * 90
   wanted = Layout { limit: [4, 30, 100, 200][rng.below(4)], order: samples.some_orders[order] }
-  change(edit state, it => it.set_layout(wanted), role: admin_role)
+  ask_for(edit state, wanted)
   expect state.refiling is none or state.tree.size() <= size
 
   while state.refiling is not none and state.pictures.size() > 0 {
-    if rng.below(10) == 0 { change(edit state, it => it.refile_batch()) }
+    if rng.below(10) == 0 { refile_once(edit state) }
     now += Duration.from_seconds(rng.below(40))
     size = state.tree.size()
     change(edit state, it => { _ = do_due_chores(edit it, now) }, now)
@@ -400,13 +429,13 @@ test "however soon the ways are changed again, just those that took hold keep a 
     wanted = Layout { limit: 100, order: samples.some_orders[at] }
     begin(edit state, wanted)
     for _ in 0..batches_between {
-      if state.refiling is not none { change(edit state, it => it.refile_batch()) }
+      if state.refiling is not none { refile_once(edit state) }
     }
 
     shown.push(state.layout.order)
   }
 
-  while state.refiling is not none { change(edit state, it => it.refile_batch()) }
+  refile_to_the_end(edit state)
   expect_trees_only_for(state, shown + [state.layout.order])
   expect_all_shown(state)
 }
@@ -418,7 +447,7 @@ test "ways that were withdrawn before they took hold leave nothing behind" {
     expect state.refiling is not none
   }
 
-  while state.refiling is not none { change(edit state, it => it.refile_batch()) }
+  refile_to_the_end(edit state)
   expect state.tree.count(other_ways.order, picture_level, everything) == 0
   expect state.orders == [first_layout.order]
 }
@@ -431,9 +460,9 @@ test "ways that were given up halfway can be set again after pictures have expir
     expect state.refiling is not none
   }
 
-  change(edit state, it => it.expire_batch(now), now)
-  change(edit state, it => it.set_layout(other_ways), role: admin_role)
-  while state.refiling is not none { change(edit state, it => it.refile_batch()) }
+  expire_once(edit state, now)
+  ask_for(edit state, other_ways)
+  refile_to_the_end(edit state)
   expect state.layout == other_ways and state.pictures.size() == 549
   expect state.orders == [first_layout.order, other_ways.order]
   expect_all_shown(state)
@@ -443,18 +472,17 @@ test "a tree that's half taken down takes no uploads, and can be built up again"
   var state = state_with(900, limit: 100)
   now = Moment.from_seconds(100) + 24h * 90
   begin(edit state, other_ways)
-  for _ in 0..2 { change(edit state, it => it.refile_batch()) }
+  for _ in 0..2 { refile_once(edit state) }
   begin(edit state, each(first_layout, lower_limit))
   left = state.tree.count(other_ways.order, picture_level, everything)
   expect left > 100
 
-  new = picture(900)
-  change(edit state, it => { _ = it.add(new) }, new.received)
+  upload(edit state, picture(900))
   expect state.tree.count(other_ways.order, picture_level, everything) == left
 
-  change(edit state, it => it.expire_batch(now), now)
-  change(edit state, it => it.set_layout(other_ways), role: admin_role)
-  while state.refiling is not none { change(edit state, it => it.refile_batch()) }
+  expire_once(edit state, now)
+  ask_for(edit state, other_ways)
+  refile_to_the_end(edit state)
   expect state.layout == other_ways and state.pictures.size() < 900
   expect_all_shown(state)
 }
@@ -475,15 +503,15 @@ test "pictures may come and go while a limit is lowered by a little" (
   state.refiling = Refiling { wanted: Layout { ..first_layout, limit }, new_orders: [] }
   for second in 0..rng.below(60) {
     now = Moment.from_seconds(second) + 24h * 90
-    change(edit state, it => it.expire_batch(now), now)
+    expire_once(edit state, now)
     if rng.below(4) == 0 {
       new = Picture { ..picture(uploads), sighting: samples.any_sighting(edit rng) }
-      change(edit state, it => { _ = it.add(new) }, new.received)
+      upload(edit state, new)
       uploads += 1
     }
   }
 
-  change(edit state, it => it.refile_batch())
+  refile_once(edit state)
   expect state.layout.limit == limit
   expect_all_shown(state)
 }
@@ -505,14 +533,13 @@ test "no change has too much to do, however far the limit moves" {
   var state = state_with(min(from * 2 + 1000, 10_001), limit: from)
   now = Moment.from_seconds(20) + 24h * 90
   wanted = Layout { ..first_layout, limit: to }
-  change(edit state, it => it.set_layout(wanted), role: admin_role)
-  change(edit state, it => it.expire_batch(now), now)
+  ask_for(edit state, wanted)
+  expire_once(edit state, now)
   var uploads = 20_000
   while state.refiling is not none {
-    new = picture(uploads)
+    upload(edit state, picture(uploads))
     uploads += 1
-    change(edit state, it => { _ = it.add(new) }, new.received)
-    change(edit state, it => it.refile_batch())
+    refile_once(edit state)
   }
 
   expect state.layout == wanted
@@ -524,17 +551,12 @@ test "a backlog expires in batches, and then the next expiry is planned" {
   var now = Moment.from_seconds(1100) + 24h * 90
   while state.chores.get("expire") is some(due) and due <= now + 500ms {
     now = max(now, due)
-    change(edit state, it => it.expire_batch(now), now)
+    expire_once(edit state, now)
     batches += 1
   }
 
   expect batches == 5 and state.pictures.size() == 99
   expect state.chores.get("expire") == Moment.from_seconds(1101) + 24h * 90
-}
-
-// Holds all of a container's pictures, under its number as the id.
-fn State.hold(edit self, container: Str) {
-  _ = @place_hold("C-1", Lookup { container, from: none, to: none }, container, Moment.epoch())
 }
 
 const held_rule = "a held picture only leaves its holds for an unreleased one, by an administrator"
@@ -592,13 +614,13 @@ test "expiry passes over a held picture just once, and still finds one from a cl
   var state = state_with(20, limit: 4)
   for container in ["C0", "C9"] { state.hold(container) }
   now = Moment.epoch() + 24h * 100
-  change(edit state, it => it.expire_batch(now), now)
+  expire_once(edit state, now)
   expect state.pictures.size() == 4 and not state.chores.has("expire")
 
   behind = picture(each(1, 18))
-  change(edit state, it => { _ = it.add(behind) }, behind.received)
+  upload(edit state, behind)
   expect state.chores.get("expire") is some(due) and due <= behind.expiry(90)
-  change(edit state, it => it.expire_batch(now), now)
+  expire_once(edit state, now)
   expect state.pictures.size() == 4
 }
 
@@ -652,17 +674,6 @@ test "a chore carries on though the clock is set back to before 1970" {
 }
 
 type ClockError = Int where 1 <= it <= 1 << 40
-
-// Does each chore that's due, as the server would, and returns whether any was.
-fn do_due_chores(edit state: State, now: Moment) -> Bool {
-  names = state.chores.all_by(it => it.due.index).through(now).keys()
-  for name in names {
-    var tx = saved_state.fake_tx("", now, 0)
-    if state.chores.has(name) { do_chore(edit state, edit tx, name) }
-  }
-
-  not names.is_empty()
-}
 
 test "whatever work began while the clock was ahead is finished once it's put right" (
   ms_ahead: ClockError,
