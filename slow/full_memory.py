@@ -1,32 +1,15 @@
 #!/usr/bin/env python3
 """Fills the built server's memory, uses corrections and holds, and takes back pending ways.
 
-It takes a minute or two. After `stet build`, run it from the project's top.
+It takes a minute or two. Run `stet build` first.
 """
-import itertools
 import json
-import os
 import sys
-import tempfile
 import time
-from concurrent.futures import ThreadPoolExecutor
 
 sys.dont_write_bytecode = True
-sys.path.insert(0, os.path.abspath("test"))
-from terminal import browse, call, listed, local, send, start, upload
-
-numbers = itertools.count()
-
-
-def upload_until_full(_camera):
-    ids = []
-    while True:
-        try:
-            ids.append(upload(next(numbers)))
-        except AssertionError as refusal:
-            _, _, status, _ = refusal.args[0]
-            assert status == 507, refusal
-            return ids
+from filling import Cameras, small_server
+from harness import USUAL_SETTINGS, browse, call, listed, send, settled_settings
 
 
 def use_holds(id):
@@ -54,15 +37,7 @@ def use_corrections(ids):
 
 
 def ask_for(ways):
-    return send("ADMIN", "PUT", "/settings", {"limit": 100, "ways": ways, "keep_days": 90})[0]
-
-
-def settings_after(seconds):
-    """Returns the settings once nothing is pending, or when the time is up."""
-    deadline = time.time() + seconds
-    while (settings := call("ADMIN", "GET", "/settings"))["pending"] and time.time() < deadline:
-        time.sleep(0.2)
-    return settings
+    return send("ADMIN", "PUT", "/settings", {**USUAL_SETTINGS, "ways": ways})[0]
 
 
 def leave_ways_pending():
@@ -71,30 +46,22 @@ def leave_ways_pending():
     for ways in others * 5:
         status = ask_for(ways)
         assert status in (200, 202, 507), status
-        if status == 202 and (settings := settings_after(30))["pending"]:
+        if status == 202 and (settings := settled_settings(within=30))["pending"]:
             return settings
         time.sleep(1)
     sys.exit("no ways stayed pending, so there was nothing to take back: run it again")
 
 
-os.environ.update(PROGRAM=os.path.abspath("tmp/main"), STET_MEMORY="64M")
-os.environ.setdefault("PORT", "8080")
-with tempfile.TemporaryDirectory() as folder:
-    os.chdir(folder)
-    server = start()
-    try:
-        with ThreadPoolExecutor(32) as cameras:
-            ids = sorted(itertools.chain(*cameras.map(upload_until_full, range(32))))
-        vars(local).clear()  # The server may have closed a connection that was idle so long.
-        use_corrections(ids[:200])
-        use_holds(ids[0])
-        stuck = leave_ways_pending()
-        print(f"{len(ids)} pictures, and {stuck['pending']['ways']} stayed pending", flush=True)
+with small_server():
+    cameras = Cameras()
+    cameras.upload_until_full()
+    ids = sorted(cameras.ids)
+    use_corrections(ids[:200])
+    use_holds(ids[0])
+    stuck = leave_ways_pending()
+    print(f"{len(ids)} pictures, and {stuck['pending']['ways']} stayed pending", flush=True)
 
-        assert ask_for(stuck["ways"]) in (200, 202)
-        assert settings_after(120) == {**stuck, "pending": None}
-        assert sorted(browse("/folders", 100)) == ids
-        print("taken back")
-    finally:
-        server.kill()
-        server.wait()
+    assert ask_for(stuck["ways"]) in (200, 202)
+    assert settled_settings(within=120) == {**stuck, "pending": None}
+    assert sorted(browse("/folders", 100)) == ids
+    print("taken back")

@@ -4,24 +4,16 @@
 Everything is on one container, which is the most work. PICTURES sets how many are uploaded.
 """
 import sys
-import time
-from concurrent.futures import ThreadPoolExecutor
-from datetime import datetime, timedelta
 
 sys.dont_write_bytecode = True
-from terminal import JPEG, PICTURES, call, configure, listed, local, send, start
+from harness import PICTURES, Server, call, configure, listed, send, taken, timed, together, upload
 
 CONTAINER = "MSCU1234565"
 HOLDS = 5_000
 
 
-def taken(second):
-    return f"{(datetime(2027, 1, 1) + timedelta(seconds=second)).isoformat()}Z"
-
-
-def upload(number):
-    query = f"taken={taken(number)}&lane=1&container={CONTAINER}"
-    return call("CAMERA", "POST", f"/pictures?{query}", JPEG + b"picture %20d" % number)["id"]
+def upload_one(number):
+    return upload(number, second=number, lane=1, container=CONTAINER)
 
 
 def place(number):
@@ -34,25 +26,11 @@ def correct(id, container, role="STAFF"):
     return send(role, "PUT", f"/pictures/{id}/container", {"container": container})[0]
 
 
-def timed(name, work):
-    vars(local).clear()  # The server may have closed a connection that was idle so long.
-    began = time.time()
-    result = work()
-    print(f"{name}: {time.time() - began:.2f} s", flush=True)
-    return result
-
-
-def together(work, items):
-    with ThreadPoolExecutor(32) as clients:
-        return list(clients.map(work, items))
-
-
-server = start()
-try:
+with Server() as server:
     configure(10_000, ["date"])
-    ids = timed(f"{PICTURES} uploads", lambda: together(upload, range(PICTURES)))
+    ids = timed(f"{PICTURES} uploads", lambda: together(upload_one, range(PICTURES)))
     holds = timed(f"{HOLDS} holds", lambda: together(place, range(HOLDS)))
-    ids += timed("500 held uploads", lambda: together(upload, range(PICTURES, PICTURES + 500)))
+    ids += timed("500 held uploads", lambda: together(upload_one, range(PICTURES, PICTURES + 500)))
     assert timed("list", lambda: listed("/holds", "holds")) == holds
 
     # Only the first picture is uncovered, and it takes reading every hold to find that out.
@@ -67,14 +45,9 @@ try:
     call("STAFF", "POST", "/holds", {"claim": "SLIP", "container": "SLIP", "from": taken(HOLDS)})
     moves = [(ids[HOLDS - 1], "SLIP"), (ids[HOLDS], "SLIP"), (ids[HOLDS], CONTAINER)]
     assert timed("3 moves", lambda: [correct(*it, "ADMIN") for it in moves]) == [409, 200, 200]
-    server.kill()
-    server.wait()
-    server = start()
+    server.kill_and_restart()
 
     url = f"/pictures?container={CONTAINER}"
     page = timed("largest page", lambda: call("STAFF", "GET", url))["pictures"]
     assert [picture["expires"] is None for picture in page] == [at >= HOLDS for at in range(10_000)]
     assert listed(url, "pictures") == ids
-finally:
-    server.kill()
-    server.wait()
